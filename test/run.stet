@@ -1,0 +1,27 @@
+// Checks the built server, for what a simulation can't show: real sockets, speed and memory.
+//
+// This runs in an empty folder, with the program's path in PROGRAM and a free port in PORT.
+import exec
+import net
+import settings
+import unix
+
+fn main() {
+  program = Env.get("PROGRAM") else panic("PROGRAM isn't set")
+  port = settings.port("PORT") else panic("PORT isn't set")
+  command = exec.any_program(program, ["--listen", "127.0.0.1:{port}"])
+  :started(server) = exec.start(command, exec.Start { output: :pipe, error: :inherit })
+    else panic("the server didn't start")
+  if Exec.stream(server, :output)?.next() is none { panic("the server didn't start") }
+
+  editor = net.connect("127.0.0.1", port)
+  body = `{"jsonrpc":"2.0","id":1,"method":"initialize"}`
+  editor.add("Content-Length: {body.size}\r\n\r\n{body}".bytes)
+  if not (editor.next() else []).contains("capabilities") { panic("it wasn't initialized") }
+
+  // On Windows, :term is a kill.
+  stopped = exec.stop(server, :term, 10s)
+  if stopped is not :exited(0) and Process.system() is not :windows {
+    panic("the server didn't stop cleanly")
+  }
+}
