@@ -1,0 +1,134 @@
+// Reads one line of a settings file. A line's meaning doesn't depend on the lines around it, so an
+// edit only has to read the lines that it touches.
+//
+// A line with a mistake still gives the names that can be made out in it. That way one slip is
+// reported once, and a rename doesn't miss a reference that's half typed.
+
+const blanks = ascii_set(" \t")
+const name_bytes = ascii_set_where(c => c is 'a'..='z' | 'A'..='Z' | '0'..='9' | '_' | '-')
+
+// What a name does on its line.
+pub type Role =
+  | section    // `a` in `[a : b]`. Its text is empty if the header has no name.
+  | parent     // `b` in `[a : b]`
+  | key        // `a` in `a = 1`
+  | reference  // `a` in `${a}`
+  | qualifier  // `a` in `${a.b}`
+  | member     // `b` in `${a.b}`, which always comes just after its qualifier
+
+// Columns count UTF-16 code units, as the protocol does.
+pub data Columns { start: Size, end: Size }
+
+pub data Name { role: Role, text: Text, columns: Columns }
+
+pub table Expected | description: Str {
+  section_name     | "a section's name"
+  parent_name      | "the name of the section to inherit from"
+  bracket          | "']'"
+  line_end         | "the end of the line"
+  setting_name     | "a setting's name"
+  equals           | "'='"
+  brace            | "'}'"
+}
+
+pub data Slip { expected: Expected, columns: Columns }
+
+// A line's names in order, and its first mistake.
+pub data Statement { names: List<Name> = [], slip: Slip? = none }
+
+pub fn is_name(text: Str) -> Bool {
+  not text.is_empty() and text.bytes.all(c => name_bytes.has(c))
+}
+
+// Returns a line without its line ending.
+pub fn content(line: Str) -> Str { line.trim_suffix("\n").trim_suffix("\r") }
+
+pub fn parse(line: Str) -> Statement {
+  var scanner = Scanner { rest: content(line) }
+  scanner.skip_blanks()
+  if scanner.accept("[") {
+    scanner.read_header()
+  } else if not scanner.is_at_end() {
+    scanner.read_setting()
+  }
+
+  take scanner.statement
+}
+
+type Scanner { rest: Str, column: Size = 0, statement: Statement = Statement {} }
+
+fn Scanner.read_header(edit self) {
+  @skip_blanks()
+  if not @read_name(:section) {
+    // It still ends the section above, whose settings those below mustn't join.
+    @statement.names.push(Name { role: :section, text: "", columns: @columns_of("") })
+    @report(:section_name)
+  }
+
+  @skip_blanks()
+  if @accept(":") {
+    @skip_blanks()
+    if not @read_name(:parent) { @report(:parent_name) }
+    @skip_blanks()
+  }
+
+  if not @accept("]") { @report(:bracket) }
+  @skip_blanks()
+  if not @is_at_end() { @report(:line_end) }
+}
+
+fn Scanner.read_setting(edit self) {
+  if not @read_name(:key) { @report(:setting_name) }
+  @skip_blanks()
+  if not @accept("=") { @report(:equals) }
+  while @rest.find('$') is some(at) {
+    @advance(at)
+    if @accept(`${`) { @read_reference() } else if not @accept("$$") { @advance(1) }
+  }
+}
+
+fn Scanner.read_reference(edit self) {
+  is_qualified = @rest.get(@name_size()) == '.'
+  if not @read_name(if is_qualified { :qualifier } else { :reference }) {
+    return @report(:setting_name)
+  }
+
+  if @accept(".") and not @read_name(:member) { return @report(:setting_name) }
+  if not @accept("}") { @report(:brace) }
+}
+
+fn Scanner.read_name(edit self, role: Role) -> Bool {
+  text = @rest[..@name_size()]
+  if text.is_empty() { return false }
+  @statement.names.push(Name { role, text, columns: @columns_of(text) })
+  @advance(text.size)
+  true
+}
+
+// Notes a mistake at the next character, unless the line already has one.
+fn Scanner.report(edit self, expected: Expected) {
+  if @statement.slip is none {
+    @statement.slip = Slip { expected, columns: @columns_of(@rest.first_chars(1)) }
+  }
+}
+
+fn Scanner.name_size(self) -> Size { @rest.bytes.skip(0, name_bytes) }
+
+fn Scanner.columns_of(self, next: Str) -> Columns {
+  Columns { start: @column, end: @column + next.utf16_size() }
+}
+
+fn Scanner.is_at_end(self) -> Bool { @rest.is_empty() or @rest.starts_with("#") }
+
+fn Scanner.skip_blanks(edit self) { @advance(@rest.bytes.skip(0, blanks)) }
+
+fn Scanner.accept(edit self, text: Str) -> Bool {
+  if not @rest.starts_with(text) { return false }
+  @advance(text.size)
+  true
+}
+
+fn Scanner.advance(edit self, size: Size) {
+  @column += @rest[..size].utf16_size()
+  @rest = @rest[size..]
+}
