@@ -1,0 +1,72 @@
+fn Document.texts(self) -> List<Text> { @lines.map(line => line.text) }
+
+fn change(from: (Size, Size), to: (Size, Size), text: Str) -> Change {
+  start = Position { line: from.0, character: from.1 }
+  Change { range: Range { start, end: Position { line: to.0, character: to.1 } }, text }
+}
+
+fn edited(text: Str, from: (Size, Size), to: (Size, Size), inserted: Str) -> List<Text> {
+  var document = Document.of(text)
+  document.apply(change(from, to, inserted))
+  document.texts()
+}
+
+expect Document.of("a\nb\r\nc\r").texts() == ["a\n", "b\r\n", "c\r", ""]
+expect edited("ab\ncd\nef", (0, 1), (2, 1), "x\ny") == ["ax\n", "yf"]
+expect edited("😀é\r\nb", (0, 2), (0, 99), "x") == ["😀x\r\n", "b"]
+expect edited("a", (7, 0), (7, 0), "b") == ["ab"]
+expect edited("a\rb\nc", (1, 0), (1, 1), "") == ["a\r\n", "c"]
+expect edited("a\nb", (0, 1), (0, 1), "\r") == ["a\r\n", "b"]
+expect edited("ab", (0, 1), (0, 0), "") fails :backwards
+expect edited("😀", (0, 1), (0, 2), "") fails :splits_character
+
+test "a file may have as many lines as the quota, and no more" {
+  var document = Document.of("\n".repeat(quota.lines - 1))
+  expect document.apply(change((0, 0), (0, 0), "\n")) fails :too_large
+  expect document.lines.size == quota.lines
+}
+
+// The model is one array of UTF-16 code units, as in an editor. This walks it to a position.
+fn model_offset(units: [u16], line: Int, character: Int) -> Int {
+  var at = 0, lines_passed = 0
+  while lines_passed < line and at < units.size {
+    if units[at] == 13 and units.get(at + 1) == 10 { at += 1 }
+    if units[at] is 10 | 13 { lines_passed += 1 }
+    at += 1
+  }
+
+  for _ in 0..character {
+    if at < units.size and units[at] is not 10 | 13 { at += 1 }
+  }
+
+  at
+}
+
+const pieces: List<Text> = ["\n", "\r", "\r\n", "a", "é", "😀", "[s]", `k=${k}`]
+
+type Piece = Int where 0 <= it < pieces.size
+type Small = Int where 0 <= it <= 4
+data Step { from: (Small, Small), lines: Small, character: Small, inserted: List<Piece> }
+
+test "edits give the editor's text, and the same document as opening it" (steps: List<Step>) {
+  var document = Document.empty(), units = List<u16>()
+  for step in steps {
+    text = step.inserted.map(piece => pieces[piece]).join("")
+    to = (step.from.0 + step.lines / 2, step.character)
+    next = change((step.from.0, step.from.1), (to.0, to.1), text)
+    start = model_offset(units, step.from.0, step.from.1)
+    end = model_offset(units, to.0, to.1)
+    if [start, end].any(at => units.get(at) is some(0xdc00..=0xdfff)) {
+      expect document.apply(next) fails :splits_character
+    } else if end < start {
+      expect document.apply(next) fails :backwards
+    } else {
+      document.apply(next)
+      units.replace_range(start, end, text.to_utf16())
+    }
+
+    whole = document.texts().join("")
+    expect whole.to_utf16() == units
+    expect document == Document.of(whole)
+  }
+}
