@@ -32,11 +32,47 @@ pub fn request(id: Int, method: Str, take params: json.Writer = json.object()) -
 
 pub fn initialize() -> Text { request(0, "initialize") }
 
+fn file_params(uri: Str, version: Int, text: Text? = none) -> json.Writer {
+  file = json.object().text("uri", uri).put("version", version).opt_text("text", text)
+  json.object().object("textDocument", file)
+}
+
+fn position(at: (Int, Int)) -> json.Writer {
+  json.object().put("line", at.0).put("character", at.1)
+}
+
+pub fn open(uri: Str, text: Str) -> Text {
+  notification("textDocument/didOpen", file_params(uri, 1, text))
+}
+
+pub fn close(uri: Str) -> Text { notification("textDocument/didClose", file_params(uri, 0)) }
+
+// A position is a line and a character.
+pub fn change(uri: Str, version: Int, from: (Int, Int), to: (Int, Int), text: Str) -> Text {
+  range = json.object().object("start", position(from)).object("end", position(to))
+  one = json.object().object("range", range).text("text", text).finish()
+  notification("textDocument/didChange", file_params(uri, version)
+    .raw_list("contentChanges", [one]))
+}
+
+fn short_range(range: json.Node) -> Text {
+  start = range.at("start")
+  "{start.at("line").int()}:{start.at("character").int()}-{range.at("end").at("character").int()}"
+}
+
 // Cuts a message from the server down to one line.
 pub fn summary(text: Str) -> Text {
   message = json.parse(text)
   if message.at("method").as_text() == "window/showMessage" {
     return "shown: {message.at("params").at("message").text()}"
+  }
+
+  if message.at("method").as_text() == "textDocument/publishDiagnostics" {
+    params = message.at("params")
+    found = params.at("diagnostics")
+      .items()
+      .map(item => "{short_range(item.at("range"))} {item.at("code").text()}")
+    return "{params.at("uri").text()} v{params.at("version").opt_int() else 0}: [{found.join(", ")}]"
   }
 
   id = message.at("id").json()

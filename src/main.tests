@@ -1,7 +1,8 @@
 // These tests run the real main on a simulated network and clock, so a wait takes no time and a
 // race can be repeated.
+import tasks
 import server/scenarios { checkpoint, send_sigterm, wait, write_bytes }
-import ./editor { notification, request }
+import ./editor { change, notification, open, request }
 
 fn with_server(scenario: fn()) {
   scenarios.run(main, settings: ["--listen", "127.0.0.1:8090"], scenario)
@@ -75,5 +76,72 @@ test "a shutdown doesn't wait for an idle editor" with scenarios {
     expect since.exit_codes() == [0]
     expect checkpoint().at - since.at < 1000
     expect ask("a", []) == ["shown: The settings server is stopping.", "closed"]
+  })
+}
+
+test "mistakes come and go across files as they're edited" with scenarios {
+  with_server(() => {
+    start("a")
+    expect ask("a", [open("prod", "[prod : base]\nurl = $\{host}")])
+      == ["prod v1: [0:8-12 missing_section, 1:8-12 missing_setting]"]
+    expect ask("a", [open("base", "[base]\nhost = h")]) == ["base v1: []", "prod v1: []"]
+
+    // A file whose mistakes haven't changed isn't reported again, unless it was edited.
+    expect ask("a", [change("base", 2, (1, 8), (1, 8), "h")]) == ["base v2: []"]
+    expect ask("a", [change("base", 3, (0, 5), (0, 5), ":prod")])
+      == ["base v3: [0:6-10 circular_inheritance]", "prod v1: [0:8-12 circular_inheritance]"]
+    expect ask("a", [editor.close("prod")]) == ["prod v0: []", "base v3: [0:6-10 missing_section]"]
+  })
+}
+
+test "a diagnostic has all that the protocol asks for" with scenarios {
+  with_server(() => {
+    start("a")
+    expect send("a", [open("f", "[a:b]")]) == [
+      `{"jsonrpc":"2.0","method":"textDocument/publishDiagnostics","params":{"uri":"f","version":1,`
+        + `"diagnostics":[{"range":{"start":{"line":0,"character":3},"end":{"line":0,"character":4}},`
+        + `"severity":1,"code":"missing_section","message":"There's no section named 'b'."}]}}`,
+    ]
+  })
+}
+
+test "an edit that can't be applied ends the session, so no answer comes from the wrong text"
+    with scenarios {
+  (bad, reason) = each(
+    (change("g", 2, (0, 0), (0, 0), ""), "was refused, because its file isn't open."),
+    (
+      change("f", 1, (0, 0), (0, 0), ""),
+      "was refused, because its version isn't later than the last.",
+    ),
+    (change("f", 2, (0, 1), (0, 0), ""), "was refused, because its range ends before it starts."),
+    (change("f", 2, (0, 2), (0, 2), ""), "was refused, because its range splits a character."),
+    (change("f", 2, (0, -1), (0, 0), ""), "is malformed: "),
+  )
+  with_server(() => {
+    start("a")
+    expect ask("a", [open("f", "#😀")]) == ["f v1: []"]
+    [shown, "closed"] = ask("a", [bad, request(1, "shutdown")]) else panic("it carried on")
+    expect shown.starts_with("shown: An edit {reason}")
+  })
+}
+
+test "editors that work at once on files of the same name don't see each other's" with scenarios {
+  with_server(() => {
+    replies = simulate(only: [], () => tasks.map_index(3, i => {
+      start("editor-{i}")
+      ask("editor-{i}", [open("f", "\n".repeat(i) + "[s{i} : s{(i + 1) % 3}]")])
+    }))
+
+    for i, reply in replies { expect reply == ["f v1: [{i}:6-8 missing_section]"] }
+  })
+}
+
+test "an editor may be silent for hours, but a stranger may not" with scenarios {
+  with_server(() => {
+    start("a")
+    expect ask("b", [notification("hello")]) == []
+    wait(3h, jumps: 5)
+    expect ask("a", [open("f", "")]) == ["f v1: []"]
+    expect ask("b", []) == ["closed"]
   })
 }

@@ -1,8 +1,11 @@
-// Handles one editor's connection: it passes each message to the session, and sends its output.
+// Handles one editor's connection: it passes each message to the session, has the session's jobs
+// run beside it, and sends its output.
 import net
 import serving
 import tasks
+import server/config
 import server/listener
+import ./board { Board, JobBoard }
 import ./frame
 import ./rpc
 import ./session { Session }
@@ -16,16 +19,61 @@ pub const options: listener.Options = listener.Options {
 }
 
 pub fn handle_connection(edit connection: listener.Connection) {
+  changed = tasks.Notify.new()
+  with Board = JobBoard(changed) {
+    tasks.cancel_when(() => converse(edit connection, changed), () => board.work(changed))
+  }
+}
+
+fn converse(edit connection: listener.Connection, changed: tasks.Notify) {
   var session = Session()
   while not session.has_ended() {
-    connection.mark_idle()
-    connection.fill_buffer()
+    if not session.is_busy() { connection.mark_idle() }
 
-    // A large message takes a while, so other editors get their turns during it.
-    consumed = serving.yielding(() => receive_frames(edit session, connection.buffered()))
-    connection.skip(consumed)
-    send(edit connection, session.take_output())
+    // An editor may be left alone for hours. TCP keepalive drops one that's gone.
+    timeout = if session.has_started() { forever } else { options.idle_timeout }
+    event = connection.wait_for_more_input_or(
+      changed,
+      timeout,
+      () => Board.has_outcomes(),
+    ) catch :closed {
+      break
+    }
+
+    // Input comes first, so that an edit overtakes any outcome that hasn't been sent yet.
+    match event {
+      :input => receive(edit connection, edit session)
+      :condition_met => {}
+      :timed_out => fail listener.EndReason.idle
+    }
+
+    advance(edit connection, edit session)
   }
+
+  // An editor that has only closed its sending side still gets what it's owed.
+  while session.is_busy() and not session.has_ended() {
+    if not changed.wait_until(() => Board.has_outcomes()) { fail listener.EndReason.aborted }
+    advance(edit connection, edit session)
+  }
+}
+
+fn receive(edit connection: listener.Connection, edit session: Session) {
+  size_before = session.text_size()
+
+  // A large message takes a while, so other editors get their turns during it.
+  consumed = serving.yielding(() => receive_frames(edit session, connection.buffered()))
+  connection.skip(consumed)
+  if session.text_size() > size_before and not config.has_memory_for_growth() {
+    fail listener.EndReason.full
+  }
+}
+
+// Takes in the jobs that have finished, starts those that are due, and sends what there is to send.
+fn advance(edit connection: listener.Connection, edit session: Session) {
+  for outcome in Board.take_outcomes() { session.finish_job(outcome.value) }
+  started = session.start_jobs().map(job => Frozen.of(job))
+  Board.post(started, session.wanted_jobs())
+  send(edit connection, session.take_output())
 }
 
 // Passes the whole frames that the input begins with to the session, and returns their size.

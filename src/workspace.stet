@@ -18,7 +18,7 @@ pub type BadEdit = not_open | old_version | too_many_files
 // `revision` counts the edits to all of the files, so it names one version of them all.
 pub type Workspace {
   files: Map<Text, Frozen<File>> = Map(),
-  usage: Usage = Usage {},
+  pub readonly usage: Usage = Usage {},
   pub readonly revision: Int = 0,
 }
 

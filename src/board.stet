@@ -1,0 +1,78 @@
+// Where one connection's task leaves jobs for its workers, and picks up their outcomes.
+import cores
+import tasks
+import ./jobs { Job, JobId, Outcome }
+
+const job_limits = tasks.Limits { cpu: :total(30s), memory: 1 << 30 }
+
+pub shared port Board = JobBoard { post, next, is_wanted, report, has_outcomes, take_outcomes }
+
+// A panic in one of these methods would end the whole server, so each is proved not to.
+pub type JobBoard {
+  changed: tasks.Notify,
+  waiting: Deque<Frozen<Job>> = Deque(),
+  wanted: List<JobId> = [],
+  outcomes: List<Frozen<Outcome>> = [],
+}
+
+pub fn JobBoard.new(changed: tasks.Notify) -> JobBoard { JobBoard { changed } }
+
+// Adds jobs, and cancels any that aren't in `wanted`.
+pub fn JobBoard.post(edit self, take added: List<Frozen<Job>>, take wanted: List<JobId>) {
+  claim never panics
+
+  for job in take added { @waiting.push_back(job) }
+  @waiting.retain(job => wanted.has(job.id()))
+  @wanted = wanted
+  @changed.wake_all()
+}
+
+pub fn JobBoard.next(edit self) -> Frozen<Job>? {
+  claim never panics
+
+  @waiting.pop_front()
+}
+
+pub fn JobBoard.is_wanted(self, id: JobId) -> Bool { @wanted.has(id) }
+
+pub fn JobBoard.report(edit self, take outcome: Frozen<Outcome>) {
+  claim never panics
+
+  @outcomes.push(outcome)
+  @changed.wake_all()
+}
+
+pub fn JobBoard.has_outcomes(self) -> Bool { not @outcomes.is_empty() }
+
+pub fn JobBoard.take_outcomes(edit self) -> List<Frozen<Outcome>> {
+  claim never panics
+
+  @outcomes.take()
+}
+
+// Runs each job as soon as it's posted, until this task is canceled. The session limits how many
+// there are at once.
+pub fn work(changed: tasks.Notify) {
+  tasks.workers(
+    () => changed.wait_for_item(() => Board.next()),
+    job => {
+      id = job.id()
+      outcome = tasks.cancel_when(
+        () => run(job),
+        () => { _ = changed.wait_until(() => not Board.is_wanted(id)) },
+      )
+      if Board.is_wanted(id) { Board.report(outcome else Frozen.of(Outcome.stopped(id))) }
+    },
+  )
+}
+
+// Returns none if the job is canceled or stopped.
+fn run(job: Frozen<Job>) -> Frozen<Outcome>? {
+  tasks.isolated(
+    job_limits,
+    () => cores.compute(() => Frozen.of(job.run())),
+  ) catch tasks.StopReport(stop) {
+    if stop.reason is not :canceled { Log.line("a job was stopped: {stop}") }
+    none
+  }
+}
