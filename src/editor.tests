@@ -60,6 +60,16 @@ fn short_range(range: json.Node) -> Text {
   "{start.at("line").int()}:{start.at("character").int()}-{range.at("end").at("character").int()}"
 }
 
+// Writes a location as "uri line:start-end".
+pub fn result_summary(result: json.Node) -> Text {
+  if result.as_list() is some(items) {
+    return "[{items.map(item => result_summary(item)).join(", ")}]"
+  }
+
+  uri = result.at("uri").as_text() else return result.json()
+  "{uri} {short_range(result.at("range"))}"
+}
+
 // Cuts a message from the server down to one line.
 pub fn summary(text: Str) -> Text {
   message = json.parse(text)
@@ -77,5 +87,5 @@ pub fn summary(text: Str) -> Text {
 
   id = message.at("id").json()
   if message.at("error").has_value() { return "{id}: error {message.at("error").at("code").int()}" }
-  "{id}: {message.at("result").json()}"
+  "{id}: {result_summary(message.at("result"))}"
 }

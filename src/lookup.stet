@@ -1,0 +1,43 @@
+// Finds definitions and uses in an analysis. All of these take and return indexes of mentions.
+import ./analysis { Analysis }
+import ./document { Position }
+
+pub data NotOpen {}
+
+// The name at a position. A cursor that's just after a name is still on it.
+pub fn mention_at(analysis: Analysis, uri: Str, position: Position) -> Size? {
+  file = analysis.files.partition_point(each => each.uri < uri)
+  if analysis.files.get(file)?.uri != uri { fail NotOpen {} }
+  at = analysis.sites.partition_point(
+    site => (site.file, site.line, site.columns.end) < (file, position.line, position.character)
+  )
+  site = try analysis.sites.get(at)
+  is_hit =
+    site.file == file and site.line == position.line and site.columns.start <= position.character
+  if is_hit { at } else { none }
+}
+
+pub fn definition(analysis: Analysis, mention: Size) -> Size? {
+  analysis.resolution.bindings[mention]?.definition
+}
+
+// Every mention of a symbol, with its definitions and overrides, in order.
+pub fn mentions_of(analysis: Analysis, symbol: Size) -> List<Size> {
+  spec bindings = analysis.resolution.bindings
+  claim every at in 0..bindings.size { result.has(at) == (bindings[at]?.symbol == symbol) }
+  claim every at in result { at < bindings.size }
+  claim every i in 1..result.size { result[i - 1] < result[i] }
+
+  var found = List<Size>()
+  for at, binding in analysis.resolution.bindings {
+    if binding?.symbol == symbol { found.push(at) }
+  }
+
+  found
+}
+
+pub fn uses(analysis: Analysis, mention: Size, with_definitions: Bool) -> List<Size>? {
+  binding = try analysis.resolution.bindings[mention]
+  mentions_of(analysis, binding.symbol)
+    .filter(at => with_definitions or analysis.outline.mentions[at].role is not :section | :key)
+}

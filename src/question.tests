@@ -1,0 +1,45 @@
+import ./editor
+import ./samples
+
+const files: List<Text> = [
+  samples.file(`[base]; port = 80; url = :${port}; [prod : base]; port = 443; tag = ${url}`),
+  samples.file(`[db]; port = 5432; all = ${port} ${prod.port} ${base.port} ${nope}`),
+]
+
+fn ask(uri: Uri, line: Size, character: Size, topic: Topic) -> Text {
+  match Question { uri, position: Position { line, character }, topic }.answer(
+    samples.analyze(files)
+  ) {
+    :result(text) => editor.result_summary(json.parse(text).root())
+    :refused(refusal) => refusal.message
+  }
+}
+
+test ask {
+  "0", 2, 8, :definition  => "null"
+  "0", 2, 9, :definition  => "0 1:0-4"
+  "0", 2, 13, :definition => "0 1:0-4"
+  "0", 2, 14, :definition => "null"
+  "0", 5, 8, :definition  => "0 2:0-3"
+  "0", 3, 9, :definition  => "0 0:1-5"
+  "0", 6, 0, :definition  => "null"
+  "1", 2, 8, :definition  => "1 1:0-4"
+  "1", 2, 16, :definition => "0 3:1-5"
+  "1", 2, 21, :definition => "0 4:0-4"
+  "1", 2, 42, :definition => "null"
+  "1", 2, 42, :uses(true) => "null"
+  "2", 0, 0, :definition  => "That file isn't open."
+  "0", 4, 0, :uses(true)  => "[0 1:0-4, 0 2:9-13, 0 4:0-4, 1 2:21-25, 1 2:34-38]"
+  "0", 1, 0, :uses(false) => "[0 2:9-13, 1 2:21-25, 1 2:34-38]"
+  "1", 1, 0, :uses(true)  => "[1 1:0-4, 1 2:8-12]"
+  "0", 0, 1, :uses(false) => "[0 3:8-12, 1 2:29-33]"
+  "0", 5, 0, :uses(false) => "[]"
+}
+
+test "an answer that would be too large is refused" {
+  uri = Uri("u".repeat(4096))
+  var open = workspace.Workspace()
+  open.apply(:open(uri, 1, "[s]\na = " + `${a}`.repeat(40_000)))
+  question = Question { uri, position: Position { line: 1, character: 0 }, topic: :uses(true) }
+  expect question.answer(Analysis.of(open)) is :refused(Refusal { code: :request_failed, .. })
+}
