@@ -55,6 +55,24 @@ pub fn change(uri: Str, version: Int, from: (Int, Int), to: (Int, Int), text: St
     .raw_list("contentChanges", [one]))
 }
 
+fn question_params(uri: Str, at: (Int, Int)) -> json.Writer {
+  json
+    .object()
+    .object("textDocument", json.object().text("uri", uri))
+    .object("position", position(at))
+}
+
+pub fn definition(id: Int, uri: Str, at: (Int, Int)) -> Text {
+  request(id, "textDocument/definition", question_params(uri, at))
+}
+
+pub fn references(id: Int, uri: Str, at: (Int, Int)) -> Text {
+  context = json.object().bool("includeDeclaration", false)
+  request(id, "textDocument/references", question_params(uri, at).object("context", context))
+}
+
+pub fn cancel(id: Int) -> Text { notification("$/cancelRequest", json.object().put("id", id)) }
+
 fn short_range(range: json.Node) -> Text {
   start = range.at("start")
   "{start.at("line").int()}:{start.at("character").int()}-{range.at("end").at("character").int()}"

@@ -2,20 +2,24 @@
 // while edits keep arriving.
 import ./analysis { Analysis }
 import ./diagnostics
+import ./ledger { Ticket, Verdict }
 import ./lsp
+import ./question { Question }
 import ./workspace { Workspace }
 
-pub type JobId = analysis(revision: Int)
+pub type JobId = analysis(revision: Int) | question(Ticket)
 
-pub type Job = analyze(Workspace)
+pub type Job = analyze(Workspace) | answer(Ticket, Question, Frozen<Analysis>)
 
 pub type Outcome =
   | analyzed(Frozen<Analysis>, notices: List<Frozen<Text>>)  // with each file's diagnostics
-  | stopped(JobId)                                           // by a panic or a limit
+  | answered(Ticket, Verdict)
+  | stopped(JobId)  // by a panic or a limit
 
 pub fn Job.id(self) -> JobId {
   match self {
     :analyze(files) => :analysis(files.revision)
+    :answer(ticket, _, _) => :question(ticket)
   }
 }
 
@@ -30,6 +34,9 @@ pub fn Job.run(self) -> Outcome {
       }
 
       :analyzed(Frozen.of(analyzed), notices)
+    }
+    :answer(ticket, asked, analyzed) => {
+      :answered(ticket, :answered(analyzed.revision, Frozen.of(asked.answer(analyzed.value))))
     }
   }
 }

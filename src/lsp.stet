@@ -1,15 +1,19 @@
 // The Language Server Protocol's messages, as far as this server uses them.
 import json { Json }
 import ./diagnostics { Diagnostic }
-import ./document { Change }
-import ./rpc
+import ./document { Change, Position }
+import ./ledger { Reply }
+import ./question { Question, Topic }
+import ./rpc { Refusal }
 import ./workspace { Edit, Uri }
 
 // A `change` of 2 asks for edits, in place of whole files.
 pub const initialize_result = """
   \{"capabilities":\{
     "positionEncoding":"utf-16",
-    "textDocumentSync":\{"openClose":true,"change":2}
+    "textDocumentSync":\{"openClose":true,"change":2},
+    "definitionProvider":true,
+    "referencesProvider":true
   },"serverInfo":\{"name":"settings-server"}}
   """
 
@@ -32,6 +36,38 @@ pub fn read_edit(method: Str, params: json.Node) -> Edit? {
     "textDocument/didClose" => :close(file.decode<NamedFile>().uri)
     else => none
   }
+}
+
+// Returns none if the method isn't a question.
+pub fn read_question(method: Str, params: json.Node) -> Question? {
+  topic: Topic = match method {
+    "textDocument/definition" => :definition
+    "textDocument/references" => {
+      :uses(params.at("context").at("includeDeclaration").opt_bool() else true)
+    }
+    else => return none
+  }
+
+  uri = params.at("textDocument").decode<NamedFile>().uri
+  Question { uri, position: params.at("position").decode<Position>(), topic }
+}
+
+pub fn response(reply: Reply) -> Text {
+  refusal = match reply.verdict {
+    :answered(_, :result(result)) => return rpc.response(reply.id, result)
+    :answered(_, :refused(reason)) => reason
+    :out_of_date => Refusal {
+      code: :content_modified,
+      message: "Out of date: the files have changed.",
+    }
+    :canceled => Refusal { code: :request_canceled, message: "The question was canceled." }
+    :failed => Refusal {
+      code: :internal_error,
+      message: "The server couldn't work out the answer.",
+    }
+  }
+
+  rpc.error_response(reply.id, refusal)
 }
 
 // A file that has been closed has no version.

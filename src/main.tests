@@ -2,7 +2,7 @@
 // race can be repeated.
 import tasks
 import server/scenarios { checkpoint, send_sigterm, wait, write_bytes }
-import ./editor { change, notification, open, request }
+import ./editor { change, definition, notification, open, references, request }
 
 fn with_server(scenario: fn()) {
   scenarios.run(main, settings: ["--listen", "127.0.0.1:8090"], scenario)
@@ -143,5 +143,58 @@ test "an editor may be silent for hours, but a stranger may not" with scenarios 
     wait(3h, jumps: 5)
     expect ask("a", [open("f", "")]) == ["f v1: []"]
     expect ask("b", []) == ["closed"]
+  })
+}
+
+fn start_with_files(connection: Str) {
+  start(connection)
+  files = [open("base", "[base]\nport = 80"), open("prod", "[prod : base]\nurl = $\{port}")]
+  expect ask(connection, files) == ["base v1: []", "prod v1: []"]
+}
+
+test "each question finishes separately, so a quick one passes a search" with scenarios {
+  with_server(() => {
+    start_with_files("a")
+    expect ask("a", [references(1, "base", (1, 0)), definition(2, "prod", (1, 9))])
+      == ["2: base 1:0-4", "1: [prod 1:8-12]"]
+  })
+}
+
+test "a question is out of date if an edit to any file overtakes it" with scenarios {
+  with_server(() => {
+    start_with_files("a")
+    replies = ask("a", [
+      references(1, "base", (1, 0)),
+      definition(2, "prod", (1, 9)),
+      change("base", 2, (1, 0), (1, 0), "\n"),
+      definition(3, "prod", (1, 9)),
+    ])
+    expect replies.sorted()
+      == ["1: error -32801", "2: error -32801", "3: base 2:0-4", "base v2: []"]
+  })
+}
+
+test "a canceled or malformed question gets one reply, and the others carry on" with scenarios {
+  with_server(() => {
+    start_with_files("a")
+    replies = ask("a", [
+      references(1, "base", (1, 0)),
+      references(2, "base", (1, 0)),
+      editor.cancel(1),
+      definition(3, "prod", (-1, 0)),
+      definition(4, "nowhere", (0, 0)),
+    ])
+    expect replies.sorted()
+      == ["1: error -32800", "2: [prod 1:8-12]", "3: error -32602", "4: error -32602"]
+    expect ask("a", [editor.cancel(2)]) == []
+  })
+}
+
+test "an editor that exits still gets its answers" with scenarios {
+  with_server(() => {
+    start_with_files("a")
+    replies =
+      ask("a", [references(1, "base", (1, 0)), request(2, "shutdown"), notification("exit")])
+    expect replies == ["2: null", "1: [prod 1:8-12]", "closed"]
   })
 }

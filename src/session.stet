@@ -4,11 +4,13 @@ import json
 import ./analysis { Analysis }
 import ./document { BadChange, quota }
 import ./jobs { Job, JobId, Outcome }
+import ./ledger { Ledger }
 import ./lsp
 import ./rpc { Id, Refusal }
+import ./schedule { Schedule }
 import ./workspace { BadEdit, Edit, Workspace }
 
-type Phase = starting | running | shut_down | ended
+type Phase = starting | running | shut_down | exited | abandoned
 
 // How far the analysis of the current revision has got.
 type Progress = due | started | done(Frozen<Analysis>)
@@ -18,8 +20,13 @@ pub type Session {
   files: Workspace = Workspace(),
   progress: Progress = :done(Frozen.of(Analysis.of(Workspace()))),
   published: Map<Text, Frozen<Text>> = Map(),  // the last diagnostics that were sent for each file
+  questions: Ledger = Ledger(Workspace().revision),
+  schedule: Schedule = Schedule(),
   outbox: List<Text> = [],
 }
+  // The ledger hears of every edit.
+  claim @questions.revision == @files.revision
+
   // The analysis is never of an older revision.
   claim if @progress is :done(analyzed) { analyzed.revision == @files.revision }
 
@@ -27,35 +34,59 @@ pub fn Session.new() -> Session { Session {} }
 
 pub fn Session.has_started(self) -> Bool { @phase is not :starting }
 
-pub fn Session.has_ended(self) -> Bool { @phase is :ended }
+// Whether it takes no more messages. It may still be busy.
+pub fn Session.has_ended(self) -> Bool { @phase is :exited | :abandoned }
 
 // Whether there's more to send, even if the editor says nothing more.
-pub fn Session.is_busy(self) -> Bool { @progress is not :done(_) }
+pub fn Session.is_busy(self) -> Bool {
+  @phase is not :abandoned and (@progress is not :done(_) or not @questions.open.is_empty())
+}
 
 pub fn Session.text_size(self) -> Int { @files.usage.bytes }
 
 // Returns the messages to send, in order.
-pub fn Session.take_output(edit self) -> List<Text> { @outbox.take() }
+pub fn Session.take_output(edit self) -> List<Text> {
+  @outbox.take() + @questions.take_replies().map(reply => lsp.response(reply))
+}
 
-// Returns the jobs that should begin now.
+// Returns the jobs that should begin now, and answers the questions that are too quick to need one.
 pub fn Session.start_jobs(edit self) -> List<Job> {
-  if @progress is not :due { return [] }
-  @progress = :started
-  [:analyze(@files)]
+  analyzed = match @progress {
+    :due => {
+      @progress = :started
+      return [:analyze(@files)]
+    }
+    :started => return []
+    :done(current) => copy current
+  }
+
+  var started = List<Job>()
+  for ticket in @schedule.start(ticket => @questions.open.has(ticket)) {
+    question = @questions.open[ticket].question
+    job = Job.answer(ticket, question, analyzed)
+    if schedule.is_quick(question.topic) { @finish_job(job.run()) } else { started.push(job) }
+  }
+
+  started
 }
 
 // The jobs that have begun, and whose outcomes still matter.
 pub fn Session.wanted_jobs(self) -> List<JobId> {
-  if @progress is :started { [:analysis(@files.revision)] } else { [] }
+  if @progress is :started { return [:analysis(@files.revision)] }
+  @schedule.running()
+    .filter(ticket => @questions.open.has(ticket))
+    .map(ticket => JobId.question(ticket))
 }
 
 pub fn Session.finish_job(edit self, outcome: Outcome) {
-  if @has_ended() { return }
+  if @phase is :abandoned { return }
   match outcome {
     :analyzed(analyzed, notices) => if analyzed.revision == @files.revision {
       @progress = :done(analyzed)
       for at, notice in notices { @publish(analyzed.files[at].uri, notice) }
     }
+    :answered(ticket, verdict) => @questions.settle(ticket, verdict)
+    :stopped(:question(ticket)) => @questions.settle(ticket, :failed)
     :stopped(:analysis(revision)) => if revision == @files.revision {
       @abandon("The settings server couldn't analyze these files.")
     }
@@ -80,11 +111,11 @@ pub fn Session.receive(edit self, body: [u8]) {
 
   params = message.at("params")
   if envelope.id is some(id) {
-    @handle_request(id, envelope.method) catch refusal {
+    @handle_request(id, envelope.method, params) catch refusal {
       @outbox.push(rpc.error_response(id, refusal))
     }
   } else if envelope.method == "exit" {
-    @phase = :ended
+    @phase = :exited
   } else if @phase is :running {
     @handle_notification(envelope.method, params)
   }
@@ -92,8 +123,9 @@ pub fn Session.receive(edit self, body: [u8]) {
 
 // Ends the session, and tells the editor's user why.
 pub fn Session.abandon(edit self, reason: Str) {
+  @questions.overtake(@files.revision)
   @outbox.push(rpc.show_error(reason))
-  @phase = :ended
+  @phase = :abandoned
 }
 
 // A message that can't be read may have been an edit, so no later answer could be trusted.
@@ -102,7 +134,7 @@ fn Session.reject(edit self, refusal: Refusal) {
   @abandon(refusal.message)
 }
 
-fn Session.handle_request(edit self, id: Id, method: Str) {
+fn Session.handle_request(edit self, id: Id, method: Str, params: json.Node) {
   match (@phase, method) {
     (:starting, "initialize") => {
       @phase = :running
@@ -116,16 +148,32 @@ fn Session.handle_request(edit self, id: Id, method: Str) {
       @phase = :shut_down
       @outbox.push(rpc.response(id, "null"))
     }
-    (:running, _) => fail Refusal { code: :method_not_found, message: "There's no such method." }
-    (:shut_down | :ended, _) => {
+    (:running, _) => @ask(id, method, params)
+    (:shut_down | :exited | :abandoned, _) => {
       fail Refusal { code: :invalid_request, message: "The session has been shut down." }
     }
   }
 }
 
+fn Session.ask(edit self, id: Id, method: Str, params: json.Node) {
+  found = lsp.read_question(method, params) catch e {
+    fail Refusal { code: :invalid_params, message: "{e}" }
+  }
+
+  question = found else fail Refusal { code: :method_not_found, message: "There's no such method." }
+  ticket = @questions.ask(id, question)
+    else fail Refusal { code: :request_failed, message: "Too many questions are waiting." }
+
+  @schedule.add(question.topic, ticket)
+}
+
 // After an edit is refused, the server's text isn't the editor's. A notification has no reply that
 // could say so, so the session ends, and the editor sends its files again when it reconnects.
 fn Session.handle_notification(edit self, method: Str, params: json.Node) {
+  if method == "$/cancelRequest" {
+    return @questions.cancel(rpc.read_id(params.at("id")) else return)
+  }
+
   next = lsp.read_edit(method, params) catch e { return @abandon("An edit is malformed: {e}") }
   @apply(next else return) catch e {
     reason = match e {
@@ -154,5 +202,7 @@ fn Session.apply(edit self, take next: Edit) {
   }
 
   @files.apply(next)
+  @questions.overtake(@files.revision)
+  @schedule = Schedule()
   @progress = :due
 }

@@ -10,6 +10,9 @@ import ./frame
 import ./rpc
 import ./session { Session }
 
+// Replies go out between turns, so a flood of messages doesn't pile them up.
+const max_frames_per_turn = 256
+
 pub const options: listener.Options = listener.Options {
   shutdown_timeout: 4s,
   read_timeout: 60s,
@@ -50,8 +53,8 @@ fn converse(edit connection: listener.Connection, changed: tasks.Notify) {
     advance(edit connection, edit session)
   }
 
-  // An editor that has only closed its sending side still gets what it's owed.
-  while session.is_busy() and not session.has_ended() {
+  // An editor that has said `exit`, or closed its sending side, still gets what it's owed.
+  while session.is_busy() {
     if not changed.wait_until(() => Board.has_outcomes()) { fail listener.EndReason.aborted }
     advance(edit connection, edit session)
   }
@@ -76,10 +79,12 @@ fn advance(edit connection: listener.Connection, edit session: Session) {
   send(edit connection, session.take_output())
 }
 
-// Passes the whole frames that the input begins with to the session, and returns their size.
+// Passes some of the whole frames that the input begins with to the session, and returns their
+// size.
 fn receive_frames(edit session: Session, input: [u8]) -> Size {
   var rest = input
-  while not session.has_ended() {
+  for _ in 0..max_frames_per_turn {
+    if session.has_ended() { break }
     found = frame.first(rest) catch problem {
       session.abandon(match problem {
         :bad_header => "A message doesn't begin with a Content-Length header."
