@@ -1,0 +1,54 @@
+// Plans a rename of a setting or a section.
+import ./analysis { Analysis }
+import ./document { quota }
+import ./lookup
+import ./resolve { Outline }
+import ./syntax
+
+pub type Obstacle = not_a_name | refers_to_nothing | changes_meaning | over_quota
+
+// Returns the mentions to rewrite, in order.
+pub fn plan(analysis: Analysis, mention: Size, new_name: Str) -> List<Size> {
+  spec bindings = analysis.resolution.bindings
+
+  // It changes every mention of the same thing, once, and no other.
+  claim if succeeds {
+    bindings[mention] is some(renamed) and every at in 0..bindings.size {
+      result.has(at) == (bindings[at]?.symbol == renamed.symbol)
+    }
+  }
+
+  claim if succeeds {
+    every i in 1..result.size { result[i - 1] < result[i] }
+  }
+
+  // Afterward, every name in the files refers to what it did before.
+  claim if succeeds {
+    resolve.resolve(rewritten(analysis, result, new_name)) == analysis.resolution
+  }
+
+  if not syntax.is_name(new_name) { fail Obstacle.not_a_name }
+  binding = analysis.resolution.bindings[mention] else fail Obstacle.refers_to_nothing
+  mentions = lookup.mentions_of(analysis, binding.symbol)
+  growth = mentions.size * (new_name.size - analysis.name_of(mention).size)
+  if analysis.files.sum(file => file.document.usage.bytes) + growth > quota.bytes {
+    fail Obstacle.over_quota
+  }
+
+  // The new name might collide with another, override one, be overridden, or capture a reference
+  // that was missing. Trying it finds all of those.
+  if resolve.resolve(rewritten(analysis, mentions, new_name)) != analysis.resolution {
+    fail Obstacle.changes_meaning
+  }
+
+  mentions
+}
+
+// The outline that the files would have after a rename.
+fn rewritten(analysis: Analysis, mentions: [Size], new_name: Str) -> Outline {
+  var outline = analysis.outline
+  number = analysis.names.get(new_name) else outline.name_count
+  outline.name_count += 1
+  for at in mentions { outline.mentions[at].name = number }
+  outline
+}
