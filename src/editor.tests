@@ -30,7 +30,10 @@ pub fn request(id: Int, method: Str, take params: json.Writer = json.object()) -
   envelope(method, params).put("id", id).finish()
 }
 
-pub fn initialize() -> Text { request(0, "initialize") }
+pub fn initialize(takes_versions: Bool = false) -> Text {
+  capabilities = `{"workspace":{"workspaceEdit":{"documentChanges":` + "{takes_versions}}}}"
+  request(0, "initialize", json.object().raw("capabilities", capabilities))
+}
 
 fn file_params(uri: Str, version: Int, text: Text? = none) -> json.Writer {
   file = json.object().text("uri", uri).put("version", version).opt_text("text", text)
@@ -69,6 +72,14 @@ pub fn definition(id: Int, uri: Str, at: (Int, Int)) -> Text {
 pub fn references(id: Int, uri: Str, at: (Int, Int)) -> Text {
   context = json.object().bool("includeDeclaration", false)
   request(id, "textDocument/references", question_params(uri, at).object("context", context))
+}
+
+pub fn prepare_rename(id: Int, uri: Str, at: (Int, Int)) -> Text {
+  request(id, "textDocument/prepareRename", question_params(uri, at))
+}
+
+pub fn rename(id: Int, uri: Str, at: (Int, Int), new_name: Str) -> Text {
+  request(id, "textDocument/rename", question_params(uri, at).text("newName", new_name))
 }
 
 pub fn cancel(id: Int) -> Text { notification("$/cancelRequest", json.object().put("id", id)) }

@@ -3,7 +3,7 @@ import json { Json }
 import ./diagnostics { Diagnostic }
 import ./document { Change, Position }
 import ./ledger { Reply }
-import ./question { Question, Topic }
+import ./question { NewName, Question, Topic }
 import ./rpc { Refusal }
 import ./workspace { Edit, Uri }
 
@@ -13,13 +13,24 @@ pub const initialize_result = """
     "positionEncoding":"utf-16",
     "textDocumentSync":\{"openClose":true,"change":2},
     "definitionProvider":true,
-    "referencesProvider":true
+    "referencesProvider":true,
+    "renameProvider":\{"prepareProvider":true}
   },"serverInfo":\{"name":"settings-server"}}
   """
 
 data NamedFile is Json { uri: Uri }
 data VersionedFile is Json { uri: Uri, version: Int }
 data OpenedFile is Json { uri: Uri, version: Int, text: Text }
+
+data RenameParams { new_name: NewName }
+
+RenameParams is Json { casing = :camel }
+
+// Whether an editor's `initialize` says that it takes edits for a given version of a file.
+pub fn takes_versions(params: json.Node) -> Bool {
+  params.at("capabilities").at("workspace").at("workspaceEdit").at("documentChanges").as_bool()
+    == true
+}
 
 // Returns none if the method isn't an edit.
 pub fn read_edit(method: Str, params: json.Node) -> Edit? {
@@ -39,12 +50,14 @@ pub fn read_edit(method: Str, params: json.Node) -> Edit? {
 }
 
 // Returns none if the method isn't a question.
-pub fn read_question(method: Str, params: json.Node) -> Question? {
+pub fn read_question(method: Str, params: json.Node, with_versions: Bool) -> Question? {
   topic: Topic = match method {
     "textDocument/definition" => :definition
     "textDocument/references" => {
       :uses(params.at("context").at("includeDeclaration").opt_bool() else true)
     }
+    "textDocument/prepareRename" => :rename_range
+    "textDocument/rename" => :rename(params.decode<RenameParams>().new_name, with_versions)
     else => return none
   }
 

@@ -2,7 +2,7 @@
 // race can be repeated.
 import tasks
 import server/scenarios { checkpoint, send_sigterm, wait, write_bytes }
-import ./editor { change, definition, notification, open, references, request }
+import ./editor { change, definition, notification, open, references, rename, request }
 
 fn with_server(scenario: fn()) {
   scenarios.run(main, settings: ["--listen", "127.0.0.1:8090"], scenario)
@@ -26,7 +26,9 @@ fn exchange(connection: Str, bytes: [u8]) -> List<Text> {
   lines
 }
 
-fn start(connection: Str) { expect send(connection, [editor.initialize()]).size == 1 }
+fn start(connection: Str, takes_versions: Bool = false) {
+  expect send(connection, [editor.initialize(takes_versions)]).size == 1
+}
 
 test "a session is initialized, shut down and ended, in that order" with scenarios {
   with_server(() => {
@@ -146,8 +148,8 @@ test "an editor may be silent for hours, but a stranger may not" with scenarios 
   })
 }
 
-fn start_with_files(connection: Str) {
-  start(connection)
+fn start_with_files(connection: Str, takes_versions: Bool = false) {
+  start(connection, takes_versions)
   files = [open("base", "[base]\nport = 80"), open("prod", "[prod : base]\nurl = $\{port}")]
   expect ask(connection, files) == ["base v1: []", "prod v1: []"]
 }
@@ -196,5 +198,60 @@ test "an editor that exits still gets its answers" with scenarios {
     replies =
       ask("a", [references(1, "base", (1, 0)), request(2, "shutdown"), notification("exit")])
     expect replies == ["2: null", "1: [prod 1:8-12]", "closed"]
+  })
+}
+
+test "a rename edits every file, and gives their versions if the editor takes them" with scenarios {
+  key =
+    `[{"range":{"start":{"line":1,"character":0},"end":{"line":1,"character":4}},"newText":"p"}]`
+  use =
+    `[{"range":{"start":{"line":1,"character":8},"end":{"line":1,"character":12}},"newText":"p"}]`
+  with_server(() => {
+    start_with_files("a")
+    expect ask("a", [rename(1, "prod", (1, 8), "p")])
+      == [`1: {"changes":{"base":` + key + `,"prod":` + use + "}}"]
+
+    start_with_files("b", takes_versions: true)
+    expect ask("b", [change("prod", 7, (0, 0), (0, 0), " ")]) == ["prod v7: []"]
+    expect ask("b", [rename(1, "prod", (1, 8), "p")]) == [
+      `1: {"documentChanges":[{"textDocument":{"uri":"base","version":1},"edits":`
+        + key
+        + `},{"textDocument":{"uri":"prod","version":7},"edits":`
+        + use
+        + "}]}",
+    ]
+  })
+}
+
+test "an editor can ask what a rename would cover, and is told when one can't be done"
+    with scenarios {
+  with_server(() => {
+    start_with_files("a")
+    replies = ask("a", [
+      editor.prepare_rename(1, "base", (1, 2)),
+      editor.prepare_rename(2, "base", (1, 8)),
+      rename(3, "base", (1, 8), "p"),
+      rename(4, "base", (1, 2), "url"),
+      rename(5, "base", (1, 2), "a.b"),
+      rename(6, "base", (1, 2), "a".repeat(1025)),
+    ])
+    expect replies.sorted() == [
+      `1: {"start":{"line":1,"character":0},"end":{"line":1,"character":4}}`,
+      "2: null",
+      "3: error -32803",
+      "4: error -32803",
+      "5: error -32602",
+      "6: error -32602",
+    ]
+  })
+}
+
+test "a queue of renames doesn't hold up a search" with scenarios {
+  with_server(() => {
+    start_with_files("a")
+    renames = List.filled_by(40, id => rename(id, "base", (1, 0), "p"))
+    replies = ask("a", renames + [references(99, "base", (1, 0))])
+    expect replies.size == 41
+    expect replies[..5].has("99: [prod 1:8-12]")
   })
 }

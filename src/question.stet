@@ -3,19 +3,33 @@ import json { Json }
 import ./analysis { Analysis }
 import ./document { Position, Range }
 import ./lookup
+import ./rename
 import ./rpc { Refusal }
 import ./workspace { Uri }
 
 const max_answer_size = 128 << 20
 const range_overhead = 128  // at least the JSON around one item of an answer
 
-pub type Topic = definition | uses(with_definitions: Bool)
+pub type NewName = Text where it.size <= 1024
+
+// Only some editors take edits that say which version of each file they're for.
+pub type Topic =
+  | definition
+  | uses(with_definitions: Bool)
+  | rename_range
+  | rename(new_name: NewName, with_versions: Bool)
 
 pub data Question { uri: Uri, position: Position, topic: Topic }
 
 pub type Answer = result(json: Text) | refused(Refusal)
 
 data Location is Json { uri: Str, range: Range }
+data TextEdit { range: Range, new_text: Str }
+data FileVersion { uri: Str, version: Int }
+data FileEdits { text_document: FileVersion, edits: List<TextEdit> }
+
+TextEdit is Json { casing = :camel }
+FileEdits is Json { casing = :camel }
 
 pub fn Question.answer(self, analysis: Analysis) -> Answer {
   result = @find(analysis) catch Refusal(refusal) { return :refused(refusal) }
@@ -27,7 +41,11 @@ fn Question.find(self, analysis: Analysis) -> Text? {
     fail Refusal { code: :invalid_params, message: "That file isn't open." }
   }
 
-  mention = try found
+  mention = found else {
+    if @topic is :rename(_, _) { fail refusal_for(:refers_to_nothing) }
+    return none
+  }
+
   match @topic {
     :definition => json.encode(location(analysis, try lookup.definition(analysis, mention)))
     :uses(with_definitions) => {
@@ -35,12 +53,58 @@ fn Question.find(self, analysis: Analysis) -> Text? {
       check_size(uses.sum(at => location(analysis, at).uri.size + range_overhead))
       json.encode(uses.map(at => location(analysis, at)))
     }
+    :rename_range => {
+      if lookup.definition(analysis, mention) is none { return none }
+      json.encode(analysis.sites[mention].range())
+    }
+    :rename(new_name, with_versions) => {
+      mentions = rename.plan(analysis, mention, new_name) catch e { fail refusal_for(e) }
+      workspace_edit(analysis, mentions, new_name, with_versions)
+    }
   }
 }
 
 fn location(analysis: Analysis, mention: Size) -> Location {
   site = analysis.sites[mention]
   Location { uri: analysis.files[site.file].uri, range: site.range() }
+}
+
+fn workspace_edit(
+  analysis: Analysis,
+  mentions: [Size],
+  new_name: Str,
+  with_versions: Bool,
+) -> Text {
+  var versioned = List<FileEdits>(), by_uri = Map<Text, List<TextEdit>>()
+  for group in mentions.chunks_by(at => analysis.sites[at].file) {
+    file = analysis.files[analysis.sites[group[0]].file]
+    edits = group.map(at => TextEdit { range: analysis.sites[at].range(), new_text: new_name })
+    if with_versions {
+      versioned.push(FileEdits {
+        text_document: FileVersion { uri: file.uri, version: file.version },
+        edits,
+      })
+    } else {
+      by_uri[file.uri] = edits
+    }
+  }
+
+  if with_versions {
+    return json.object().put("documentChanges", versioned).finish()
+  }
+
+  json.object().put("changes", by_uri).finish()
+}
+
+fn refusal_for(obstacle: rename.Obstacle) -> Refusal {
+  message = match obstacle {
+    :not_a_name => "A name can only have ASCII letters, digits, '_' and '-'."
+    :refers_to_nothing => "There's no setting or section here to rename."
+    :changes_meaning => "That name is already in use here, so the files would mean something else."
+    :over_quota => "The files would be too large."
+  }
+
+  Refusal { code: if obstacle is :not_a_name { :invalid_params } else { :request_failed }, message }
 }
 
 // A long URI that's repeated for each use could make an answer far larger than the files.

@@ -7,12 +7,14 @@ import ./question { Topic }
 table Lane | width: Int {
   quick    | max_open
   searches | 2
+  renames  | 2
 }
 
 fn lane_of(topic: Topic) -> Lane {
   match topic {
-    :definition => :quick
+    :definition | :rename_range => :quick
     :uses(_) => :searches
+    :rename(_, _) => :renames
   }
 }
 

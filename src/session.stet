@@ -17,6 +17,7 @@ type Progress = due | started | done(Frozen<Analysis>)
 
 pub type Session {
   phase: Phase = :starting,
+  takes_versions: Bool = false,
   files: Workspace = Workspace(),
   progress: Progress = :done(Frozen.of(Analysis.of(Workspace()))),
   published: Map<Text, Frozen<Text>> = Map(),  // the last diagnostics that were sent for each file
@@ -138,6 +139,7 @@ fn Session.handle_request(edit self, id: Id, method: Str, params: json.Node) {
   match (@phase, method) {
     (:starting, "initialize") => {
       @phase = :running
+      @takes_versions = lsp.takes_versions(params)
       @outbox.push(rpc.response(id, lsp.initialize_result))
     }
     (:starting, _) => fail Refusal { code: :not_initialized, message: "Send initialize first." }
@@ -156,7 +158,7 @@ fn Session.handle_request(edit self, id: Id, method: Str, params: json.Node) {
 }
 
 fn Session.ask(edit self, id: Id, method: Str, params: json.Node) {
-  found = lsp.read_question(method, params) catch e {
+  found = lsp.read_question(method, params, @takes_versions) catch e {
     fail Refusal { code: :invalid_params, message: "{e}" }
   }
 
