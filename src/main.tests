@@ -1,5 +1,6 @@
 // These tests run the real main on a simulated network and clock, so a wait takes no time and a
 // race can be repeated.
+import sim
 import tasks
 import server/scenarios { checkpoint, send_sigterm, wait, write_bytes }
 import ./editor { change, definition, notification, open, references, rename, request }
@@ -253,5 +254,34 @@ test "a queue of renames doesn't hold up a search" with scenarios {
     replies = ask("a", renames + [references(99, "base", (1, 0))])
     expect replies.size == 41
     expect replies[..5].has("99: [prod 1:8-12]")
+  })
+}
+
+// Each edit moves the use down a line, so an answer shows which version it came from.
+test "questions that race with edits are answered once, from their own version" with scenarios {
+  with_server(() => {
+    simulate(only: [], () => tasks.each_index(2, n => {
+      connection = "editor-{n}"
+      start_with_files(connection)
+      var received = List<u8>()
+      for id in 1..=4 {
+        messages = [change("prod", id + 1, (0, 0), (0, 0), "\n"), references(id, "base", (1, 0))]
+        reply = scenarios.write_bytes_until(
+          connection,
+          editor.frames(messages),
+          1ms * Sim.below(3),
+          _ => true,
+        )
+        received.extend(reply.bytes())
+      }
+
+      received.extend(write_bytes(connection, "", 1s).bytes())
+      replies = editor.unframe(received).map(message => editor.summary(message))
+      for id in 1..=4 {
+        [reply] =
+          replies.filter(line => line.starts_with("{id}:")) else panic("not one reply to {id}")
+        expect reply == "{id}: [prod {id + 1}:8-12]" or (id < 4 and reply == "{id}: error -32801")
+      }
+    }))
   })
 }
