@@ -1,10 +1,162 @@
-// Checks the built server, for what a simulation can't show: real sockets, speed and memory.
+// Checks the built server, for what a simulation can't show: real sockets, real threads, and the
+// largest files that the quota allows.
 //
 // This runs in an empty folder, with the program's path in PROGRAM and a free port in PORT.
 import exec
+import json
 import net
 import settings
+import tasks
 import unix
+
+const max_lines = 250_000
+const max_names = 500_000
+const max_files = 10_000
+
+type Editor { socket: net.Conn, input: List<u8> = [] }
+
+fn Editor.connect(port: net.Port) -> Editor {
+  var editor = Editor { socket: net.connect("127.0.0.1", port) }
+  editor.send(message("initialize", json.object(), 0))
+  editor.await("capabilities")
+  editor
+}
+
+fn Editor.send(self, frames: Str) { @socket.add(frames.bytes) }
+
+fn Editor.next(edit self) -> Text {
+  loop {
+    if @input.first_items(64).find_bytes("\r\n\r\n") is some(at) {
+      size = @input["Content-Length: ".size..at].to_int() else panic("a bad header")
+      if @input.slice(at + 4, at + 4 + size) is some(bytes) {
+        body = copy bytes.utf8() else panic("a body isn't UTF-8")
+        @input.remove_range(0, at + 4 + size)
+        return body
+      }
+    }
+
+    @input.append(tasks.limit_waits(60s, () => @socket.next()) else panic("the server hung up"))
+  }
+}
+
+// Reads the next message, which has to have `part` in it `count` times.
+fn Editor.await(edit self, part: Str, count: Int = 1) {
+  body = @next()
+  if body.count(part) != count {
+    panic("expected {count} of {part} in {body.first_bytes(300)}")
+  }
+}
+
+fn message(method: Str, take params: json.Writer, id: Int? = none) -> Text {
+  var envelope =
+    json.object().text("jsonrpc", "2.0").text("method", method).object("params", params)
+  if id is some(number) { envelope = envelope.put("id", number) }
+  body = envelope.finish()
+  "Content-Length: {body.size}\r\n\r\n{body}"
+}
+
+fn about(uri: Str, version: Int = 1, text: Text? = none) -> json.Writer {
+  file = json.object().text("uri", uri).put("version", version).opt_text("text", text)
+  json.object().object("textDocument", file)
+}
+
+fn open(uri: Str, text: Str) -> Text { message("textDocument/didOpen", about(uri, 1, text)) }
+
+fn change(version: Int, changes: [Text]) -> Text {
+  message("textDocument/didChange", about("f", version).raw_list("contentChanges", changes))
+}
+
+fn position(line: Int, character: Int) -> json.Writer {
+  json.object().put("line", line).put("character", character)
+}
+
+fn insertion(line: Int, character: Int, text: Str) -> Text {
+  range = json
+    .object()
+    .object("start", position(line, character))
+    .object("end", position(line, character))
+  json.object().object("range", range).text("text", text).finish()
+}
+
+// Asks about the first setting in the file "f". A rename is to "y".
+fn question(id: Int, method: Str) -> Text {
+  message(
+    "textDocument/{method}",
+    about("f").object("position", position(1, 0)).text("newName", "y"),
+    id,
+  )
+}
+
+// Each section inherits from the one before, and uses a setting of the first.
+fn check_deepest_inheritance(port: net.Port) {
+  sections = max_lines / 2
+  var editor = Editor.connect(port), text = "[s0]\nx = 1"
+  for n in 1..sections { text.add("\n[s{n} : s{n - 1}]\nk = $\{x}") }
+  editor.send(open("f", text))
+  editor.await(`"diagnostics":[]`)
+  editor.send(question(1, "references"))
+  editor.await(`"uri"`, sections)
+
+  // The editor applies the rename, and sends it back as one change.
+  editor.send(question(2, "rename"))
+  edits = json.parse(editor.next()).at("result").at("changes").at("f").items().map(item => {
+    json.object()
+      .raw("range", item.at("range").json())
+      .text("text", item.at("newText").text())
+      .finish()
+  })
+
+  if edits.size != sections { panic("the rename has {edits.size} edits") }
+  editor.send(change(2, edits))
+  editor.await(`"version":2,"diagnostics":[]`)
+
+  // A definition passes renames that are running, and an edit overtakes them.
+  editor.send(
+    List.filled_by(200, id => question(id, "rename")).join("") + question(999, "definition")
+  )
+  var answered = 0
+  while not editor.next().starts_with(`{"jsonrpc":"2.0","id":999,`) { answered += 1 }
+  editor.send(change(3, [insertion(0, 3, ":s{sections - 1}")]))
+  while editor.next().contains(`"result"`) { answered += 1 }
+  if answered > 100 { panic("{answered} renames weren't overtaken") }
+  for _ in answered + 1..200 { editor.await("-32801") }
+  editor.await("circular_inheritance", sections)
+  editor.send(change(4, [insertion(0, 0, "\n")]))
+  editor.await("An edit was refused")
+}
+
+fn check_most_mistakes(port: net.Port) {
+  var editor = Editor.connect(port)
+  editor.send(open("f", `${a}`.repeat(max_names)))
+  editor.await("missing_setting", max_names)
+  editor.send(open("g", "a"))
+  editor.await("An edit was refused")
+}
+
+fn check_most_files(port: net.Port) {
+  var editor = Editor.connect(port)
+  padding = "#".repeat(800)  // This brings the files close to 8 MiB.
+  editor.send(open("f", "[base]\nx = 1"))
+  editor.send(
+    List.filled_by(max_files - 1, n => open("f{n}", "[s{n} : base]\nx = {padding}")).join("")
+  )
+  for _ in 0..max_files { editor.await(`"diagnostics":[]`) }
+  editor.send(question(1, "rename"))
+  editor.await("newText", max_files)
+  editor.send(open("more", ""))
+  editor.await("An edit was refused")
+}
+
+// Each closes its sending side at once, and still gets its own answer.
+fn check_many_editors(port: net.Port) {
+  tasks.each_index(100, n => {
+    var editor = Editor.connect(port)
+    editor.send(open("f", "[s]\nx = " + `${x}`.repeat(n)) + question(1, "references"))
+    Net.shutdown(editor.socket)
+    editor.await(`"diagnostics":[]`)
+    editor.await(`"uri"`, n + 1)
+  })
+}
 
 fn main() {
   program = Env.get("PROGRAM") else panic("PROGRAM isn't set")
@@ -14,10 +166,10 @@ fn main() {
     else panic("the server didn't start")
   if Exec.stream(server, :output)?.next() is none { panic("the server didn't start") }
 
-  editor = net.connect("127.0.0.1", port)
-  body = `{"jsonrpc":"2.0","id":1,"method":"initialize"}`
-  editor.add("Content-Length: {body.size}\r\n\r\n{body}".bytes)
-  if not (editor.next() else []).contains("capabilities") { panic("it wasn't initialized") }
+  check_deepest_inheritance(port)
+  check_most_mistakes(port)
+  check_most_files(port)
+  check_many_editors(port)
 
   // On Windows, :term is a kill.
   stopped = exec.stop(server, :term, 10s)
