@@ -1,5 +1,7 @@
 // The text of one file. It's kept as lines that have already been parsed, which a copy shares, so
 // an edit is quick and work on the version before it can carry on.
+part document_rules
+
 import json { Json }
 import ./syntax { Statement }
 
@@ -36,22 +38,39 @@ pub type Line { pub readonly text: Text, pub readonly statement: Statement }
   // What's remembered about a line is never out of date.
   claim @statement == syntax.parse(@text)
 
-fn Line.new(text: Str) -> Line { Line { text, statement: syntax.parse(text) } }
+fn Line.new(text: Str) -> Line {
+  claim result.text == text
+
+  Line { text, statement: syntax.parse(text) }
+}
 
 // Only the last line has no ending, so there's always at least one.
 pub type Document { pub readonly lines: List<Frozen<Line>>, pub readonly usage: Usage }
+  // The lines depend only on the text, and not on the edits that led to it.
+  claim is_cut_into_lines(@lines)
 
 pub fn Document.empty() -> Document {
   Document { lines: [Frozen.of(Line(""))], usage: Usage { lines: 1 } }
 }
 
 pub fn Document.of(text: Str) -> Document {
+  claim if succeeds { text_of(result.lines) == text.bytes }
+
   var document = Document.empty()
   document.apply(Change { text })
   document
 }
 
 pub fn Document.apply(edit self, change: Change) {
+  // The new text replaces just what's in the range.
+  claim if succeeds and change.range is none { text_of(@lines) == change.text.bytes }
+  claim if succeeds and change.range is some(range) {
+    text_of(@lines)
+      == text_before(old @lines, (old self).locate(range.start))
+        + change.text.bytes
+        + text_after(old @lines, (old self).locate(range.end))
+  }
+
   range = change.range else return @replace_lines(0, @lines.size, change.text)
   start = @locate(range.start)
   end = @locate(range.end)
@@ -67,15 +86,37 @@ pub fn Document.apply(edit self, change: Change) {
 }
 
 fn Document.replace_lines(edit self, from: Size, to: Size, text: Str) {
+  proved require from < to <= @lines.size
+  proved require from == 0 or not is_split_ending(@lines[from - 1].text, text)
+  proved require to == @lines.size
+    or (text.size > 0
+      and ends_line(text, text.size - 1)
+      and not is_split_ending(text, @lines[to].text))
+  claim if succeeds {
+    text_of(@lines) == text_of(old @lines[..from]) + text.bytes + text_of(old @lines[to..])
+  }
+
   if text.size > quota.bytes { fail BadChange.too_large }
   var pieces = split_lines(text)
 
   // Unless the text ends the file, it ends with a line ending, and the next line follows that.
-  if to < @lines.size { pieces.pop() }
+  spec all_pieces = pieces
+  if to < @lines.size {
+    prove pieces[pieces.size - 1].is_empty() by { last_piece(pieces) }
+    pieces.pop()
+    proof flat_map_join(pieces, all_pieces[pieces.size..], piece => piece.bytes)
+  }
+
+  prove pieces.flat_map(piece => piece.bytes) == text.bytes
   if pieces.size > quota.lines { fail BadChange.too_large }
   added = pieces.map(piece => Frozen.of(Line(piece)))
+  prove text_of(added) == text.bytes by {
+    flat_map_same(added, line => line.text.bytes, pieces, piece => piece.bytes)
+  }
+
   usage = @usage.exchange(usage_of(@lines[from..to]), usage_of(added))
   if not usage.is_within_quota() { fail BadChange.too_large }
+  proof splice(@lines, from, to, added)
   @lines.replace_range(from, to, added)
   @usage = usage
 }
@@ -90,8 +131,18 @@ fn usage_of(lines: [Frozen<Line>]) -> Usage {
 
 // Cuts the text after each line ending. The last piece has no ending, and may be empty.
 fn split_lines(text: Str) -> List<Str> {
+  claim result.size > 0 and result.flat_map(piece => piece.bytes) == text.bytes
+  claim every i, piece in result { is_line(piece, i == result.size - 1) }
+  claim every i in 1..result.size { not is_split_ending(result[i - 1], result[i]) }
+
   var pieces = List<Str>(), start = 0
   for at, byte in text.bytes {
+    invariant 0 <= start <= at and pieces.flat_map(piece => piece.bytes) == text.bytes[..start]
+    invariant every k in start..at { not ends_line(text, k) }
+    invariant every piece in pieces { is_line(piece, false) }
+    invariant every i in 1..pieces.size { not is_split_ending(pieces[i - 1], pieces[i]) }
+    invariant if pieces.last() is some(last) { not is_split_ending(last, text.bytes[start..]) }
+
     if byte == '\n' or (byte == '\r' and text.get(at + 1) != '\n') {
       pieces.push(text[start..at + 1])
       start = at + 1
@@ -107,6 +158,10 @@ data Place { line: Size, offset: Size }
 
 // As the protocol says, a position past the end of a line or of the file means that end.
 fn Document.locate(self, position: Position) -> Place {
+  claim if succeeds {
+    result.line < @lines.size and result.offset <= syntax.content(@lines[result.line].text).size
+  }
+
   last = @lines.size - 1
   if position.line > last { return Place { line: last, offset: @lines[last].text.size } }
   var offset = 0, column = 0

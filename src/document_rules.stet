@@ -1,0 +1,98 @@
+// What it means for a document to be cut into lines, and the proof that there's only one way to.
+part of document
+
+// However two documents were edited, if they have the same text, then they have the same names and
+// syntax mistakes on the same lines.
+pub proof fn history_is_ignored(a: Document, b: Document) {
+  require text_of(a.lines) == text_of(b.lines)
+  claim a.lines.size == b.lines.size
+  claim every i in 0..a.lines.size { a.lines[i].statement == b.lines[i].statement }
+
+  one_way_to_cut(a.lines, b.lines)
+}
+
+spec fn text_of(lines: [Frozen<Line>]) -> [u8] { lines.flat_map(line => line.text.bytes) }
+
+spec fn text_before(lines: [Frozen<Line>], place: Place) -> [u8] {
+  text_of(lines[..place.line]) + lines[place.line].text.bytes[..place.offset]
+}
+
+spec fn text_after(lines: [Frozen<Line>], place: Place) -> [u8] {
+  lines[place.line].text.bytes[place.offset..] + text_of(lines[place.line + 1..])
+}
+
+// Whether a line ending stops at this byte.
+spec fn ends_line(text: [u8], at: Int) -> Bool {
+  text.get(at) == '\n' or (text.get(at) == '\r' and text.get(at + 1) != '\n')
+}
+
+spec fn is_line(text: [u8], is_last: Bool) -> Bool {
+  (is_last or text.size > 0)
+    and every at in 0..text.size { ends_line(text, at) == (not is_last and at == text.size - 1) }
+}
+
+// Whether a cut between these would fall inside a CR LF.
+spec fn is_split_ending(before: [u8], after: [u8]) -> Bool {
+  before.last() == '\r' and after.first() == '\n'
+}
+
+spec fn is_cut_into_lines(lines: [Frozen<Line>]) -> Bool {
+  lines.size > 0
+    and (every i, line in lines { is_line(line.text, i == lines.size - 1) })
+    and every i in 1..lines.size { not is_split_ending(lines[i - 1].text, lines[i].text) }
+}
+
+proof fn one_way_to_cut(a: [Frozen<Line>], b: [Frozen<Line>]) {
+  require is_cut_into_lines(a), is_cut_into_lines(b), text_of(a) == text_of(b)
+  claim a.size == b.size and every i in 0..a.size { a[i].text == b[i].text }
+
+  first_line_ends(a)
+  first_line_ends(b)
+  prove a[0].text.size == b[0].text.size and (a.size == 1) == (b.size == 1)
+  prove a[0].text == b[0].text
+  if a.size > 1 {
+    prove text_of(a[1..]) == text_of(b[1..])
+    one_way_to_cut(a[1..], b[1..])
+  }
+}
+
+proof fn first_line_ends(lines: [Frozen<Line>]) {
+  require is_cut_into_lines(lines)
+  claim text_of(lines) == lines[0].text.bytes + text_of(lines[1..])
+  claim every at in 0..lines[0].text.size {
+    ends_line(text_of(lines), at) == (lines.size > 1 and at == lines[0].text.size - 1)
+  }
+}
+
+proof fn text_of_join(a: [Frozen<Line>], b: [Frozen<Line>]) {
+  claim text_of(a + b) == text_of(a) + text_of(b)
+}
+
+proof fn last_piece(pieces: [Str]) {
+  require pieces.size > 0
+  claim pieces.flat_map(piece => piece.bytes)
+    == pieces[..pieces.size - 1].flat_map(piece => piece.bytes) + pieces[pieces.size - 1].bytes
+}
+
+// Lines that fit their neighbors can replace others.
+proof fn splice(lines: [Frozen<Line>], from: Int, to: Int, added: [Frozen<Line>]) {
+  require is_cut_into_lines(lines), 0 <= from < to <= lines.size, added.size > 0
+  require every i, line in added { is_line(line.text, to == lines.size and i == added.size - 1) }
+  require every i in 1..added.size { not is_split_ending(added[i - 1].text, added[i].text) }
+  require from == 0 or not is_split_ending(lines[from - 1].text, text_of(added))
+  require to == lines.size or not is_split_ending(text_of(added), lines[to].text)
+
+  spec spliced = lines[..from] + added + lines[to..]
+  claim is_cut_into_lines(spliced)
+  claim text_of(spliced) == text_of(lines[..from]) + text_of(added) + text_of(lines[to..])
+
+  text_of_join(lines[..from], added)
+  text_of_join(lines[..from] + added, lines[to..])
+  last = added.size - 1
+  prove text_of(added) == added[0].text.bytes + text_of(added[1..])
+  prove text_of(added) == text_of(added[..last]) + added[last].text.bytes
+  prove from == 0 or not is_split_ending(lines[from - 1].text, added[0].text)
+  prove to == lines.size or not is_split_ending(added[last].text, lines[to].text)
+  prove every i, line in spliced { is_line(line.text, i == spliced.size - 1) }
+  prove every i in 1..spliced.size { not is_split_ending(spliced[i - 1].text, spliced[i].text) }
+}
