@@ -2,7 +2,7 @@
 import ./analysis { Analysis }
 import ./document { quota }
 import ./lookup
-import ./resolve { Outline }
+import ./resolve { Mention, Outline }
 import ./syntax
 
 pub type Obstacle = not_a_name | refers_to_nothing | changes_meaning | over_quota
@@ -46,6 +46,16 @@ pub fn plan(analysis: Analysis, mention: Size, new_name: Str) -> List<Size> {
 
 // The outline that the files would have after a rename.
 fn rewritten(analysis: Analysis, mentions: [Size], new_name: Str) -> Outline {
+  claim result.mentions.size == analysis.outline.mentions.size
+  claim every at, before in analysis.outline.mentions {
+    result.mentions[at]
+      == if mentions.has(at) {
+        Mention { ..before, name: analysis.names.get(new_name) else analysis.outline.name_count }
+      } else {
+        before
+      }
+  }
+
   var outline = analysis.outline
   number = analysis.names.get(new_name) else outline.name_count
   outline.name_count += 1
