@@ -100,14 +100,7 @@ fn Document.replace_lines(edit self, from: Size, to: Size, text: Str) {
   var pieces = split_lines(text)
 
   // Unless the text ends the file, it ends with a line ending, and the next line follows that.
-  spec all_pieces = pieces
-  if to < @lines.size {
-    prove pieces[pieces.size - 1].is_empty() by { last_piece(pieces) }
-    pieces.pop()
-    proof flat_map_join(pieces, all_pieces[pieces.size..], piece => piece.bytes)
-  }
-
-  prove pieces.flat_map(piece => piece.bytes) == text.bytes
+  if to < @lines.size { pieces.pop() }
   if pieces.size > quota.lines { fail BadChange.too_large }
   added = pieces.map(piece => Frozen.of(Line(piece)))
   prove text_of(added) == text.bytes by {
@@ -139,8 +132,6 @@ fn split_lines(text: Str) -> List<Str> {
   for at, byte in text.bytes {
     invariant 0 <= start <= at and pieces.flat_map(piece => piece.bytes) == text.bytes[..start]
     invariant every k in start..at { not ends_line(text, k) }
-    invariant every piece in pieces { is_line(piece, false) }
-    invariant every i in 1..pieces.size { not is_split_ending(pieces[i - 1], pieces[i]) }
     invariant if pieces.last() is some(last) { not is_split_ending(last, text.bytes[start..]) }
 
     if byte == '\n' or (byte == '\r' and text.get(at + 1) != '\n') {

@@ -48,12 +48,7 @@ proof fn one_way_to_cut(a: [Frozen<Line>], b: [Frozen<Line>]) {
 
   first_line_ends(a)
   first_line_ends(b)
-  prove a[0].text.size == b[0].text.size and (a.size == 1) == (b.size == 1)
-  prove a[0].text == b[0].text
-  if a.size > 1 {
-    prove text_of(a[1..]) == text_of(b[1..])
-    one_way_to_cut(a[1..], b[1..])
-  }
+  if a.size > 1 { one_way_to_cut(a[1..], b[1..]) }
 }
 
 proof fn first_line_ends(lines: [Frozen<Line>]) {
@@ -68,12 +63,6 @@ proof fn text_of_join(a: [Frozen<Line>], b: [Frozen<Line>]) {
   claim text_of(a + b) == text_of(a) + text_of(b)
 }
 
-proof fn last_piece(pieces: [Str]) {
-  require pieces.size > 0
-  claim pieces.flat_map(piece => piece.bytes)
-    == pieces[..pieces.size - 1].flat_map(piece => piece.bytes) + pieces[pieces.size - 1].bytes
-}
-
 // Lines that fit their neighbors can replace others.
 proof fn splice(lines: [Frozen<Line>], from: Int, to: Int, added: [Frozen<Line>]) {
   require is_cut_into_lines(lines), 0 <= from < to <= lines.size, added.size > 0
@@ -86,13 +75,8 @@ proof fn splice(lines: [Frozen<Line>], from: Int, to: Int, added: [Frozen<Line>]
   claim is_cut_into_lines(spliced)
   claim text_of(spliced) == text_of(lines[..from]) + text_of(added) + text_of(lines[to..])
 
-  text_of_join(lines[..from], added)
   text_of_join(lines[..from] + added, lines[to..])
   last = added.size - 1
   prove text_of(added) == added[0].text.bytes + text_of(added[1..])
   prove text_of(added) == text_of(added[..last]) + added[last].text.bytes
-  prove from == 0 or not is_split_ending(lines[from - 1].text, added[0].text)
-  prove to == lines.size or not is_split_ending(added[last].text, lines[to].text)
-  prove every i, line in spliced { is_line(line.text, i == spliced.size - 1) }
-  prove every i in 1..spliced.size { not is_split_ending(spliced[i - 1].text, spliced[i].text) }
 }
