@@ -18,7 +18,32 @@
 2. A rename never changes what my files mean. If it would, it's refused.
 3. Each answer comes from one version of my files. If an edit overtakes my question, I'm told that
    it's out of date, and never get the old answer.
-4. Each of my questions gets exactly one reply, and a slow one doesn't hold up the others.
+4. Each of my questions gets exactly one reply, and a slow one doesn't hold up the quick ones.
 5. However I typed my way to a text, I see the same mistakes as if I had just opened it.
 6. Every missing reference and every circle of inheritance is reported, and nothing sound is.
 7. Nothing that another editor sends changes my files or my answers.
+
+## Other rules that a user would notice
+- Each section in a circle of inheritance is reported, at its parent's name. Sections that only
+  inherit from a circle aren't. Names are still looked up once round the circle.
+- Values that refer to each other in a circle, as in `a = ${b}` and `b = ${a}`, aren't reported.
+- Of two sections with one name, the first counts, in order of URI and then of line. The other is
+  reported, and its settings can't be reached from outside it. Of two keys in a section, the first
+  counts. A rename changes the duplicates too.
+- Two sections that set the same name have unrelated settings, unless one inherits from the other
+  or both inherit that setting.
+- A line has at most one syntax mistake, and the names that can be made out on it still count.
+- A rename is refused if the new name would collide with, override or be overridden by another, if
+  it would give a missing reference a meaning, or if the files would go over their size limit.
+- A name that refers to nothing has no definition and no uses, and can't be renamed.
+- A file's diagnostics are sent after it's edited, or when they change. Edits that come faster than
+  the analysis get just one report, for the last. Closing a file clears its diagnostics.
+- An edit's position past the end of a line or a file means that end. An edit is refused if its file
+  isn't open, its version isn't later, or its range runs backwards or splits a character. Opening a
+  file again replaces it. URIs are compared exactly as they're spelled.
+- A message that isn't JSON-RPC ends the connection, since it may have been an edit.
+- After `exit`, or closing its sending side, an editor still gets the answers that it's owed.
+- An initialized editor may be silent for any time. Any other connection has 60 s.
+- A message may be 32 MiB, a URI 4,096 bytes, a new name 1,024 and a request's id 256. A list of
+  uses is refused at about 128 MiB. A connection is dropped if it takes 60 s of processor time
+  without a pause for the editor, as a message with thousands of changes to one huge line can.

@@ -7,7 +7,7 @@ const job_limits = tasks.Limits { cpu: :total(30s), memory: 1 << 30 }
 
 pub shared port Board = JobBoard { post, next, is_wanted, report, has_outcomes, take_outcomes }
 
-// A panic in one of these methods would end the whole server, so each is proved not to.
+// A panic in a method that edits this would end the whole server, so each is proved not to panic.
 pub type JobBoard {
   changed: tasks.Notify,
   waiting: Deque<Frozen<Job>> = Deque(),
