@@ -20,6 +20,9 @@ expect edited("a\nb", (0, 1), (0, 1), "\r") == ["a\r\n", "b"]
 expect edited("ab", (0, 1), (0, 0), "") fails :backwards
 expect edited("😀", (0, 1), (0, 2), "") fails :splits_character
 
+expect Document.of("#".repeat(quota.bytes + 1)) fails :too_large
+expect Document.of("\n".repeat(quota.lines)) fails :too_large
+
 test "a file may have as many lines as the quota, and no more" {
   var document = Document.of("\n".repeat(quota.lines - 1))
   expect document.apply(change((0, 0), (0, 0), "\n")) fails :too_large

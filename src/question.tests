@@ -16,24 +16,26 @@ fn ask(uri: Uri, line: Size, character: Size, topic: Topic) -> Text {
 }
 
 test ask {
-  "0", 2, 8, :definition  => "null"
-  "0", 2, 9, :definition  => "0 1:0-4"
-  "0", 2, 13, :definition => "0 1:0-4"
-  "0", 2, 14, :definition => "null"
-  "0", 5, 8, :definition  => "0 2:0-3"
-  "0", 3, 9, :definition  => "0 0:1-5"
-  "0", 6, 0, :definition  => "null"
-  "1", 2, 8, :definition  => "1 1:0-4"
-  "1", 2, 16, :definition => "0 3:1-5"
-  "1", 2, 21, :definition => "0 4:0-4"
-  "1", 2, 42, :definition => "null"
-  "1", 2, 42, :uses(true) => "null"
-  "2", 0, 0, :definition  => "That file isn't open."
-  "0", 4, 0, :uses(true)  => "[0 1:0-4, 0 2:9-13, 0 4:0-4, 1 2:21-25, 1 2:34-38]"
-  "0", 1, 0, :uses(false) => "[0 2:9-13, 1 2:21-25, 1 2:34-38]"
-  "1", 1, 0, :uses(true)  => "[1 1:0-4, 1 2:8-12]"
-  "0", 0, 1, :uses(false) => "[0 3:8-12, 1 2:29-33]"
-  "0", 5, 0, :uses(false) => "[]"
+  "0", 2, 8, :definition          => "null"
+  "0", 2, 9, :definition          => "0 1:0-4"
+  "0", 2, 13, :definition         => "0 1:0-4"
+  "0", 2, 14, :definition         => "null"
+  "0", 5, 8, :definition          => "0 2:0-3"
+  "0", 3, 9, :definition          => "0 0:1-5"
+  "0", 6, 0, :definition          => "null"
+  "1", 2, 8, :definition          => "1 1:0-4"
+  "1", 2, 16, :definition         => "0 3:1-5"
+  "1", 2, 21, :definition         => "0 4:0-4"
+  "1", 2, 42, :definition         => "null"
+  "1", 2, 42, :uses(true)         => "null"
+  "1", 2, 42, :rename_range       => "null"
+  "1", 2, 42, :rename("a", false) => "There's no setting or section here to rename."
+  "2", 0, 0, :definition          => "That file isn't open."
+  "0", 4, 0, :uses(true)          => "[0 1:0-4, 0 2:9-13, 0 4:0-4, 1 2:21-25, 1 2:34-38]"
+  "0", 1, 0, :uses(false)         => "[0 2:9-13, 1 2:21-25, 1 2:34-38]"
+  "1", 1, 0, :uses(true)          => "[1 1:0-4, 1 2:8-12]"
+  "0", 0, 1, :uses(false)         => "[0 3:8-12, 1 2:29-33]"
+  "0", 5, 0, :uses(false)         => "[]"
 }
 
 test "an answer that would be too large is refused" {

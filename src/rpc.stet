@@ -60,3 +60,8 @@ pub fn notification(method: Str, take params: json.Writer) -> Text {
 pub fn show_error(message: Str) -> Text {
   notification("window/showMessage", json.object().put("type", 1).text("message", message))
 }
+
+fn id_of(text: Str) -> Id? { read_id(json.parse(text).root()) }
+
+expect id_of("7") == "7" and id_of(`"\u0037"`) == `"7"`
+expect id_of("null") is none and id_of("7".repeat(max_id_size + 1)) is none
