@@ -49,7 +49,16 @@ pub fn Ledger.new(revision: Int) -> Ledger { Ledger { revision } }
 // Returns none if too many questions are open.
 pub fn Ledger.ask(edit self, id: Id, take question: Question) -> Ticket? {
   claim (result is none) == (old @open.size >= max_open)
-  claim if result is some(ticket) { not (old @open).has(ticket) and @open.get(ticket)?.id == id }
+  claim if result is some(ticket) {
+    not (old @open).has(ticket)
+      and @open.get(ticket) == Asked { id, question: old question, asked_at: @revision }
+  }
+
+  claim every other: Ticket {
+    other == result or @open.get(other) == (old @open).get(other)
+  }
+
+  claim @replies == old @replies and @revision == old @revision
 
   if @open.size >= max_open { return none }
   ticket = @next_ticket
@@ -97,7 +106,29 @@ fn as_of(take verdict: Verdict, revision: Int) -> Verdict {
 }
 
 pub fn Ledger.cancel(edit self, id: Id) {
-  for ticket in @open.filter_map((ticket, asked) => if asked.id == id { ticket } else { none }) {
+  // The questions with this id are told that they're canceled, and the others are left alone.
+  claim @revision == old @revision
+  claim every ticket: Ticket {
+    @open.get(ticket)
+      == if (old @open).get(ticket)?.id == id { none } else { (old @open).get(ticket) }
+  }
+
+  claim every ticket, asked in old @open {
+    if asked.id == id { is_told(@replies, ticket, id, :canceled) }
+  }
+
+  claim only_adds(old @replies, @replies, :canceled)
+
+  tickets = @open.filter_map((ticket, asked) => if asked.id == id { ticket } else { none })
+  prove every ticket: Ticket { tickets.has(ticket) == (@open.get(ticket)?.id == id) }
+  for at, ticket in tickets {
+    invariant @revision == old @revision and only_adds(old @replies, @replies, :canceled)
+    invariant every other: Ticket {
+      @open.get(other) == if tickets[..at].has(other) { none } else { (old @open).get(other) }
+    }
+
+    invariant every other in tickets[..at] { is_told(@replies, other, id, :canceled) }
+
     @settle(ticket, :canceled)
   }
 }
@@ -105,12 +136,15 @@ pub fn Ledger.cancel(edit self, id: Id) {
 // The files have changed, so every open question is out of date.
 pub fn Ledger.overtake(edit self, revision: Int) {
   claim @revision == revision and @open.is_empty()
-  claim every ticket, asked in old @open { is_told_out_of_date(@replies, ticket, asked.id) }
+  claim every ticket, asked in old @open { is_told(@replies, ticket, asked.id, :out_of_date) }
+  claim only_adds(old @replies, @replies, :out_of_date)
 
   while not @open.is_empty() {
     invariant every ticket, asked in old @open {
-      @open.get(ticket) == asked or is_told_out_of_date(@replies, ticket, asked.id)
+      @open.get(ticket) == asked or is_told(@replies, ticket, asked.id, :out_of_date)
     }
+
+    invariant only_adds(old @replies, @replies, :out_of_date)
 
     @settle(@open.key_at(@open.size - 1), :out_of_date)
   }
@@ -118,8 +152,14 @@ pub fn Ledger.overtake(edit self, revision: Int) {
   @revision = revision
 }
 
-spec fn is_told_out_of_date(replies: [Reply], ticket: Ticket, id: Id) -> Bool {
-  replies.any(reply => reply.ticket == ticket and reply.id == id and reply.verdict is :out_of_date)
+spec fn is_told(replies: [Reply], ticket: Ticket, id: Id, verdict: Verdict) -> Bool {
+  replies.any(reply => reply.ticket == ticket and reply.id == id and reply.verdict == verdict)
+}
+
+// Whether the earlier replies are all still there, and the new ones all have this verdict.
+spec fn only_adds(before: [Reply], after: [Reply], verdict: Verdict) -> Bool {
+  before.is_prefix_of(after)
+    and every at in before.size..after.size { after[at].verdict == verdict }
 }
 
 pub fn Ledger.take_replies(edit self) -> List<Reply> {
