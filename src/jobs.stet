@@ -23,7 +23,17 @@ pub fn Job.id(self) -> JobId {
   }
 }
 
+pub spec fn Outcome.job_id(self) -> JobId {
+  match self {
+    :analyzed(analyzed, _) => :analysis(analyzed.revision)
+    :answered(ticket, _) => :question(ticket)
+    :stopped(id) => id
+  }
+}
+
 pub fn Job.run(self) -> Outcome {
+  claim result.job_id() == @id()
+
   match self {
     :analyze(files) => {
       analyzed = Analysis.of(files)
@@ -35,8 +45,10 @@ pub fn Job.run(self) -> Outcome {
 
       :analyzed(Frozen.of(analyzed), notices)
     }
-    :answer(ticket, asked, analyzed) => {
-      :answered(ticket, :answered(analyzed.revision, Frozen.of(asked.answer(analyzed.value))))
-    }
+    :answer(ticket, asked, analyzed) => :answered(ticket, verdict_on(asked, analyzed.value))
   }
+}
+
+pub fn verdict_on(asked: Question, analyzed: Analysis) -> Verdict {
+  :answered(analyzed.revision, Frozen.of(asked.answer(analyzed)))
 }

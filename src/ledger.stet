@@ -23,7 +23,7 @@ pub type Ledger {
   pub readonly revision: Int,
   pub readonly open: Map<Ticket, Asked> = Map(),
   pub readonly replies: List<Reply> = [],
-  next_ticket: Size = 0,
+  pub readonly next_ticket: Size = 0,
   taken: ProofOnly<List<Reply>> = proof_only([]),
 }
   // No question stays open past an edit.
@@ -40,6 +40,8 @@ pub type Ledger {
       == if 0 <= ticket < @next_ticket and not @open.has(ticket) { 1 } else { 0 }
   }
 
+  claim every method { @next_ticket >= old @next_ticket }
+
 spec fn reply_count(replies: [Reply], ticket: Ticket) -> Int {
   replies.count(reply => reply.ticket == ticket)
 }
@@ -50,7 +52,8 @@ pub fn Ledger.new(revision: Int) -> Ledger { Ledger { revision } }
 pub fn Ledger.ask(edit self, id: Id, take question: Question) -> Ticket? {
   claim (result is none) == (old @open.size >= max_open)
   claim if result is some(ticket) {
-    not (old @open).has(ticket)
+    ticket == old @next_ticket
+      and not (old @open).has(ticket)
       and @open.get(ticket) == Asked { id, question: old question, asked_at: @revision }
   }
 
@@ -122,6 +125,7 @@ pub fn Ledger.cancel(edit self, id: Id) {
   tickets = @open.filter_map((ticket, asked) => if asked.id == id { ticket } else { none })
   prove every ticket: Ticket { tickets.has(ticket) == (@open.get(ticket)?.id == id) }
   for at, ticket in tickets {
+    invariant @next_ticket >= old @next_ticket
     invariant @revision == old @revision and only_adds(old @replies, @replies, :canceled)
     invariant every other: Ticket {
       @open.get(other) == if tickets[..at].has(other) { none } else { (old @open).get(other) }
@@ -140,6 +144,7 @@ pub fn Ledger.overtake(edit self, revision: Int) {
   claim only_adds(old @replies, @replies, :out_of_date)
 
   while not @open.is_empty() {
+    invariant @next_ticket >= old @next_ticket
     invariant every ticket, asked in old @open {
       @open.get(ticket) == asked or is_told(@replies, ticket, asked.id, :out_of_date)
     }

@@ -4,10 +4,10 @@ import json
 import ./analysis { Analysis }
 import ./document { BadChange, quota }
 import ./jobs { Job, JobId, Outcome }
-import ./ledger { Ledger }
+import ./ledger { Ledger, Ticket }
 import ./lsp
 import ./rpc { Id, Refusal }
-import ./schedule { Schedule }
+import ./schedule { Lane, Schedule, lane_of }
 import ./workspace { BadEdit, Edit, Workspace }
 
 type Phase = starting | running | shut_down | exited | abandoned
@@ -31,6 +31,26 @@ pub type Session {
   // The analysis is never of an older revision.
   claim if @progress is :done(analyzed) { analyzed.revision == @files.revision }
 
+  // No open question is forgotten: each is waiting or running, in the lane for its kind.
+  claim is_scheduled(@questions, @schedule)
+
+  // A quick question is answered as soon as it starts.
+  claim every ticket in @schedule.running_in(:quick) { not @questions.open.has(ticket) }
+
+  // Questions only run once there's an analysis.
+  claim @progress is :done(_) or every lane: Lane { @schedule.running_in(lane).is_empty() }
+
+spec fn is_scheduled(questions: Ledger, schedule: Schedule) -> Bool {
+  every lane: Lane {
+    (every ticket, asked in questions.open {
+      schedule.holds(lane, ticket) == (lane == lane_of(asked.question.topic))
+    })
+      and every ticket: Ticket {
+        if schedule.holds(lane, ticket) { ticket < questions.next_ticket }
+      }
+  }
+}
+
 pub fn Session.new() -> Session { Session {} }
 
 pub fn Session.has_started(self) -> Bool { @phase is not :starting }
@@ -52,6 +72,31 @@ pub fn Session.take_output(edit self) -> List<Text> {
 
 // Returns the jobs that should begin now, and answers the questions that are too quick to need one.
 pub fn Session.start_jobs(edit self) -> List<Job> {
+  // A question is only left waiting for the analysis, or for slow questions of its own kind.
+  claim @progress is not :due
+  claim if @progress is :done(_) {
+    every ticket, asked in @questions.open {
+      lane = lane_of(asked.question.topic)
+      running = @schedule.running_in(lane)
+      lane is not :quick
+        and (running.has(ticket) or running.size == lane.width)
+        and every other in running { @questions.open.has(other) }
+    }
+  }
+
+  // Whatever is now under way was so before, or has its job in the result.
+  claim if @progress is :started and old @progress is not :started {
+    result.any(job => job.id() == :analysis(@files.revision))
+  }
+
+  claim every lane: Lane {
+    every ticket in @schedule.running_in(lane) {
+      if @questions.open.has(ticket) and not (old @schedule).running_in(lane).has(ticket) {
+        result.any(job => job.id() == :question(ticket))
+      }
+    }
+  }
+
   analyzed = match @progress {
     :due => {
       @progress = :started
@@ -62,10 +107,27 @@ pub fn Session.start_jobs(edit self) -> List<Job> {
   }
 
   var started = List<Job>()
-  for ticket in @schedule.start(ticket => @questions.open.has(ticket)) {
+  tickets = @schedule.start(@questions.open)
+  for at, ticket in tickets {
+    invariant @questions.revision == @files.revision
+    invariant @questions.next_ticket >= old @questions.next_ticket
+    invariant every other: Ticket {
+      was = (old @questions.open).get(other)
+      is_answered =
+        tickets[..at].has(other) and was is some(asked) and schedule.is_quick(asked.question.topic)
+      @questions.open.get(other) == if is_answered { none } else { was }
+    }
+
+    invariant every other in tickets[..at] {
+      if @questions.open.has(other) { started.any(job => job.id() == :question(other)) }
+    }
+
     question = @questions.open[ticket].question
-    job = Job.answer(ticket, question, analyzed)
-    if schedule.is_quick(question.topic) { @finish_job(job.run()) } else { started.push(job) }
+    if schedule.is_quick(question.topic) {
+      @questions.settle(ticket, jobs.verdict_on(question, analyzed.value))
+    } else {
+      started.push(:answer(ticket, question, analyzed))
+    }
   }
 
   started
@@ -73,6 +135,14 @@ pub fn Session.start_jobs(edit self) -> List<Job> {
 
 // The jobs that have begun, and whose outcomes still matter.
 pub fn Session.wanted_jobs(self) -> List<JobId> {
+  // No job that's still needed is canceled.
+  claim if @progress is :started { result.has(:analysis(@files.revision)) }
+  claim every lane: Lane {
+    every ticket in @schedule.running_in(lane) {
+      if @questions.open.has(ticket) { result.has(:question(ticket)) }
+    }
+  }
+
   if @progress is :started { return [:analysis(@files.revision)] }
   @schedule.running()
     .filter(ticket => @questions.open.has(ticket))
@@ -80,6 +150,17 @@ pub fn Session.wanted_jobs(self) -> List<JobId> {
 }
 
 pub fn Session.finish_job(edit self, outcome: Outcome) {
+  // However a question's job ends, the question gets its reply, which frees its place.
+  claim if @phase is not :abandoned
+      and outcome is :answered(ticket, _) | :stopped(:question(ticket)) {
+    not @questions.open.has(ticket)
+  }
+
+  // However the analysis ends, the session stops waiting for it.
+  claim if outcome.job_id() == :analysis(@files.revision) {
+    @progress is :done(_) or @phase is :abandoned
+  }
+
   if @phase is :abandoned { return }
   match outcome {
     :analyzed(analyzed, notices) => if analyzed.revision == @files.revision {
