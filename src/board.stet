@@ -20,6 +20,11 @@ pub fn JobBoard.new(changed: tasks.Notify) -> JobBoard { JobBoard { changed } }
 // Adds jobs, and cancels any that aren't in `wanted`.
 pub fn JobBoard.post(edit self, take added: List<Frozen<Job>>, take wanted: List<JobId>) {
   claim never panics
+  claim @wanted == old wanted and identical(@outcomes, old @outcomes)
+  claim identical(
+    @waiting.items(),
+    (old @waiting.items() + old added).filter(job => @wanted.has(job.id())),
+  )
 
   for job in take added { @waiting.push_back(job) }
   @waiting.retain(job => wanted.has(job.id()))
@@ -37,6 +42,7 @@ pub fn JobBoard.is_wanted(self, id: JobId) -> Bool { @wanted.has(id) }
 
 pub fn JobBoard.report(edit self, take outcome: Frozen<Outcome>) {
   claim never panics
+  claim identical(@outcomes, old @outcomes + [old outcome])
 
   @outcomes.push(outcome)
   @changed.wake_all()
@@ -46,6 +52,7 @@ pub fn JobBoard.has_outcomes(self) -> Bool { not @outcomes.is_empty() }
 
 pub fn JobBoard.take_outcomes(edit self) -> List<Frozen<Outcome>> {
   claim never panics
+  claim identical(result, old @outcomes) and @outcomes.is_empty()
 
   @outcomes.take()
 }

@@ -67,6 +67,10 @@ pub fn Session.text_size(self) -> Int { @files.usage.bytes }
 
 // Returns the messages to send, in order.
 pub fn Session.take_output(edit self) -> List<Text> {
+  // Every reply is in it, once.
+  claim result == old @outbox + (old @questions.replies).map(reply => lsp.response(reply))
+  claim @outbox.is_empty() and @questions.replies.is_empty()
+
   @outbox.take() + @questions.take_replies().map(reply => lsp.response(reply))
 }
 
@@ -193,9 +197,7 @@ pub fn Session.receive(edit self, body: [u8]) {
 
   params = message.at("params")
   if envelope.id is some(id) {
-    @handle_request(id, envelope.method, params) catch refusal {
-      @outbox.push(rpc.error_response(id, refusal))
-    }
+    @take_request(id, envelope.method, params)
   } else if envelope.method == "exit" {
     @phase = :exited
   } else if @phase is :running {
@@ -214,6 +216,19 @@ pub fn Session.abandon(edit self, reason: Str) {
 fn Session.reject(edit self, refusal: Refusal) {
   @outbox.push(rpc.error_response(rpc.no_id, refusal))
   @abandon(refusal.message)
+}
+
+fn Session.take_request(edit self, id: Id, method: Str, params: json.Node) {
+  // A request gets one reply at once, or else becomes an open question, and never both.
+  claim if @questions.open.get(old @questions.next_ticket) is some(asked) {
+    asked.id == id and @outbox == old @outbox
+  } else {
+    @outbox.size == old @outbox.size + 1 and identical(@questions, old @questions)
+  }
+
+  @handle_request(id, method, params) catch refusal {
+    @outbox.push(rpc.error_response(id, refusal))
+  }
 }
 
 fn Session.handle_request(edit self, id: Id, method: Str, params: json.Node) {
