@@ -62,6 +62,11 @@ pub fn Document.of(text: Str) -> Document {
 }
 
 pub fn Document.apply(edit self, change: Change) {
+  // The result is what the same change makes of the plain text.
+  claim if succeeds { text_of(@lines) == changed(text_of(old @lines), change) }
+  claim if succeeds { not is_backwards(text_of(old @lines), change) }
+  claim if fails :backwards { is_backwards(text_of(old @lines), change) }
+
   // The new text replaces just what's in the range.
   claim if succeeds and change.range is none { text_of(@lines) == change.text.bytes }
   claim if succeeds and change.range is some(range) {
@@ -74,6 +79,15 @@ pub fn Document.apply(edit self, change: Change) {
   range = change.range else return @replace_lines(0, @lines.size, change.text)
   start = @locate(range.start)
   end = @locate(range.end)
+  proof cut_at(@lines, start)
+  proof cut_at(@lines, end)
+
+  // Places are in the same order as their offsets in the text.
+  proof {
+    earlier_line(@lines, start, end)
+    earlier_line(@lines, end, start)
+  }
+
   if (end.line, end.offset) < (start.line, start.offset) { fail BadChange.backwards }
   text = @lines[start.line].text[..start.offset] + change.text + @lines[end.line].text[end.offset..]
 
@@ -153,10 +167,22 @@ fn Document.locate(self, position: Position) -> Place {
     result.line < @lines.size and result.offset <= syntax.content(@lines[result.line].text).size
   }
 
+  claim if succeeds {
+    text_before(@lines, result).size
+      == offset_of(text_of(@lines), position.line, position.character)
+  }
+
+  proof offset_by_lines(@lines, position.line, position.character)
   last = @lines.size - 1
   if position.line > last { return Place { line: last, offset: @lines[last].text.size } }
   var offset = 0, column = 0
   for char in syntax.content(@lines[position.line].text).chars {
+    spec content = syntax.content(@lines[position.line].text).bytes
+
+    invariant offset + _rest.size == content.size
+    invariant offset + size_of_units(_rest, position.character - column)
+      == size_of_units(content, position.character)
+
     if column >= position.character { break }
     offset += char.utf8_size()
     column += if Int(char) > 0xffff { 2 } else { 1 }

@@ -11,7 +11,47 @@ pub proof fn history_is_ignored(a: Document, b: Document) {
   one_way_to_cut(a.lines, b.lines)
 }
 
-spec fn text_of(lines: [Frozen<Line>]) -> [u8] { lines.flat_map(line => line.text.bytes) }
+pub spec fn text_of(lines: [Frozen<Line>]) -> [u8] { lines.flat_map(line => line.text.bytes) }
+
+// What the protocol says that a change does to a plain text.
+pub spec fn changed(text: [u8], change: Change) -> [u8] {
+  range = change.range else return change.text.bytes
+  start = offset_of(text, range.start.line, range.start.character)
+  end = offset_of(text, range.end.line, range.end.character)
+  text[..start] + change.text.bytes + text[end..]
+}
+
+spec fn is_backwards(text: [u8], change: Change) -> Bool {
+  change.range is some(range)
+    and offset_of(text, range.end.line, range.end.character)
+      < offset_of(text, range.start.line, range.start.character)
+}
+
+// How many bytes of a plain text come before a position.
+spec fn offset_of(text: [u8], line: Int, character: Int) -> Int {
+  decreases text.size
+  claim 0 <= result <= text.size
+
+  ending = first_ending(text)
+  if line <= 0 { return size_of_units(text[..ending], character) }
+  if ending == text.size { return text.size }
+  next = ending + if text[ending] == '\r' and text.get(ending + 1) == '\n' { 2 } else { 1 }
+  next + offset_of(text[next..], line - 1, character)
+}
+
+spec fn first_ending(text: [u8]) -> Int {
+  text.find_where(byte => byte == '\r' or byte == '\n') else text.size
+}
+
+// How many bytes the first UTF-16 code units of a text take. A character of four bytes has two.
+spec fn size_of_units(text: [u8], units: Int) -> Int {
+  decreases text.size
+  claim 0 <= result <= text.size
+
+  if units <= 0 or text.is_empty() or not utf8_whole(text, 0) { return 0 }
+  size = utf8_width(text[0])
+  size + size_of_units(text[size..], units - if size == 4 { 2 } else { 1 })
+}
 
 spec fn text_before(lines: [Frozen<Line>], place: Place) -> [u8] {
   text_of(lines[..place.line]) + lines[place.line].text.bytes[..place.offset]
@@ -57,6 +97,44 @@ proof fn first_line_ends(lines: [Frozen<Line>]) {
   claim every at in 0..lines[0].text.size {
     ends_line(text_of(lines), at) == (lines.size > 1 and at == lines[0].text.size - 1)
   }
+}
+
+// Counting through a document's lines finds the same place as counting through its plain text.
+proof fn offset_by_lines(lines: [Frozen<Line>], line: Int, character: Int) {
+  require is_cut_into_lines(lines), line >= 0
+  claim offset_of(text_of(lines), line, character)
+    == if line < lines.size {
+      text_of(lines[..line]).size + size_of_units(syntax.content(lines[line].text), character)
+    } else {
+      text_of(lines).size
+    }
+
+  first_line_ends(lines)
+  text = text_of(lines)
+  content = syntax.content(lines[0].text).bytes
+  prove content.size <= lines[0].text.size and content == text[..content.size]
+  prove every at in 0..content.size { text[at] != '\r' and text[at] != '\n' }
+  prove first_ending(text) == content.size
+  if line > 0 and lines.size > 1 {
+    offset_by_lines(lines[1..], line - 1, character)
+    prove text[lines[0].text.size..] == text_of(lines[1..])
+    prove offset_of(text, line, character)
+      == lines[0].text.size + offset_of(text_of(lines[1..]), line - 1, character)
+    if line < lines.size {
+      prove text_of(lines[..line]) == lines[0].text.bytes + text_of(lines[1..][..line - 1])
+    }
+  }
+}
+
+proof fn cut_at(lines: [Frozen<Line>], place: Place) {
+  require place.line < lines.size, place.offset <= lines[place.line].text.size
+  claim text_before(lines, place) + text_after(lines, place) == text_of(lines)
+}
+
+proof fn earlier_line(lines: [Frozen<Line>], a: Place, b: Place) {
+  require a.line < lines.size, b.line < lines.size, is_cut_into_lines(lines)
+  require a.offset <= syntax.content(lines[a.line].text).size, b.offset <= lines[b.line].text.size
+  claim if a.line < b.line { text_before(lines, a).size < text_before(lines, b).size }
 }
 
 proof fn text_of_join(a: [Frozen<Line>], b: [Frozen<Line>]) {

@@ -13,13 +13,31 @@ pub type Edit =
   | change(uri: Uri, version: Int, changes: List<Change>)
   | close(uri: Uri)
 
+spec fn Edit.uri(self) -> Uri {
+  match self {
+    :open(uri, _, _) | :change(uri, _, _) | :close(uri) => uri
+  }
+}
+
 pub type BadEdit = not_open | old_version | too_many_files
 
 // `revision` counts the edits to all of the files, so it names one version of them all.
 pub type Workspace {
-  files: Map<Text, Frozen<File>> = Map(),
+  pub readonly files: Map<Text, Frozen<File>> = Map(),
   pub readonly usage: Usage = Usage {},
   pub readonly revision: Int = 0,
+}
+  claim every uri, file in @files { file.uri == uri }
+
+// The plain text of an open file.
+pub spec fn Workspace.text(self, uri: Text) -> [u8]? {
+  document.text_of((try @files.get(uri)).document.lines)
+}
+
+// What some changes make of a plain text, one after another.
+spec fn changed_in_order(text: [u8], changes: [Change]) -> [u8] {
+  last = changes.last() else return text
+  document.changed(changed_in_order(text, changes[..changes.size - 1]), last)
 }
 
 pub fn Workspace.new() -> Workspace { Workspace {} }
@@ -34,6 +52,28 @@ pub fn Workspace.apply(edit self, take next: Edit) {
   claim if succeeds { @revision == old @revision + 1 }
   claim if fails { identical(self, old self) }
 
+  // It does all that it says to its own file, and nothing to any other.
+  claim if succeeds {
+    match old next {
+      :open(uri, version, text) => @files.get(uri)?.version == version and @text(uri) == text.bytes
+      :change(uri, version, changes) => {
+        @files.get(uri)?.version == version
+          and (old self).text(uri) is some(before)
+          and @text(uri) == changed_in_order(before, changes)
+      }
+      :close(uri) => not @files.has(uri)
+    }
+  }
+
+  claim every other: Text {
+    other == (old next).uri() or identical(@files.get(other), (old @files).get(other))
+  }
+
+  // A change is turned away if, and only if, its file isn't open or it's not a later version.
+  claim if old next is :change(uri, version, _) {
+    (fails BadEdit) == not ((old @files).get(uri) is some(file) and file.version < version)
+  }
+
   match take next {
     :open(uri, version, text) => {
       if @files.size >= max_files and not @files.has(uri) { fail BadEdit.too_many_files }
@@ -42,9 +82,15 @@ pub fn Workspace.apply(edit self, take next: Edit) {
     :change(uri, version, changes) => {
       file = @files.get(uri) else fail BadEdit.not_open
       if version <= file.version { fail BadEdit.old_version }
-      var document = file.document
-      for change in changes { document.apply(change) }
-      @put(File { uri, version, document })
+      var edited = file.document
+      for at, change in changes {
+        invariant document.text_of(edited.lines)
+          == changed_in_order(document.text_of(file.document.lines), changes[..at])
+
+        edited.apply(change)
+      }
+
+      @put(File { uri, version, document: edited })
     }
     :close(uri) => if @files.swap_remove(uri) is some(file) {
       @usage = @usage.exchange(file.document.usage, Usage {})
