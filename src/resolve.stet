@@ -5,7 +5,6 @@
 // - A setting's name is looked up in its section, then in that one's parent, and so on. In a circle
 //   of inheritance the search goes round once, so the circle is the only mistake that's reported.
 // - A key that overrides an inherited one is the same setting.
-import graph
 import ./syntax { Role }
 
 // One appearance of a name. Names and sections are numbered from 0, and `section` is the one that
@@ -27,23 +26,21 @@ pub data Resolution {
 pub fn resolve(outline: Outline) -> Resolution {
   var bindings = bind_sections(outline)
   sections = gather_sections(outline, bindings)
-  cycles = graph.Graph
-    .of(sections, (edges, section) => {
-      if section.parent is some(parent) { edges.add(parent) }
-    })
-    .cycles()
-
+  var is_circular = List.filled(sections.size, false)
   var scope = Scope { mentions: outline.mentions, visible: List.filled(outline.name_count, none) }
-  for root, section in sections {
-    // A circle has no top, so one of its sections stands in, and sees all the others above it.
-    if section.parent is none or cycles[root] == root {
-      for ancestor in reverse rest_of_circle(sections, root) { scope.enter(sections[ancestor]) }
-      bind_settings(sections, root, edit scope, edit bindings)
-      scope.undo_to(0)
+  for root in find_roots(sections) {
+    circle = rest_of_circle(sections, root)
+    if sections[root].parent is not none {
+      is_circular[root] = true
+      for section in circle { is_circular[section] = true }
     }
+
+    for section in reverse circle { scope.enter(sections[section]) }
+    bind_settings(sections, root, edit scope, edit bindings)
+    scope.undo_to(0)
   }
 
-  Resolution { bindings, is_circular: cycles.map(cycle => cycle is not none) }
+  Resolution { bindings, is_circular }
 }
 
 // Binds the names of sections, and leaves those of settings as none.
@@ -73,23 +70,45 @@ fn gather_sections(outline: Outline, bindings: [Binding?]) -> List<Section> {
   for at, mention in outline.mentions {
     match mention.role {
       :section | :qualifier => {}
-      :parent => if bindings[at] is some(header) {
-        parent = outline.mentions[header.definition].section
-        sections[mention.section].parent = parent
-        sections[parent].children.push(mention.section)
-      }
+      :parent => sections[mention.section].parent = section_of(outline, bindings[at])
       :key => {
         sections[mention.section].keys.push(at)
         sections[mention.section].lookups.push(at)
       }
       :reference => sections[mention.section].lookups.push(at)
-      :member => if bindings[at - 1] is some(header) {
-        sections[outline.mentions[header.definition].section].lookups.push(at)
+      :member => if section_of(outline, bindings[at - 1]) is some(section) {
+        sections[section].lookups.push(at)
       }
     }
   }
 
+  for child in 0..sections.size {
+    if sections[child].parent is some(parent) { sections[parent].children.push(child) }
+  }
+
   sections
+}
+
+fn section_of(outline: Outline, header: Binding?) -> Size? {
+  outline.mentions[try header?.definition].section
+}
+
+// The sections that all others inherit from. A circle has no top, so one of its sections stands in,
+// and sees all the others above it.
+fn find_roots(sections: [Section]) -> List<Size> {
+  var roots = List<Size>(), climbed_from = List<Size?>.filled(sections.size, none)
+  for start in 0..sections.size {
+    var at: Size = start
+    while climbed_from[at] is none {
+      climbed_from[at] = start
+      at = sections[at].parent else break
+    }
+
+    // Otherwise it has joined an earlier climb, which found the root.
+    if climbed_from[at] == start { roots.push(at) }
+  }
+
+  roots
 }
 
 // The ancestors of a section that has no parent or is in a circle, nearest first.
@@ -103,23 +122,21 @@ fn rest_of_circle(sections: [Section], root: Size) -> List<Size> {
   ancestors
 }
 
-type Step = enter(section: Size) | leave(undo_size: Size)
+// A section that's still to be entered, and how long the scope's log was in its parent.
+data Visit { section: Size, undo_size: Size }
 
 // Walks down from `root`, so that the scope holds just what the current section can see.
 fn bind_settings(sections: [Section], root: Size, edit scope: Scope, edit bindings: [Binding?]) {
-  var steps: List<Step> = [:enter(root)]
-  while steps.pop() is some(step) {
-    match step {
-      :enter(number) => {
-        section = sections[number]
-        steps.push(:leave(scope.undo.size))
-        scope.enter(section)
-        for at in section.lookups { bindings[at] = scope.visible[scope.mentions[at].name] }
-        for child in section.children {
-          if child != root { steps.push(:enter(child)) }
-        }
+  var visits: List<Visit> = [Visit { section: root, undo_size: scope.undo.size }]
+  while visits.pop() is some(visit) {
+    section = sections[visit.section]
+    scope.undo_to(visit.undo_size)
+    scope.enter(section)
+    for at in section.lookups { bindings[at] = scope.visible[scope.mentions[at].name] }
+    for child in section.children {
+      if child != root {
+        visits.push(Visit { section: child, undo_size: scope.undo.size })
       }
-      :leave(undo_size) => scope.undo_to(undo_size)
     }
   }
 }
