@@ -5,6 +5,8 @@
 // - A setting's name is looked up in its section, then in that one's parent, and so on. In a circle
 //   of inheritance the search goes round once, so the circle is the only mistake that's reported.
 // - A key that overrides an inherited one is the same setting.
+part resolve_rules, resolve_proofs
+
 import ./syntax { Role }
 
 // One appearance of a name. Names and sections are numbered from 0, and `section` is the one that
@@ -24,29 +26,39 @@ pub data Resolution {
 }
 
 pub fn resolve(outline: Outline) -> Resolution {
+  spec mentions = outline.mentions
+  claim result.is_circular.size == outline.section_count
+  claim every section, is_circular in result.is_circular {
+    is_circular == is_in_circle(mentions, section)
+  }
+
   var bindings = bind_sections(outline)
   sections = gather_sections(outline, bindings)
-  var is_circular = List.filled(sections.size, false)
+  roots = find_roots(sections, proof_only(mentions))
   var scope = Scope { mentions: outline.mentions, visible: List.filled(outline.name_count, none) }
-  for root in find_roots(sections) {
-    circle = rest_of_circle(sections, root)
-    if sections[root].parent is not none {
-      is_circular[root] = true
-      for section in circle { is_circular[section] = true }
+  for root in roots {
+    for section in reverse rest_of_circle(sections, root, proof_only(mentions)) {
+      scope.enter(sections[section])
     }
 
-    for section in reverse circle { scope.enter(sections[section]) }
     bind_settings(sections, root, edit scope, edit bindings)
     scope.undo_to(0)
   }
 
-  Resolution { bindings, is_circular }
+  Resolution { bindings, is_circular: mark_circles(sections, roots, proof_only(mentions)) }
 }
 
 // Binds the names of sections, and leaves those of settings as none.
 fn bind_sections(outline: Outline) -> List<Binding?> {
+  claim binds_only_sections(outline.mentions, result)
+
   var headers = List<Binding?>.filled(outline.name_count, none)
   for at, mention in outline.mentions {
+    invariant headers.size == outline.name_count
+    invariant every name, header in headers {
+      is_header(header, first_header(outline.mentions[..at], name))
+    }
+
     if mention.role is :section and headers[mention.name] is none {
       headers[mention.name] = Binding { definition: at, symbol: at }
     }
@@ -66,8 +78,17 @@ data Section {
 }
 
 fn gather_sections(outline: Outline, bindings: [Binding?]) -> List<Section> {
+  spec mentions = outline.mentions
+  proved require binds_only_sections(mentions, bindings)
+  claim result.size == outline.section_count and has_parents(result, mentions)
+
   var sections = List.filled(outline.section_count, Section {})
   for at, mention in outline.mentions {
+    invariant sections.size == outline.section_count
+    invariant every number, section in sections {
+      section.parent == parent_so_far(mentions, at, number) and section.children.is_empty()
+    }
+
     match mention.role {
       :section | :qualifier => {}
       :parent => sections[mention.section].parent = section_of(outline, bindings[at])
@@ -83,6 +104,12 @@ fn gather_sections(outline: Outline, bindings: [Binding?]) -> List<Section> {
   }
 
   for child in 0..sections.size {
+    invariant sections.size == outline.section_count
+    invariant every number, section in sections {
+      section.parent == parent_of(mentions, number)
+        and if number < child { (section.parent else 0) < sections.size }
+    }
+
     if sections[child].parent is some(parent) { sections[parent].children.push(child) }
   }
 
@@ -95,13 +122,54 @@ fn section_of(outline: Outline, header: Binding?) -> Size? {
 
 // The sections that all others inherit from. A circle has no top, so one of its sections stands in,
 // and sees all the others above it.
-fn find_roots(sections: [Section]) -> List<Size> {
+fn find_roots(sections: [Section], mentions: ProofOnly<List<Mention>>) -> List<Size> {
+  proved require has_parents(sections, mentions)
+  claim are_all_roots(mentions, result, sections.size)
+
   var roots = List<Size>(), climbed_from = List<Size?>.filled(sections.size, none)
   for start in 0..sections.size {
+    invariant climbed_from.size == sections.size
+    invariant every root in roots { root < sections.size and is_root(mentions, root) }
+    invariant every section, from in climbed_from {
+      if from is some(earlier) {
+        earlier < start and has_root_among(mentions, section, roots)
+      } else {
+        section >= start
+      }
+    }
+
     var at: Size = start
+    spec before = climbed_from
     while climbed_from[at] is none {
+      invariant climbed_from.size == sections.size and (at == start or climbed_from[start] == start)
+      invariant every section, from in climbed_from {
+        if from == start {
+          parent_of(mentions, section) is some(parent) and inherits(mentions, parent, at)
+        } else {
+          from == before[section]
+        }
+      }
+
       climbed_from[at] = start
+      proof climbs_on(mentions, at)
       at = sections[at].parent else break
+    }
+
+    proof climbs_on(mentions, at)
+    prove every section, from in climbed_from {
+      if from == start { inherits(mentions, section, at) }
+    } by {
+      one_step(mentions, section, at)
+    }
+
+    prove every section in 0..sections.size {
+      every root in roots {
+        if inherits(mentions, section, at) and inherits(mentions, at, root) {
+          inherits(mentions, section, root)
+        }
+      }
+    } by {
+      is_transitive(mentions, section, at, root)
     }
 
     // Otherwise it has joined an earlier climb, which found the root.
@@ -112,14 +180,65 @@ fn find_roots(sections: [Section]) -> List<Size> {
 }
 
 // The ancestors of a section that has no parent or is in a circle, nearest first.
-fn rest_of_circle(sections: [Section], root: Size) -> List<Size> {
+fn rest_of_circle(
+  sections: [Section],
+  root: Size,
+  mentions: ProofOnly<List<Mention>>,
+) -> List<Size> {
+  proved require has_parents(sections, mentions)
+  claim is_whole_line(mentions, root, result)
+  claim every from: Size {
+    inherits(mentions, root, from) == (from == root or result.has(from))
+  }
+
   var ancestors = List<Size>(), at = root
   while sections[at].parent is some(parent) and parent != root {
+    invariant at == (ancestors.last() else root)
+    invariant every i, section in ancestors {
+      parent_of(mentions, if i == 0 { root } else { ancestors[i - 1] }) == section
+    }
+
     ancestors.push(parent)
     at = parent
   }
 
+  proof line_has_all(mentions, root, ancestors)
   ancestors
+}
+
+fn mark_circles(
+  sections: [Section],
+  roots: [Size],
+  mentions: ProofOnly<List<Mention>>,
+) -> List<Bool> {
+  proved require has_parents(sections, mentions) and are_all_roots(mentions, roots, sections.size)
+  claim result.size == sections.size
+  claim every section, is_circular in result { is_circular == is_in_circle(mentions, section) }
+
+  var is_circular = List.filled(sections.size, false)
+  for done, root in roots {
+    invariant is_circular.size == sections.size
+    invariant every section, is_marked in is_circular {
+      is_marked
+        == (is_in_circle(mentions, section) and has_root_among(mentions, section, roots[..done]))
+    }
+
+    proof one_circle_in_family(mentions, root)
+    if sections[root].parent is none { continue }
+    spec before = is_circular
+    is_circular[root] = true
+    circle = rest_of_circle(sections, root, mentions)
+    for at, section in circle {
+      invariant is_circular.size == sections.size
+      invariant every other, is_marked in is_circular {
+        is_marked == (before[other] or other == root or circle[..at].has(other))
+      }
+
+      is_circular[section] = true
+    }
+  }
+
+  is_circular
 }
 
 // A section that's still to be entered, and how long the scope's log was in its parent.
