@@ -81,6 +81,7 @@ fn gather_sections(outline: Outline, bindings: [Binding?]) -> List<Section> {
   spec mentions = outline.mentions
   proved require binds_only_sections(mentions, bindings)
   claim result.size == outline.section_count and has_parents(result, mentions)
+  claim has_children(result) and has_names(result, mentions, mentions.size)
 
   var sections = List.filled(outline.section_count, Section {})
   for at, mention in outline.mentions {
@@ -88,6 +89,8 @@ fn gather_sections(outline: Outline, bindings: [Binding?]) -> List<Section> {
     invariant every number, section in sections {
       section.parent == parent_so_far(mentions, at, number) and section.children.is_empty()
     }
+
+    invariant has_names(sections, mentions, at)
 
     match mention.role {
       :section | :qualifier => {}
@@ -108,6 +111,13 @@ fn gather_sections(outline: Outline, bindings: [Binding?]) -> List<Section> {
     invariant every number, section in sections {
       section.parent == parent_of(mentions, number)
         and if number < child { (section.parent else 0) < sections.size }
+    }
+
+    invariant has_names(sections, mentions, mentions.size)
+    invariant every number, section in sections {
+      every other: Size {
+        section.children.has(other) == (other < child and sections[other].parent == number)
+      }
     }
 
     if sections[child].parent is some(parent) { sections[parent].children.push(child) }
@@ -263,16 +273,53 @@ fn bind_settings(sections: [Section], root: Size, edit scope: Scope, edit bindin
 // The setting that each name stands for, and a log of what the names stood for before.
 type Scope { mentions: [Mention], visible: List<Binding?>, undo: List<(Size, Binding?)> = [] }
 
+// What was visible when the log had this size.
+spec fn rewound(visible: [Binding?], undo: [(Size, Binding?)], size: Int) -> [Binding?] {
+  decreases undo.size
+  claim result.size == visible.size
+
+  if undo.size <= max(size, 0) { return visible }
+  (name, binding) = undo[undo.size - 1]
+  earlier = if name < visible.size { visible.with_item_at(name, binding) } else { visible }
+  rewound(earlier, undo[..undo.size - 1], size)
+}
+
+spec fn Scope.as_at(self, size: Int) -> [Binding?] { rewound(@visible, @undo, size) }
+
 // The keys go in last first, so that a section's first definition of a name is the one that shows.
 fn Scope.enter(edit self, section: Section) {
-  for key in reverse section.keys {
+  claim @undo.size >= old @undo.size and @visible.size == old @visible.size
+  claim every size in 0..=old @undo.size { @as_at(size) == (old self).as_at(size) }
+  claim every name, binding in @visible {
+    is_entered(binding, (old @visible)[name], @mentions, section.keys, name)
+  }
+
+  for at, key in reverse section.keys {
+    invariant @undo.size >= old @undo.size and @visible.size == old @visible.size
+    invariant every size in 0..=old @undo.size { @as_at(size) == (old self).as_at(size) }
+    invariant every name, binding in @visible {
+      is_entered(binding, (old @visible)[name], @mentions, section.keys[at..], name)
+    }
+
     name = @mentions[key].name
     overridden = @visible[name]
+    spec before = self
     @undo.push((name, overridden))
     @visible[name] = Binding { definition: key, symbol: overridden?.symbol else key }
+    prove @visible.with_item_at(name, overridden) == before.visible
+      and @undo[..@undo.size - 1] == before.undo
   }
 }
 
 fn Scope.undo_to(edit self, size: Size) {
-  while @undo.size > size and @undo.pop() is some((name, binding)) { @visible[name] = binding }
+  claim @undo.size == min(size, old @undo.size)
+  claim every earlier in 0..=size { @as_at(earlier) == (old self).as_at(earlier) }
+  claim @visible == (old self).as_at(size)
+
+  while @undo.size > size and @undo.pop() is some((name, binding)) {
+    invariant min(size, old @undo.size) <= @undo.size <= old @undo.size
+    invariant every earlier in 0..=size { @as_at(earlier) == (old self).as_at(earlier) }
+
+    @visible[name] = binding
+  }
 }

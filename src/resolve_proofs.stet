@@ -229,3 +229,48 @@ proof fn one_circle_in_family(mentions: [Mention], root: Size) {
     }
   }
 }
+
+spec fn has_children(sections: [Section]) -> Bool {
+  every number, section in sections {
+    every child: Size {
+      section.children.has(child) == (sections.get(child)?.parent == number)
+    }
+  }
+}
+
+// Whether the sections list the keys and the lookups among the mentions before `end`.
+spec fn has_names(sections: [Section], mentions: [Mention], end: Int) -> Bool {
+  (every at in 0..end { (search_start(mentions, at) else -1) < sections.size })
+    and every number, section in sections {
+      lists_keys(section.keys, mentions, number, end) and every at: Size {
+        section.lookups.has(at) == (at < end and search_start(mentions, at) == number)
+      }
+    }
+}
+
+spec fn lists_keys(keys: [Size], mentions: [Mention], section: Int, end: Int) -> Bool {
+  (every j in 0..keys.size {
+    every i in 0..j { keys[i] < keys[j] }
+  })
+    and every at: Size {
+      keys.has(at)
+        == (at < end
+          and mentions.get(at) is some(each)
+          and each.role is :key
+          and each.section == section)
+    }
+}
+
+// Whether a name's binding is what it becomes on entering a section with these keys.
+spec fn is_entered(
+  after: Binding?,
+  before: Binding?,
+  mentions: [Mention],
+  keys: [Size],
+  name: Int,
+) -> Bool {
+  after?.definition
+      == (keys.first_where(key => mentions.get(key)?.name == name) else before?.definition)
+    and after?.symbol
+      == (before?.symbol else keys.last_where(key => mentions.get(key)?.name == name))
+}
