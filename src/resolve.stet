@@ -5,7 +5,7 @@
 // - A setting's name is looked up in its section, then in that one's parent, and so on. In a circle
 //   of inheritance the search goes round once, so the circle is the only mistake that's reported.
 // - A key that overrides an inherited one is the same setting.
-part resolve_rules, resolve_proofs
+part resolve_rules, resolve_proofs, binding_proofs
 
 import ./syntax { Role }
 
@@ -27,24 +27,25 @@ pub data Resolution {
 
 pub fn resolve(outline: Outline) -> Resolution {
   spec mentions = outline.mentions
-  claim result.is_circular.size == outline.section_count
-  claim every section, is_circular in result.is_circular {
-    is_circular == is_in_circle(mentions, section)
-  }
+  claim is_resolution_of(result, outline)
 
   var bindings = bind_sections(outline)
   sections = gather_sections(outline, bindings)
   roots = find_roots(sections, proof_only(mentions))
   var scope = Scope { mentions: outline.mentions, visible: List.filled(outline.name_count, none) }
-  for root in roots {
-    for section in reverse rest_of_circle(sections, root, proof_only(mentions)) {
-      scope.enter(sections[section])
+  proof sections_are_bound(mentions, bindings)
+  for done, root in roots {
+    invariant bindings.size == mentions.size and scope.is_blank()
+    invariant every at in 0..mentions.size {
+      is_bound(mentions, bindings, at)
+        or (search_start(mentions, at) is some(start)
+          and not has_root_among(mentions, start, roots[..done]))
     }
 
-    bind_settings(sections, root, edit scope, edit bindings)
-    scope.undo_to(0)
+    bind_family(sections, root, edit scope, edit bindings, proof_only(mentions))
   }
 
+  proof symbols_are_things(mentions, bindings)
   Resolution { bindings, is_circular: mark_circles(sections, roots, proof_only(mentions)) }
 }
 
@@ -251,23 +252,133 @@ fn mark_circles(
   is_circular
 }
 
+// Binds the settings' names that are looked up in `root`, and in all that inherits from it.
+fn bind_family(
+  sections: [Section],
+  root: Size,
+  edit scope: Scope,
+  edit bindings: [Binding?],
+  mentions: ProofOnly<List<Mention>>,
+) {
+  proved require describes(sections, mentions) and is_root(mentions, root)
+  proved require scope.mentions == mentions and bindings.size == mentions.size and scope.is_blank()
+  claim scope.is_blank()
+  claim every at in 0..mentions.size {
+    if is_in_family(mentions, at, root) or is_bound(mentions, old bindings, at) {
+      is_bound(mentions, bindings, at)
+    }
+  }
+
+  circle = rest_of_circle(sections, root, mentions)
+  spec top = Top { root, height: circle.size }
+  for at, section in reverse circle {
+    invariant scope.as_at(0) == old scope.visible
+    invariant every name, binding in scope.visible {
+      is_from_line(binding, mentions, circle[at..], name)
+    }
+
+    scope.enter(sections[section])
+    proof finds_keys(sections, mentions, section)
+  }
+
+  proof root_is_ready(scope.visible, mentions, root, circle)
+  spec before = bindings
+  bind_settings(sections, root, edit scope, edit bindings, proof_only(top))
+  proof family_is_bound(mentions, before, bindings, top)
+  scope.undo_to(0)
+}
+
 // A section that's still to be entered, and how long the scope's log was in its parent.
 data Visit { section: Size, undo_size: Size }
 
 // Walks down from `root`, so that the scope holds just what the current section can see.
-fn bind_settings(sections: [Section], root: Size, edit scope: Scope, edit bindings: [Binding?]) {
+fn bind_settings(
+  sections: [Section],
+  root: Size,
+  edit scope: Scope,
+  edit bindings: [Binding?],
+  top: ProofOnly<Top>,
+) {
+  proved require describes(sections, scope.mentions)
+    and bindings.size == scope.mentions.size
+    and top.root == root
+    and top.height >= 0
+  proved require is_ready(scope.visible, scope.mentions, root, top)
+  claim scope.as_at(0) == (old scope).as_at(0)
+  claim binds_family(scope.mentions, old bindings, bindings, top)
+
+  spec mentions = scope.mentions
+  spec var reached = SpecSet<Int>()
+  proof one_step(mentions, root, root)
   var visits: List<Visit> = [Visit { section: root, undo_size: scope.undo.size }]
   while visits.pop() is some(visit) {
+    invariant scope.as_at(0) == (old scope).as_at(0)
+    invariant are_ready(visits, scope, top)
+    invariant every each in visits { inherits(mentions, each.section, root) }
+    invariant every number: Size {
+      if reached.has(number) { inherits(mentions, number, root) }
+    }
+
+    invariant every number: Size {
+      if number == root or (sections.get(number)?.parent is some(parent) and reached.has(parent)) {
+        reached.has(number) or visits.any(each => each.section == number)
+      }
+    }
+
+    invariant every at, binding in bindings {
+      if search_start(mentions, at) is some(start) and reached.has(start) {
+        is_found(binding?.definition, binding?.symbol, mentions, start, mentions[at].name, top)
+      } else {
+        binding == (old bindings)[at]
+      }
+    }
+
     section = sections[visit.section]
     scope.undo_to(visit.undo_size)
+    proof finds_keys(sections, mentions, visit.section)
+    prove is_ready(scope.visible, mentions, visit.section, top)
     scope.enter(section)
-    for at in section.lookups { bindings[at] = scope.visible[scope.mentions[at].name] }
-    for child in section.children {
+    prove is_inside(scope.visible, mentions, visit.section, top)
+    prove are_ready(visits, scope, top)
+    spec before = bindings
+    for done, at in section.lookups {
+      invariant every other, binding in bindings {
+        if section.lookups[..done].has(other) {
+          is_found(
+            binding?.definition,
+            binding?.symbol,
+            mentions,
+            visit.section,
+            mentions[other].name,
+            top,
+          )
+        } else {
+          binding == before[other]
+        }
+      }
+
+      bindings[at] = scope.visible[scope.mentions[at].name]
+    }
+
+    spec waiting = visits
+    for done, child in section.children {
+      invariant waiting.is_prefix_of(visits) and are_ready(visits, scope, top)
+      invariant every each in visits { inherits(mentions, each.section, root) }
+      invariant every other in section.children[..done] {
+        other == root or visits.any(each => each.section == other)
+      }
+
+      proof child_is_ready(scope.visible, mentions, visit.section, child, top)
+      proof one_step(mentions, child, root)
       if child != root {
         visits.push(Visit { section: child, undo_size: scope.undo.size })
       }
     }
+
+    spec reached = reached.with_key(visit.section)
   }
+
+  proof reaches_family(sections, mentions, reached, root)
 }
 
 // The setting that each name stands for, and a log of what the names stood for before.
@@ -285,6 +396,10 @@ spec fn rewound(visible: [Binding?], undo: [(Size, Binding?)], size: Int) -> [Bi
 }
 
 spec fn Scope.as_at(self, size: Int) -> [Binding?] { rewound(@visible, @undo, size) }
+
+spec fn Scope.is_blank(self) -> Bool {
+  @undo.is_empty() and every binding in @visible { binding is none }
+}
 
 // The keys go in last first, so that a section's first definition of a name is the one that shows.
 fn Scope.enter(edit self, section: Section) {

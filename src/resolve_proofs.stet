@@ -69,6 +69,31 @@ proof fn is_transitive(mentions: [Mention], a: Int, b: Int, c: Int) {
   }
 }
 
+// A section has one parent, so all that it inherits from is in one line.
+proof fn is_one_line(mentions: [Mention], section: Int, a: Int, b: Int) {
+  require inherits(mentions, section, a), inherits(mentions, section, b)
+  claim inherits(mentions, a, b) or inherits(mentions, b, a)
+
+  prove every to_a: Steps {
+    every to_b: Steps {
+      if to_a.count >= 0
+          and to_b.count >= 0
+          and ancestor(mentions, section, to_a.count) == a
+          and ancestor(mentions, section, to_b.count) == b {
+        inherits(mentions, a, b) or inherits(mentions, b, a)
+      }
+    }
+  } by {
+    if to_a.count <= to_b.count {
+      steps_add_up(mentions, section, to_a.count, to_b.count - to_a.count)
+      inherits_by(mentions, a, to_b.count - to_a.count, b)
+    } else {
+      steps_add_up(mentions, section, to_b.count, to_a.count - to_b.count)
+      inherits_by(mentions, b, to_a.count - to_b.count, a)
+    }
+  }
+}
+
 // There's no way out of a circle.
 proof fn stays_in_circle(mentions: [Mention], section: Int, from: Int) {
   require is_root(mentions, section), inherits(mentions, section, from)

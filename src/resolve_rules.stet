@@ -1,6 +1,25 @@
 // The language's rules for what a name refers to. They're slow, and only claims use them.
 part of resolve
 
+// All that the resolver has to say.
+pub spec fn is_resolution_of(resolution: Resolution, outline: Outline) -> Bool {
+  Resolution { bindings, is_circular } = resolution
+  mentions = outline.mentions
+  bindings.size == mentions.size
+    and is_circular.size == outline.section_count
+    and (every section, is_marked in is_circular { is_marked == is_in_circle(mentions, section) })
+    and (every at, binding in bindings { (binding is none) == is_missing(mentions, at) })
+    and (every at, binding in bindings {
+      if binding is some(found) { is_nearest(mentions, at, found.definition) }
+    })
+    and every a in 0..bindings.size {
+      every b in 0..bindings.size {
+        is_same_thing(mentions, a, b)
+          == (bindings[a] is some(found) and bindings[b]?.symbol == found.symbol)
+      }
+    }
+}
+
 pub spec fn names_a_section(role: Role) -> Bool { role is :section | :parent | :qualifier }
 
 // Of two sections with one name, the first counts.
