@@ -37,11 +37,16 @@ pub fn Usage.exchange(self, removed: Usage, added: Usage) -> Usage {
 pub type Line { pub readonly text: Text, pub readonly statement: Statement }
   // What's remembered about a line is never out of date.
   claim @statement == syntax.parse(@text)
+  claim syntax.are_in_order(@statement.names)
+  claim every name in @statement.names {
+    syntax.is_at_columns(name, utf16_of_utf8(syntax.content(@text)))
+  }
 
 fn Line.new(text: Str) -> Line {
   claim result.text == text
 
-  Line { text, statement: syntax.parse(text) }
+  statement = syntax.parse(text)
+  Line { text, statement }
 }
 
 // Only the last line has no ending, so there's always at least one.

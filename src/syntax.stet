@@ -43,8 +43,33 @@ pub fn is_name(text: Str) -> Bool {
 // Returns a line without its line ending.
 pub fn content(line: Str) -> Str { line.trim_suffix("\n").trim_suffix("\r") }
 
+// Whether each name begins where the one before it ends, or later.
+pub spec fn are_in_order(names: [Name]) -> Bool {
+  opaque
+
+  (every name in names {
+    name.columns.start + utf16_of_utf8(name.text).size == name.columns.end
+  })
+    and every j in 0..names.size {
+      every i in 0..j { names[i].columns.end <= names[j].columns.start }
+    }
+}
+
+// Whether a name is just what a line has at its columns.
+pub spec fn is_at_columns(name: Name, units: [u16]) -> Bool {
+  opaque
+
+  name.columns.start <= name.columns.end <= units.size
+    and units[name.columns.start..name.columns.end] == utf16_of_utf8(name.text)
+}
+
 pub fn parse(line: Str) -> Statement {
-  var scanner = Scanner { rest: content(line) }
+  claim never panics
+  claim terminates
+  claim are_in_order(result.names)
+  claim every name in result.names { is_at_columns(name, utf16_of_utf8(content(line))) }
+
+  var scanner = Scanner { rest: content(line), units: proof_only(utf16_of_utf8(content(line))) }
   scanner.skip_blanks()
   if scanner.accept("[") {
     scanner.read_header()
@@ -55,7 +80,20 @@ pub fn parse(line: Str) -> Statement {
   take scanner.statement
 }
 
-type Scanner { rest: Str, column: Size = 0, statement: Statement = Statement {} }
+// `units` is the whole line, in UTF-16.
+type Scanner {
+  rest: Str,
+  column: Size = 0,
+  statement: Statement = Statement {},
+  units: ProofOnly<List<u16>>,
+}
+  claim @column <= @units.size and @units[@column..] == utf16_of_utf8(@rest)
+  claim are_in_order(@statement.names)
+  claim every name in @statement.names {
+    name.columns.end <= @column and is_at_columns(name, @units)
+  }
+
+  claim every method { @units == old @units and @rest.size <= old @rest.size }
 
 fn Scanner.read_header(edit self) {
   @skip_blanks()
@@ -82,6 +120,8 @@ fn Scanner.read_setting(edit self) {
   @skip_blanks()
   if not @accept("=") { @report(:equals) }
   while @rest.find('$') is some(at) {
+    decreases @rest.size
+
     @advance(at)
     if @accept(`${`) { @read_reference() } else if not @accept("$$") { @advance(1) }
   }
@@ -100,8 +140,9 @@ fn Scanner.read_reference(edit self) {
 fn Scanner.read_name(edit self, role: Role) -> Bool {
   text = @rest[..@name_size()]
   if text.is_empty() { return false }
-  @statement.names.push(Name { role, text, columns: @columns_of(text) })
+  columns = @columns_of(text)
   @advance(text.size)
+  @statement.names.push(Name { role, text, columns })
   true
 }
 
@@ -129,6 +170,11 @@ fn Scanner.accept(edit self, text: Str) -> Bool {
 }
 
 fn Scanner.advance(edit self, size: Size) {
+  claim @statement == old @statement
+    and @column == old @column + utf16_of_utf8((old @rest)[..size]).size
+  claim @units[old @column..@column] == utf16_of_utf8((old @rest)[..size])
+
   @column += @rest[..size].utf16_size()
+  proof utf16_join(@rest[..size], @rest.bytes[size..])
   @rest = @rest[size..]
 }
