@@ -1,19 +1,9 @@
 // Every name in one revision of the files, where it is and what it refers to. An analysis never
 // changes, and each answer is worked out from just one.
-import ./document { Position, Range }
-import ./resolve { Mention, Outline, Resolution }
-import ./syntax { Columns }
+import ./document { Line }
+import ./index { Index, Site }
+import ./resolve { Outline, Resolution }
 import ./workspace { File, Workspace }
-
-// `file` is an index in the analysis's files.
-pub data Site { file: Size, line: Size, columns: Columns }
-
-pub fn Site.range(self) -> Range {
-  Range {
-    start: Position { line: @line, character: @columns.start },
-    end: Position { line: @line, character: @columns.end },
-  }
-}
 
 pub type Analysis {
   pub readonly revision: Int,
@@ -24,30 +14,28 @@ pub type Analysis {
   pub readonly outline: Outline,
   pub readonly resolution: Resolution,
 }
+  claim workspace.are_in_order(@files)
 
-pub fn Analysis.of(workspace: Workspace) -> Analysis {
-  claim result.revision == workspace.revision
+  // The mentions are just the names that are written in the files.
+  claim index.lists(index.written_in(lines_of(@files)), @names, @sites, @outline.mentions)
+  claim @outline.name_count == @names.size and @top_sections.size == @files.size
+  claim every file, top in @top_sections { top == index.sections_in(lines_of(@files)[..file]) }
 
-  files = workspace.sorted_files()
-  var names = Map<Text, Size>(), mentions = List<Mention>(), sites = List<Site>()
-  var top_sections = List<Size>(), section_count: Size = 0
-  for file_index, file in files {
-    top_sections.push(section_count)
-    section_count += 1
-    for line_index, line in file.document.lines {
-      for name in line.statement.names {
-        if name.role is :section { section_count += 1 }
-        if name.text.is_empty() { continue }
-        number = names.get_or_insert(name.text, names.size)
-        mentions.push(Mention { role: name.role, name: number, section: section_count - 1 })
-        sites.push(Site { file: file_index, line: line_index, columns: name.columns })
-      }
-    }
-  }
+  // Each refers to what the language's rules say.
+  claim resolve.is_resolution_of(@resolution, @outline)
 
-  outline = Outline { mentions, name_count: names.size, section_count }
+pub spec fn lines_of(files: [Frozen<File>]) -> [[Frozen<Line>]] {
+  files.map(file => file.document.lines[..])
+}
+
+pub fn Analysis.of(open: Workspace) -> Analysis {
+  claim result.revision == open.revision and result.files == open.sorted_files()
+
+  files = open.sorted_files()
+  Index { top_sections, names, sites, outline } =
+    Index.of(files.map(file => file.document.lines[..]))
   resolution = resolve.resolve(outline)
-  Analysis { revision: workspace.revision, files, top_sections, names, sites, outline, resolution }
+  Analysis { revision: open.revision, files, top_sections, names, sites, outline, resolution }
 }
 
 pub fn Analysis.name_of(self, mention: Size) -> Str {

@@ -1,7 +1,8 @@
 // Finds the mistakes in an analysis.
 import json { Json }
-import ./analysis { Analysis, Site }
+import ./analysis { Analysis }
 import ./document { Range }
+import ./index { Site }
 
 pub type Mistake =
   | syntax

@@ -42,8 +42,18 @@ spec fn changed_in_order(text: [u8], changes: [Change]) -> [u8] {
 
 pub fn Workspace.new() -> Workspace { Workspace {} }
 
+pub spec fn are_in_order(files: [Frozen<File>]) -> Bool {
+  every j in 0..files.size {
+    every i in 0..j { files[i].uri < files[j].uri }
+  }
+}
+
 // The files in order of their URIs, so that nothing depends on the order they were opened in.
 pub fn Workspace.sorted_files(self) -> List<Frozen<File>> {
+  claim are_in_order(result)
+  claim every file in result { @files.get(file.uri) == file }
+  claim every _, file in @files { result.has(file) }
+
   @files.values().sorted_by(file => file.uri[..])
 }
 

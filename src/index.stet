@@ -1,0 +1,133 @@
+// Lists every name in some files, with its place and its section. It's given only the files' lines,
+// so it can't depend on their versions, or on the edits that led to them.
+import ./document { Line, Position, Range }
+import ./resolve { Mention, Outline }
+import ./syntax { Columns, Name }
+
+// `file` is an index in the files.
+pub data Site { file: Size, line: Size, columns: Columns }
+
+pub fn Site.range(self) -> Range {
+  Range {
+    start: Position { line: @line, character: @columns.start },
+    end: Position { line: @line, character: @columns.end },
+  }
+}
+
+pub data Index {
+  top_sections: List<Size>,  // for each file, the section above its first header
+  names: Map<Text, Size>,    // each name's number, which is also its position here
+  sites: List<Site>,         // for each mention
+  outline: Outline,
+}
+
+pub fn Index.of(files: [[Frozen<Line>]]) -> Index {
+  claim lists(written_in(files), result.names, result.sites, result.outline.mentions)
+  claim result.outline.name_count == result.names.size
+  claim result.outline.section_count == sections_in(files)
+  claim result.top_sections.size == files.size
+  claim every file, top in result.top_sections { top == sections_in(files[..file]) }
+
+  var names = Map<Text, Size>(), mentions = List<Mention>(), sites = List<Site>()
+  var top_sections = List<Size>(), section_count: Size = 0
+  for file, lines in files {
+    spec earlier_files = written_in(files[..file])
+
+    invariant lists(earlier_files, names, sites, mentions)
+    invariant section_count == sections_in(files[..file]) and top_sections.size == file
+    invariant every other, top in top_sections { top == sections_in(files[..other]) }
+
+    top_sections.push(section_count)
+    spec top = section_count
+    section_count += 1
+    for line, contents in lines {
+      spec earlier_lines = earlier_files + written_in_file(lines[..line], file, top)
+
+      invariant lists(earlier_lines, names, sites, mentions)
+      invariant section_count == top + 1 + headers_in(lines[..line])
+
+      spec above = section_count - 1
+      for at, name in contents.statement.names {
+        spec done = contents.statement.names[..at]
+
+        invariant lists(
+          earlier_lines + written_on_line(done, file, line, above),
+          names,
+          sites,
+          mentions,
+        )
+        invariant section_count == above + 1 + headers_among(done)
+
+        prove contents.statement.names[..at + 1][..at] == done
+        if name.role is :section { section_count += 1 }
+        if name.text.is_empty() { continue }
+        number = names.get_or_insert(name.text, names.size)
+        mentions.push(Mention { role: name.role, name: number, section: section_count - 1 })
+        sites.push(Site { file, line, columns: name.columns })
+      }
+
+      prove lines[..line + 1][..line] == lines[..line]
+    }
+
+    prove files[..file + 1][..file] == files[..file]
+  }
+
+  outline = Outline { mentions, name_count: names.size, section_count }
+  Index { top_sections, names, sites, outline }
+}
+
+// A name, and where it's written.
+pub spec data Written { name: Name, file: Int, line: Int, section: Int }
+
+// Whether there's a mention and a site for each of these names, and no other.
+pub spec fn lists(
+  written: [Written],
+  names: Map<Text, Size>,
+  sites: [Site],
+  mentions: [Mention],
+) -> Bool {
+  sites.size == written.size
+    and mentions.size == written.size
+    and (every at, entry in names.entry_list() { entry.value == at })
+    and every at, each in written {
+      sites[at].file == each.file
+        and sites[at].line == each.line
+        and sites[at].columns == each.name.columns
+        and mentions[at].role == each.name.role
+        and mentions[at].section == each.section
+        and names.get(each.name.text) == mentions[at].name
+    }
+}
+
+// All the names in some files, in order.
+pub spec fn written_in(files: [[Frozen<Line>]]) -> [Written] {
+  last = files.last() else return []
+  earlier = files[..files.size - 1]
+  written_in(earlier) + written_in_file(last, earlier.size, sections_in(earlier))
+}
+
+spec fn written_in_file(lines: [Frozen<Line>], file: Int, top: Int) -> [Written] {
+  last = lines.last() else return []
+  earlier = lines[..lines.size - 1]
+  written_in_file(earlier, file, top)
+    + written_on_line(last.statement.names, file, earlier.size, top + headers_in(earlier))
+}
+
+// A header with no name begins a section, but isn't a mention.
+spec fn written_on_line(names: [Name], file: Int, line: Int, above: Int) -> [Written] {
+  name = names.last() else return []
+  earlier = written_on_line(names[..names.size - 1], file, line, above)
+  if name.text.is_empty() { return earlier }
+  earlier + [Written { name, file, line, section: above + headers_among(names) }]
+}
+
+// Each file begins a section, and so does each header.
+pub spec fn sections_in(files: [[Frozen<Line>]]) -> Int {
+  files.sum(lines => 1 + headers_in(lines))
+}
+
+spec fn headers_in(lines: [Frozen<Line>]) -> Int {
+  lines.sum(line => headers_among(line.statement.names))
+}
+
+spec fn headers_among(names: [Name]) -> Int { names.count(name => name.role is :section) }
