@@ -1,8 +1,11 @@
 // Finds the mistakes in an analysis.
+part diagnostics_rules
+
 import json { Json }
 import ./analysis { Analysis }
-import ./document { Range }
+import ./document { Line, Range }
 import ./index { Site }
+import ./resolve { Mention }
 
 pub type Mistake =
   | syntax
@@ -24,31 +27,105 @@ pub data Diagnostic is Json {
 
 // Returns each file's mistakes, in the order that they're written in.
 pub fn find(analysis: Analysis) -> List<List<Diagnostic>> {
+  spec mentions = analysis.outline.mentions
+
+  // Every mistake is reported, in its file and at its place, and nothing else is.
+  claim result.size == analysis.files.size
+  claim every file, found in result {
+    every range: Range {
+      every code: Mistake {
+        has_report(found, range, code) == is_mistake(analysis, file, range, code)
+      }
+    }
+  }
+
+  // No name silently refers to nothing. For `${a.b}`, it's enough to report that `a` is missing.
+  claim every at, site in analysis.sites {
+    if resolve.is_missing(mentions, at) {
+      is_reported(result, site, :missing_section)
+        or is_reported(result, site, :missing_setting)
+        or (mentions[at].role is :member and resolve.is_missing(mentions, at - 1))
+    }
+  }
+
+  // No section silently inherits from itself.
+  claim every section in 0..analysis.outline.section_count {
+    if resolve.is_in_circle(mentions, section) {
+      any at, site in analysis.sites {
+        mentions[at].section == section and is_reported(result, site, :circular_inheritance)
+      }
+    }
+  }
+
   var by_file = List.filled(analysis.files.size, List<Diagnostic>())
   for at, site in analysis.sites {
+    invariant by_file.size == analysis.files.size
+    invariant every file, found in by_file {
+      every diagnostic in found {
+        is_name_mistake(analysis, file, diagnostic.range, diagnostic.code)
+      }
+    }
+
+    invariant every earlier in 0..at {
+      if mistake_of(analysis, earlier) is some(code) {
+        is_reported(by_file, analysis.sites[earlier], code)
+      }
+    }
+
     if mistake_at(analysis, at) is some((code, message)) {
       by_file[site.file].push(Diagnostic { range: site.range(), code, message })
     }
   }
 
+  spec of_names = by_file
   for file, edit found in by_file {
-    for line, contents in analysis.files[file].document.lines {
-      slip = contents.statement.slip else continue
-      range = Site { file, line, columns: slip.columns }.range()
-      found.push(Diagnostic {
-        range,
-        code: :syntax,
-        message: "Expected {slip.expected.description}.",
-      })
+    invariant by_file.size == analysis.files.size
+    invariant every other, each in by_file {
+      if other < file {
+        adds_slips(of_names[other], each, analysis.files[other].document.lines)
+      } else {
+        each == of_names[other]
+      }
     }
 
-    found.sort_by(diagnostic => (diagnostic.range.start.line, diagnostic.range.start.character))
+    add_slips(edit found, file, analysis.files[file].document.lines)
+  }
+
+  prove every at, site in analysis.sites {
+    if mistake_of(analysis, at) is some(code) { is_reported(by_file, site, code) }
+  }
+
+  prove every at, mention in mentions {
+    if mention.role is :section | :key { not resolve.is_missing(mentions, at) }
+  } by {
+    resolve.sees_itself(mentions, at)
   }
 
   by_file
 }
 
+// Adds a file's syntax mistakes to its others, and puts them all in order.
+fn add_slips(edit found: List<Diagnostic>, file: Size, lines: [Frozen<Line>]) {
+  claim adds_slips(old found, found, lines)
+
+  for line, contents in lines {
+    invariant adds_slips(old found, found, lines[..line])
+
+    slip = contents.statement.slip else continue
+    range = Site { file, line, columns: slip.columns }.range()
+    found.push(Diagnostic {
+      range,
+      code: :syntax,
+      message: "Expected {slip.expected.description}.",
+    })
+  }
+
+  found.sort_by(diagnostic => (diagnostic.range.start.line, diagnostic.range.start.character))
+}
+
 fn mistake_at(analysis: Analysis, at: Size) -> (Mistake, Text)? {
+  claim mistake_of(analysis, at) == if result is some((code, _)) { code } else { none }
+
   mention = analysis.outline.mentions[at]
   name = analysis.name_of(at)
   is_missing = analysis.resolution.bindings[at] is none

@@ -127,3 +127,11 @@ pub spec fn is_nearest(mentions: [Mention], at: Int, definition: Int) -> Bool {
     nearest_key(mentions, start, mention.name, steps.count) == definition
   }
 }
+
+// A header or a key always refers to something, if only to itself.
+pub proof fn sees_itself(mentions: [Mention], at: Int) {
+  require mentions.get(at)?.role is some(:section | :key)
+  claim can_see(mentions, at, at)
+
+  one_step(mentions, mentions[at].section, mentions[at].section)
+}
