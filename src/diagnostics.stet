@@ -6,6 +6,7 @@ import ./analysis { Analysis }
 import ./document { Line, Range }
 import ./index { Site }
 import ./resolve { Mention }
+import ./workspace { Workspace }
 
 pub type Mistake =
   | syntax

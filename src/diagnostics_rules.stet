@@ -1,8 +1,49 @@
 // What counts as a mistake. None of this reads what the resolver found.
 part of diagnostics
 
+// However two sets of files were opened and edited, if they have the same texts, then the same
+// kinds of mistake are reported at the same places.
+pub proof fn history_is_ignored(a: Workspace, b: Workspace) {
+  require workspace.have_same_texts(a, b)
+
+  claim if Analysis.of(a) returns ours and Analysis.of(b) returns theirs {
+    ours.files.map(file => file.uri) == theirs.files.map(file => file.uri)
+      and if find(ours) returns found and find(theirs) returns other {
+        are_same_reports(found, other)
+      }
+  }
+
+  if Analysis.of(a) returns ours and Analysis.of(b) returns theirs {
+    workspace.history_is_ignored(a, b)
+    prove identical(analysis.lines_of(ours.files), analysis.lines_of(theirs.files))
+    prove ours.sites == theirs.sites
+      and ours.outline == theirs.outline
+      and ours.top_sections == theirs.top_sections
+    prove every at in 0..ours.sites.size { mistake_of(ours, at) == mistake_of(theirs, at) }
+    prove every file in 0..ours.files.size {
+      every range: Range {
+        every code: Mistake {
+          is_mistake(ours, file, range, code) == is_mistake(theirs, file, range, code)
+        }
+      }
+    }
+  }
+}
+
+spec fn are_same_reports(a: [List<Diagnostic>], b: [List<Diagnostic>]) -> Bool {
+  a.size == b.size and every file in 0..a.size {
+    every range: Range {
+      every code: Mistake {
+        has_report(a[file], range, code) == has_report(b[file], range, code)
+      }
+    }
+  }
+}
+
 // The mistake that a name is, if any.
 spec fn mistake_of(analysis: Analysis, at: Int) -> Mistake? {
+  opaque
+
   mentions = analysis.outline.mentions
   Mention { role, name, section } = try mentions.get(at)
   is_missing = resolve.is_missing(mentions, at)

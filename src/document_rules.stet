@@ -7,6 +7,7 @@ pub proof fn history_is_ignored(a: Document, b: Document) {
   require text_of(a.lines) == text_of(b.lines)
   claim a.lines.size == b.lines.size
   claim every i in 0..a.lines.size { a.lines[i].statement == b.lines[i].statement }
+  claim identical(a.lines, b.lines)
 
   one_way_to_cut(a.lines, b.lines)
 }

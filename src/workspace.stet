@@ -57,6 +57,36 @@ pub fn Workspace.sorted_files(self) -> List<Frozen<File>> {
   @files.values().sorted_by(file => file.uri[..])
 }
 
+pub spec fn have_same_texts(a: Workspace, b: Workspace) -> Bool {
+  every uri: Text { a.text(uri) == b.text(uri) }
+}
+
+// Two workspaces with the same texts have the same parsed lines, in the same order of files.
+pub proof fn history_is_ignored(a: Workspace, b: Workspace) {
+  require have_same_texts(a, b)
+
+  spec ours = a.sorted_files()
+  spec theirs = b.sorted_files()
+  claim ours.size == theirs.size
+  claim every at, file in ours {
+    file.uri == theirs[at].uri and identical(file.document.lines, theirs[at].document.lines)
+  }
+
+  prove every file in ours {
+    a.text(file.uri) == b.text(file.uri) and b.files.has(file.uri)
+  }
+
+  prove every file in theirs {
+    a.text(file.uri) == b.text(file.uri) and a.files.has(file.uri)
+  }
+
+  same_members_sorted(ours.map(file => file.uri), theirs.map(file => file.uri), (x, y) => x < y)
+  prove every at, file in ours { identical(file.document.lines, theirs[at].document.lines) } by {
+    prove file.uri == theirs[at].uri and a.text(file.uri) == b.text(file.uri)
+    document.history_is_ignored(file.document, theirs[at].document)
+  }
+}
+
 pub fn Workspace.apply(edit self, take next: Edit) {
   // An edit makes a new revision, or else changes nothing.
   claim if succeeds { @revision == old @revision + 1 }
