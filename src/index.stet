@@ -14,6 +14,10 @@ pub fn Site.range(self) -> Range {
   }
 }
 
+pub spec fn Site.is_before(self, other: Site) -> Bool {
+  (@file, @line, @columns.end) <= (other.file, other.line, other.columns.start)
+}
+
 pub data Index {
   top_sections: List<Size>,  // for each file, the section above its first header
   names: Map<Text, Size>,    // each name's number, which is also its position here
@@ -131,3 +135,54 @@ spec fn headers_in(lines: [Frozen<Line>]) -> Int {
 }
 
 spec fn headers_among(names: [Name]) -> Int { names.count(name => name.role is :section) }
+
+// Each of the names is on its line, and they're in order and don't overlap.
+pub proof fn names_are_placed(files: [[Frozen<Line>]]) {
+  decreases files.size
+  claim are_in_order(written_in(files))
+  claim every each in written_in(files) {
+    0 <= each.file < files.size and is_in(files[each.file], each)
+  }
+
+  if files.last() is some(last) {
+    earlier = files[..files.size - 1]
+    names_are_placed(earlier)
+    placed_in_file(last, earlier.size, sections_in(earlier))
+  }
+}
+
+proof fn placed_in_file(lines: [Frozen<Line>], file: Int, top: Int) {
+  decreases lines.size
+  claim are_in_order(written_in_file(lines, file, top))
+  claim every each in written_in_file(lines, file, top) { each.file == file and is_in(lines, each) }
+
+  if lines.last() is some(last) {
+    earlier = lines[..lines.size - 1]
+    placed_in_file(earlier, file, top)
+    placed_on_line(last.statement.names, file, earlier.size, top + headers_in(earlier))
+  }
+}
+
+proof fn placed_on_line(names: [Name], file: Int, line: Int, above: Int) {
+  require syntax.are_in_order(names)
+  decreases names.size
+  claim are_in_order(written_on_line(names, file, line, above))
+  claim every each in written_on_line(names, file, line, above) {
+    each.file == file and each.line == line and names.has(each.name)
+  }
+
+  if not names.is_empty() { placed_on_line(names[..names.size - 1], file, line, above) }
+}
+
+pub spec fn is_in(lines: [Frozen<Line>], written: Written) -> Bool {
+  lines.get(written.line) is some(line) and line.statement.names.has(written.name)
+}
+
+pub spec fn are_in_order(written: [Written]) -> Bool {
+  every j, later in written {
+    every earlier in written[..j] {
+      (earlier.file, earlier.line, earlier.name.columns.end)
+        <= (later.file, later.line, later.name.columns.start)
+    }
+  }
+}

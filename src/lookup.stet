@@ -1,11 +1,29 @@
 // Finds definitions and uses in an analysis. All of these take and return indexes of mentions.
 import ./analysis { Analysis }
 import ./document { Position }
+import ./resolve
 
 pub data NotOpen {}
 
-// The name at a position. A cursor that's just after a name is still on it.
+// A cursor that's just after a name is still on it.
+pub spec fn is_at(analysis: Analysis, mention: Int, uri: Str, position: Position) -> Bool {
+  analysis.sites.get(mention) is some(site)
+    and analysis.files[site.file].uri == uri
+    and site.line == position.line
+    and site.columns.start <= position.character <= site.columns.end
+}
+
+// The name at a position.
 pub fn mention_at(analysis: Analysis, uri: Str, position: Position) -> Size? {
+  claim fails == not analysis.files.any(file => file.uri == uri)
+  claim if succeeds {
+    if result is some(found) {
+      is_at(analysis, found, uri, position)
+    } else {
+      every at in 0..analysis.sites.size { not is_at(analysis, at, uri, position) }
+    }
+  }
+
   file = analysis.files.partition_point(each => each.uri < uri)
   if analysis.files.get(file)?.uri != uri { fail NotOpen {} }
   at = analysis.sites.partition_point(
@@ -18,6 +36,10 @@ pub fn mention_at(analysis: Analysis, uri: Str, position: Position) -> Size? {
 }
 
 pub fn definition(analysis: Analysis, mention: Size) -> Size? {
+  spec mentions = analysis.outline.mentions
+  claim (result is none) == resolve.is_missing(mentions, mention)
+  claim if result is some(found) { resolve.is_nearest(mentions, mention, found) }
+
   analysis.resolution.bindings[mention]?.definition
 }
 
@@ -37,6 +59,16 @@ pub fn mentions_of(analysis: Analysis, symbol: Size) -> List<Size> {
 }
 
 pub fn uses(analysis: Analysis, mention: Size, with_definitions: Bool) -> List<Size>? {
+  spec mentions = analysis.outline.mentions
+  claim (result is none) == resolve.is_missing(mentions, mention)
+  claim if result is some(found) {
+    every at, each in mentions {
+      found.has(at)
+        == (resolve.is_same_thing(mentions, mention, at)
+          and (with_definitions or each.role is not :section | :key))
+    }
+  }
+
   binding = try analysis.resolution.bindings[mention]
   mentions_of(analysis, binding.symbol)
     .filter(at => with_definitions or analysis.outline.mentions[at].role is not :section | :key)

@@ -135,3 +135,12 @@ pub proof fn sees_itself(mentions: [Mention], at: Int) {
 
   one_step(mentions, mentions[at].section, mentions[at].section)
 }
+
+// A key's nearest definition is in its own section.
+pub proof fn own_key_is_nearest(mentions: [Mention], at: Int, definition: Int) {
+  claim if mentions.get(at) is some(key)
+      and key.role is :key
+      and is_nearest(mentions, at, definition) {
+    first_key(mentions, key.section, key.name) == definition
+  }
+}
