@@ -2,6 +2,7 @@
 import json { Json }
 import ./analysis { Analysis }
 import ./document { Position, Range }
+import ./edits
 import ./lookup
 import ./rename
 import ./rpc { Refusal }
@@ -24,12 +25,6 @@ pub data Question { uri: Uri, position: Position, topic: Topic }
 pub type Answer = result(json: Text) | refused(Refusal)
 
 data Location is Json { uri: Str, range: Range }
-data TextEdit { range: Range, new_text: Str }
-data FileVersion { uri: Str, version: Int }
-data FileEdits { text_document: FileVersion, edits: List<TextEdit> }
-
-TextEdit is Json { casing = :camel }
-FileEdits is Json { casing = :camel }
 
 pub fn Question.answer(self, analysis: Analysis) -> Answer {
   result = @find(analysis) catch Refusal(refusal) { return :refused(refusal) }
@@ -59,7 +54,7 @@ fn Question.find(self, analysis: Analysis) -> Text? {
     }
     :rename(new_name, with_versions) => {
       mentions = rename.plan(analysis, mention, new_name) catch e { fail refusal_for(e) }
-      workspace_edit(analysis, mentions, new_name, with_versions)
+      edits.encode(edits.group(analysis, mentions, new_name), with_versions)
     }
   }
 }
@@ -67,33 +62,6 @@ fn Question.find(self, analysis: Analysis) -> Text? {
 fn location(analysis: Analysis, mention: Size) -> Location {
   site = analysis.sites[mention]
   Location { uri: analysis.files[site.file].uri, range: site.range() }
-}
-
-fn workspace_edit(
-  analysis: Analysis,
-  mentions: [Size],
-  new_name: Str,
-  with_versions: Bool,
-) -> Text {
-  var versioned = List<FileEdits>(), by_uri = Map<Text, List<TextEdit>>()
-  for group in mentions.chunks_by(at => analysis.sites[at].file) {
-    file = analysis.files[analysis.sites[group[0]].file]
-    edits = group.map(at => TextEdit { range: analysis.sites[at].range(), new_text: new_name })
-    if with_versions {
-      versioned.push(FileEdits {
-        text_document: FileVersion { uri: file.uri, version: file.version },
-        edits,
-      })
-    } else {
-      by_uri[file.uri] = edits
-    }
-  }
-
-  if with_versions {
-    return json.object().put("documentChanges", versioned).finish()
-  }
-
-  json.object().put("changes", by_uri).finish()
 }
 
 fn refusal_for(obstacle: rename.Obstacle) -> Refusal {

@@ -7,11 +7,20 @@ import ./syntax
 
 pub type Obstacle = not_a_name | refers_to_nothing | changes_meaning | over_quota
 
+// Whether these are all the mentions of the same section or setting as this one, in order.
+pub spec fn lists_same_thing(listed: [Size], mentions: [Mention], mention: Int) -> Bool {
+  (every at: Size {
+    listed.has(at) == resolve.is_same_thing(mentions, mention, at)
+  }) and every i in 1..listed.size { listed[i - 1] < listed[i] }
+}
+
 // Returns the mentions to rewrite, in order.
 pub fn plan(analysis: Analysis, mention: Size, new_name: Str) -> List<Size> {
   spec bindings = analysis.resolution.bindings
+  spec written = analysis.outline.mentions
 
   // It changes every mention of the same thing, once, and no other.
+  claim if succeeds { lists_same_thing(result, written, mention) }
   claim if succeeds {
     bindings[mention] is some(renamed) and every at in 0..bindings.size {
       result.has(at) == (bindings[at]?.symbol == renamed.symbol)
@@ -26,6 +35,22 @@ pub fn plan(analysis: Analysis, mention: Size, new_name: Str) -> List<Size> {
   claim if succeeds {
     resolve.resolve(rewritten(analysis, result, new_name)) == analysis.resolution
   }
+
+  claim if succeeds {
+    resolve.is_resolution_of(analysis.resolution, rewritten(analysis, result, new_name))
+  }
+
+  // It never touches another name, nor a setting for a section of the same name, or the reverse.
+  claim if succeeds {
+    result.has(mention) and every at in result {
+      written[at].name == written[mention].name
+        and resolve.names_a_section(written[at].role)
+          == resolve.names_a_section(written[mention].role)
+    }
+  }
+
+  claim (fails :not_a_name) == not syntax.is_name(new_name)
+  claim if fails :refers_to_nothing { resolve.is_missing(written, mention) }
 
   if not syntax.is_name(new_name) { fail Obstacle.not_a_name }
   binding = analysis.resolution.bindings[mention] else fail Obstacle.refers_to_nothing
