@@ -1,7 +1,7 @@
 // Finds definitions and uses in an analysis. All of these take and return indexes of mentions.
 import ./analysis { Analysis }
 import ./document { Position }
-import ./resolve
+import ./resolve { Mention }
 
 pub data NotOpen {}
 
@@ -48,7 +48,9 @@ pub fn mentions_of(analysis: Analysis, symbol: Size) -> List<Size> {
   spec bindings = analysis.resolution.bindings
   claim every at in 0..bindings.size { result.has(at) == (bindings[at]?.symbol == symbol) }
   claim every at in result { at < bindings.size }
-  claim every i in 1..result.size { result[i - 1] < result[i] }
+  claim every j in 0..result.size {
+    every i in 0..j { result[i] < result[j] }
+  }
 
   var found = List<Size>()
   for at, binding in analysis.resolution.bindings {
@@ -58,16 +60,26 @@ pub fn mentions_of(analysis: Analysis, symbol: Size) -> List<Size> {
   found
 }
 
+pub spec fn lists_uses(
+  listed: [Size],
+  mentions: [Mention],
+  mention: Int,
+  with_definitions: Bool,
+) -> Bool {
+  (every j in 0..listed.size {
+    every i in 0..j { listed[i] < listed[j] }
+  })
+    and every at: Size {
+      listed.has(at)
+        == (resolve.is_same_thing(mentions, mention, at)
+          and (with_definitions or mentions[at].role is not :section | :key))
+    }
+}
+
 pub fn uses(analysis: Analysis, mention: Size, with_definitions: Bool) -> List<Size>? {
   spec mentions = analysis.outline.mentions
   claim (result is none) == resolve.is_missing(mentions, mention)
-  claim if result is some(found) {
-    every at, each in mentions {
-      found.has(at)
-        == (resolve.is_same_thing(mentions, mention, at)
-          and (with_definitions or each.role is not :section | :key))
-    }
-  }
+  claim if result is some(found) { lists_uses(found, mentions, mention, with_definitions) }
 
   binding = try analysis.resolution.bindings[mention]
   mentions_of(analysis, binding.symbol)

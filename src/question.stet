@@ -1,10 +1,13 @@
 // What an editor can ask, and the answer in the protocol's JSON.
+part question_rules
+
 import json { Json }
 import ./analysis { Analysis }
 import ./document { Position, Range }
-import ./edits
+import ./edits { FileEdits }
 import ./lookup
 import ./rename
+import ./resolve
 import ./rpc { Refusal }
 import ./workspace { Uri }
 
@@ -27,11 +30,18 @@ pub type Answer = result(json: Text) | refused(Refusal)
 data Location is Json { uri: Str, range: Range }
 
 pub fn Question.answer(self, analysis: Analysis) -> Answer {
+  claim @is_answered_by(result, analysis)
+
   result = @find(analysis) catch Refusal(refusal) { return :refused(refusal) }
   :result(result else "null")
 }
 
 fn Question.find(self, analysis: Analysis) -> Text? {
+  claim if fails { @may_be_refused(analysis) }
+  claim if succeeds {
+    if result is some(text) { @is_found(text, analysis) } else { @has_no_result(analysis) }
+  }
+
   found = lookup.mention_at(analysis, @uri, @position) catch _ {
     fail Refusal { code: :invalid_params, message: "That file isn't open." }
   }
@@ -41,7 +51,20 @@ fn Question.find(self, analysis: Analysis) -> Text? {
     return none
   }
 
-  match @topic {
+  tell(@topic, analysis, mention)
+}
+
+fn tell(topic: Topic, analysis: Analysis, mention: Size) -> Text? {
+  claim if fails { topic is :uses(_) | :rename(_, _) }
+  claim if succeeds {
+    if result is some(text) {
+      tells(text, topic, analysis, mention)
+    } else {
+      topic is not :rename(_, _) and resolve.is_missing(analysis.outline.mentions, mention)
+    }
+  }
+
+  match topic {
     :definition => json.encode(location(analysis, try lookup.definition(analysis, mention)))
     :uses(with_definitions) => {
       uses = try lookup.uses(analysis, mention, with_definitions)

@@ -14,6 +14,24 @@ pub spec fn lists_same_thing(listed: [Size], mentions: [Mention], mention: Int) 
   }) and every i in 1..listed.size { listed[i - 1] < listed[i] }
 }
 
+// Whether the language's rules give every name the meaning that it has now, after these are
+// renamed.
+pub spec fn keeps_meaning(analysis: Analysis, listed: [Size], new_name: Str) -> Bool {
+  any after: Outline {
+    is_rewritten(after, analysis, listed, new_name)
+      and resolve.is_resolution_of(analysis.resolution, after)
+  }
+}
+
+// A name that the files don't have yet gets the next number.
+spec fn is_rewritten(after: Outline, analysis: Analysis, listed: [Size], new_name: Str) -> Bool {
+  number = analysis.names.get(new_name) else analysis.outline.name_count
+  after.mentions.size == analysis.outline.mentions.size
+    and every at, before in analysis.outline.mentions {
+      after.mentions[at] == if listed.has(at) { Mention { ..before, name: number } } else { before }
+    }
+}
+
 // Returns the mentions to rewrite, in order.
 pub fn plan(analysis: Analysis, mention: Size, new_name: Str) -> List<Size> {
   spec bindings = analysis.resolution.bindings
@@ -36,9 +54,7 @@ pub fn plan(analysis: Analysis, mention: Size, new_name: Str) -> List<Size> {
     resolve.resolve(rewritten(analysis, result, new_name)) == analysis.resolution
   }
 
-  claim if succeeds {
-    resolve.is_resolution_of(analysis.resolution, rewritten(analysis, result, new_name))
-  }
+  claim if succeeds { keeps_meaning(analysis, result, new_name) }
 
   // It never touches another name, nor a setting for a section of the same name, or the reverse.
   claim if succeeds {
@@ -71,15 +87,7 @@ pub fn plan(analysis: Analysis, mention: Size, new_name: Str) -> List<Size> {
 
 // The outline that the files would have after a rename.
 fn rewritten(analysis: Analysis, mentions: [Size], new_name: Str) -> Outline {
-  claim result.mentions.size == analysis.outline.mentions.size
-  claim every at, before in analysis.outline.mentions {
-    result.mentions[at]
-      == if mentions.has(at) {
-        Mention { ..before, name: analysis.names.get(new_name) else analysis.outline.name_count }
-      } else {
-        before
-      }
-  }
+  claim is_rewritten(result, analysis, mentions, new_name)
 
   var outline = analysis.outline
   number = analysis.names.get(new_name) else outline.name_count
