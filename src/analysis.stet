@@ -54,7 +54,13 @@ spec fn is_name_at(
   }
 }
 
+// Whether it was made from just these files.
+pub spec fn Analysis.is_of(self, open: Workspace) -> Bool {
+  @revision == open.revision and open.has_just(@files)
+}
+
 pub fn Analysis.of(open: Workspace) -> Analysis {
+  claim result.is_of(open)
   claim result.revision == open.revision and result.files == open.sorted_files()
 
   files = open.sorted_files()

@@ -32,13 +32,7 @@ pub fn find(analysis: Analysis) -> List<List<Diagnostic>> {
 
   // Every mistake is reported, in its file and at its place, and nothing else is.
   claim result.size == analysis.files.size
-  claim every file, found in result {
-    every range: Range {
-      every code: Mistake {
-        has_report(found, range, code) == is_mistake(analysis, file, range, code)
-      }
-    }
-  }
+  claim every file, found in result { reports_all(found, analysis, file) }
 
   // No name silently refers to nothing. For `${a.b}`, it's enough to report that `a` is missing.
   claim every at, site in analysis.sites {

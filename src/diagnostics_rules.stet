@@ -72,12 +72,21 @@ spec fn is_slip(lines: [Frozen<Line>], range: Range) -> Bool {
     and (range.start.character, range.end.character) == (slip.columns.start, slip.columns.end)
 }
 
-pub spec fn is_mistake(analysis: Analysis, file: Int, range: Range, code: Mistake) -> Bool {
+spec fn is_mistake(analysis: Analysis, file: Int, range: Range, code: Mistake) -> Bool {
   if code is not :syntax { return is_name_mistake(analysis, file, range, code) }
   analysis.files.get(file) is some(found) and is_slip(found.document.lines, range)
 }
 
-pub spec fn has_report(found: [Diagnostic], range: Range, code: Mistake) -> Bool {
+// Whether these report all of a file's mistakes, and nothing else.
+pub spec fn reports_all(found: [Diagnostic], analysis: Analysis, file: Int) -> Bool {
+  every range: Range {
+    every code: Mistake {
+      has_report(found, range, code) == is_mistake(analysis, file, range, code)
+    }
+  }
+}
+
+spec fn has_report(found: [Diagnostic], range: Range, code: Mistake) -> Bool {
   found.any(diagnostic => diagnostic.range == range and diagnostic.code == code)
 }
 

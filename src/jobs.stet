@@ -1,7 +1,7 @@
 // The work that may take a while. A job holds all that it reads, so it can run on another thread
 // while edits keep arriving.
 import ./analysis { Analysis }
-import ./diagnostics
+import ./diagnostics { Diagnostic }
 import ./ledger { Ticket, Verdict }
 import ./lsp
 import ./question { Question }
@@ -31,14 +31,50 @@ pub spec fn Outcome.job_id(self) -> JobId {
   }
 }
 
+// Whether a message gives all of a file's mistakes and no others, with the file's URI and version.
+pub spec fn is_notice_for(notice: Text, analyzed: Analysis, at: Int) -> Bool {
+  opaque
+
+  file = analyzed.files.get(at) else return false
+  any found: List<Diagnostic> {
+    diagnostics.reports_all(found, analyzed, at)
+      and lsp.is_notice(notice, file.uri, file.version, found)
+  }
+}
+
+// Whether a job can end in this way.
+pub spec fn Job.may_end_with(self, outcome: Outcome) -> Bool {
+  outcome.job_id() == @id() and match outcome {
+    :analyzed(analyzed, notices) => {
+      self is :analyze(files)
+        and analyzed.is_of(files)
+        and notices.size == analyzed.files.size
+        and every at, notice in notices { is_notice_for(notice.value, analyzed.value, at) }
+    }
+    :answered(_, verdict) => {
+      self is :answer(_, asked, analyzed) and is_verdict_on(verdict, asked, analyzed.value)
+    }
+    :stopped(_) => true
+  }
+}
+
+pub spec fn is_verdict_on(verdict: Verdict, asked: Question, analyzed: Analysis) -> Bool {
+  verdict is :answered(revision, answer)
+    and revision == analyzed.revision
+    and asked.is_answered_by(answer.value, analyzed)
+}
+
 pub fn Job.run(self) -> Outcome {
-  claim result.job_id() == @id()
+  claim @may_end_with(result) and result is not :stopped(_)
 
   match self {
     :analyze(files) => {
       analyzed = Analysis.of(files)
       var notices = List<Frozen<Text>>()
-      for at, found in diagnostics.find(analyzed) {
+      for at, found in take diagnostics.find(analyzed) {
+        invariant notices.size == at
+        invariant every done, notice in notices { is_notice_for(notice.value, analyzed, done) }
+
         file = analyzed.files[at]
         notices.push(Frozen.of(lsp.publish_diagnostics(file.uri, file.version, found)))
       }
@@ -50,5 +86,7 @@ pub fn Job.run(self) -> Outcome {
 }
 
 pub fn verdict_on(asked: Question, analyzed: Analysis) -> Verdict {
+  claim is_verdict_on(result, asked, analyzed)
+
   :answered(analyzed.revision, Frozen.of(asked.answer(analyzed)))
 }

@@ -83,9 +83,25 @@ pub fn response(reply: Reply) -> Text {
   rpc.error_response(reply.id, refusal)
 }
 
-// A file that has been closed has no version.
-pub fn publish_diagnostics(uri: Str, version: Int?, found: List<Diagnostic>) -> Text {
-  var params = json.object().text("uri", uri)
-  if version is some(number) { params = params.put("version", number) }
-  rpc.notification("textDocument/publishDiagnostics", params.put("diagnostics", found))
+data Notice is Json {
+  jsonrpc: Str = "2.0",
+  method: Str = "textDocument/publishDiagnostics",
+  params: Published,
 }
+
+// A file that has been closed has no version.
+data Published is Json { uri: Str, version: Int?, diagnostics: List<Diagnostic> }
+
+// Whether a text is the message that gives a file these diagnostics.
+pub spec fn is_notice(text: [u8], uri: Str, version: Int?, found: List<Diagnostic>) -> Bool {
+  json.spells(text, Notice { params: Published { uri, version, diagnostics: found } })
+}
+
+pub fn publish_diagnostics(uri: Str, version: Int?, take found: List<Diagnostic>) -> Text {
+  claim is_notice(result, uri, version, old found)
+
+  json.encode(Notice { params: Published { uri, version, diagnostics: found } })
+}
+
+expect publish_diagnostics("f", none, [])
+  == `{"jsonrpc":"2.0","method":"textDocument/publishDiagnostics","params":{"uri":"f","diagnostics":[]}}`

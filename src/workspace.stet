@@ -48,11 +48,15 @@ pub spec fn are_in_order(files: [Frozen<File>]) -> Bool {
   }
 }
 
+pub spec fn Workspace.has_just(self, files: [Frozen<File>]) -> Bool {
+  (every file in files { @files.get(file.uri) == file })
+    and every _, file in @files { files.has(file) }
+}
+
 // The files in order of their URIs, so that nothing depends on the order they were opened in.
 pub fn Workspace.sorted_files(self) -> List<Frozen<File>> {
   claim are_in_order(result)
-  claim every file in result { @files.get(file.uri) == file }
-  claim every _, file in @files { result.has(file) }
+  claim @has_just(result)
 
   @files.values().sorted_by(file => file.uri[..])
 }
