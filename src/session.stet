@@ -1,11 +1,14 @@
 // All that the server knows about one editor, and what it does with each message. Nothing here
 // waits or uses a port: talk.stet feeds it and sends its output.
+part session_rules
+
 import json
 import ./analysis { Analysis }
 import ./document { BadChange, quota }
 import ./jobs { Job, JobId, Outcome }
-import ./ledger { Ledger, Ticket }
+import ./ledger { Ledger, Ticket, Verdict }
 import ./lsp
+import ./question { Question }
 import ./rpc { Id, Refusal }
 import ./schedule { Lane, Schedule, lane_of }
 import ./workspace { BadEdit, Edit, Workspace }
@@ -24,6 +27,8 @@ pub type Session {
   questions: Ledger = Ledger(Workspace().revision),
   schedule: Schedule = Schedule(),
   outbox: List<Text> = [],
+  handed_out: ProofOnly<List<Job>> = proof_only([]),
+  has_only_own_outcomes: ProofOnly<Bool> = proof_only(true),
 }
   // The ledger hears of every edit.
   claim @questions.revision == @files.revision
@@ -40,18 +45,36 @@ pub type Session {
   // Questions only run once there's an analysis.
   claim @progress is :done(_) or every lane: Lane { @schedule.running_in(lane).is_empty() }
 
-spec fn is_scheduled(questions: Ledger, schedule: Schedule) -> Bool {
-  every lane: Lane {
-    (every ticket, asked in questions.open {
-      schedule.holds(lane, ticket) == (lane == lane_of(asked.question.topic))
-    })
-      and every ticket: Ticket {
-        if schedule.holds(lane, ticket) { ticket < questions.next_ticket }
-      }
+  // The rest holds as long as the workers hand back only outcomes of this session's own jobs,
+  // though they may do so late, twice or in any order.
+  claim if @has_only_own_outcomes {
+    every job in @handed_out { is_stale_or_current(job, @files, @questions) }
   }
-}
 
-pub fn Session.new() -> Session { Session {} }
+  // The analysis, and the last diagnostics that were sent, are those of the current files.
+  claim if @has_only_own_outcomes and @progress is :done(analyzed) {
+    analyzed.is_of(@files) and shows(@published, analyzed.value)
+  }
+
+  // A revision names one version of the files, and no question stays open when they change.
+  claim every method {
+    identical(@files, old @files)
+      or (@files.revision > old @files.revision and @questions.open.is_empty())
+  }
+
+  // An answer is the right one for its question, from the current files.
+  claim every method {
+    if @has_only_own_outcomes { answers_rightly(old @questions, @questions, @files) }
+  }
+
+  claim every method except [finish_job] { @has_only_own_outcomes == old @has_only_own_outcomes }
+  claim every method except [start_jobs] { identical(@handed_out, old @handed_out) }
+
+pub fn Session.new() -> Session {
+  claim result.has_only_own_outcomes
+
+  Session {}
+}
 
 pub fn Session.has_started(self) -> Bool { @phase is not :starting }
 
@@ -101,9 +124,12 @@ pub fn Session.start_jobs(edit self) -> List<Job> {
     }
   }
 
+  claim identical(@handed_out, old @handed_out + result)
+
   analyzed = match @progress {
     :due => {
       @progress = :started
+      @handed_out = proof_only(@handed_out + [Job.analyze(@files)])
       return [:analyze(@files)]
     }
     :started => return []
@@ -126,6 +152,14 @@ pub fn Session.start_jobs(edit self) -> List<Job> {
       if @questions.open.has(other) { started.any(job => job.id() == :question(other)) }
     }
 
+    invariant if @has_only_own_outcomes {
+      answers_rightly(old @questions, @questions, @files) and every job in started {
+        job is :answer(other, asked, used)
+          and identical(used, analyzed)
+          and (old @questions.open).get(other)?.question == asked
+      }
+    }
+
     question = @questions.open[ticket].question
     if schedule.is_quick(question.topic) {
       @questions.settle(ticket, jobs.verdict_on(question, analyzed.value))
@@ -134,6 +168,7 @@ pub fn Session.start_jobs(edit self) -> List<Job> {
     }
   }
 
+  @handed_out = proof_only(@handed_out + started)
   started
 }
 
@@ -165,11 +200,25 @@ pub fn Session.finish_job(edit self, outcome: Outcome) {
     @progress is :done(_) or @phase is :abandoned
   }
 
+  claim @has_only_own_outcomes
+    == (old @has_only_own_outcomes and @handed_out.any(job => job.may_end_with(outcome)))
+
+  // An analysis sends each of its notices that the editor doesn't have yet, unless it's stale.
+  claim if outcome is :analyzed(analyzed, notices) {
+    if analyzed.revision == @files.revision and @phase is not :abandoned {
+      sends_changes(old @published, old @outbox, @outbox, analyzed.value, notices)
+    } else {
+      @outbox == old @outbox
+    }
+  }
+
+  @has_only_own_outcomes =
+    proof_only(@has_only_own_outcomes and @handed_out.any(job => job.may_end_with(outcome)))
   if @phase is :abandoned { return }
   match outcome {
     :analyzed(analyzed, notices) => if analyzed.revision == @files.revision {
+      publish(edit @published, edit @outbox, analyzed.value, notices)
       @progress = :done(analyzed)
-      for at, notice in notices { @publish(analyzed.files[at].uri, notice) }
     }
     :answered(ticket, verdict) => @questions.settle(ticket, verdict)
     :stopped(:question(ticket)) => @questions.settle(ticket, :failed)
@@ -181,8 +230,25 @@ pub fn Session.finish_job(edit self, outcome: Outcome) {
 
 // A notice has the file's version in it, so one is sent after each edit of that file, and otherwise
 // only when its mistakes change.
-fn Session.publish(edit self, uri: Str, notice: Frozen<Text>) {
-  if @published.put(uri, notice) != notice { @outbox.push(notice.value) }
+fn publish(
+  edit published: Map<Text, Frozen<Text>>,
+  edit outbox: List<Text>,
+  analyzed: Analysis,
+  notices: [Frozen<Text>],
+) {
+  claim sends_changes(old published, old outbox, outbox, analyzed, notices)
+  claim every at, notice in notices { published.get(analyzed.files[at].uri) == notice }
+
+  for at, notice in notices {
+    invariant at <= analyzed.files.size
+    invariant sends_changes(old published, old outbox, outbox, analyzed, notices[..at])
+    invariant every other, file in analyzed.files {
+      published.get(file.uri)
+        == if other < at { notices[other] } else { (old published).get(file.uri) }
+    }
+
+    if published.put(analyzed.files[at].uri, notice) != notice { outbox.push(notice.value) }
+  }
 }
 
 pub fn Session.receive(edit self, body: [u8]) {
@@ -290,16 +356,12 @@ fn Session.handle_notification(edit self, method: Str, params: json.Node) {
 }
 
 fn Session.apply(edit self, take next: Edit) {
-  match next {
-    :open(uri, _, _) => @published.swap_remove(uri)
-    :change(_, _, _) => {}
-    :close(uri) => {
-      @published.swap_remove(uri)
-      @outbox.push(lsp.publish_diagnostics(uri, none, []))
-    }
-  }
-
+  uri = copy next.uri()
+  is_change = next is :change(_, _, _)
+  is_close = next is :close(_)
   @files.apply(next)
+  if not is_change { @published.swap_remove(uri) }
+  if is_close { @outbox.push(lsp.publish_diagnostics(uri, none, [])) }
   @questions.overtake(@files.revision)
   @schedule = Schedule()
   @progress = :due

@@ -13,7 +13,7 @@ pub type Edit =
   | change(uri: Uri, version: Int, changes: List<Change>)
   | close(uri: Uri)
 
-spec fn Edit.uri(self) -> Uri {
+pub fn Edit.uri(self) -> Str {
   match self {
     :open(uri, _, _) | :change(uri, _, _) | :close(uri) => uri
   }
