@@ -37,6 +37,8 @@ pub fn Usage.exchange(self, removed: Usage, added: Usage) -> Usage {
 pub type Line { pub readonly text: Text, pub readonly statement: Statement }
   // What's remembered about a line is never out of date.
   claim @statement == syntax.parse(@text)
+
+  // Its names are in order, and each is at its columns.
   claim syntax.are_in_order(@statement.names)
   claim every name in @statement.names {
     syntax.is_at_columns(name, utf16_of_utf8(syntax.content(@text)))
@@ -45,8 +47,7 @@ pub type Line { pub readonly text: Text, pub readonly statement: Statement }
 fn Line.new(text: Str) -> Line {
   claim result.text == text
 
-  statement = syntax.parse(text)
-  Line { text, statement }
+  Line { text, statement: syntax.parse(text) }
 }
 
 // Only the last line has no ending, so there's always at least one.

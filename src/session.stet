@@ -67,11 +67,15 @@ pub type Session {
     if @has_only_own_outcomes { answers_rightly(old @questions, @questions, @files) }
   }
 
+  claim every method except [start_jobs, finish_job] {
+    if (old self).has_sent_its_answers() { @has_sent_its_answers() }
+  }
+
   claim every method except [finish_job] { @has_only_own_outcomes == old @has_only_own_outcomes }
   claim every method except [start_jobs] { identical(@handed_out, old @handed_out) }
 
 pub fn Session.new() -> Session {
-  claim result.has_only_own_outcomes
+  claim result.has_only_own_outcomes and result.has_sent_its_answers()
 
   Session {}
 }
@@ -89,16 +93,16 @@ pub fn Session.is_busy(self) -> Bool {
 pub fn Session.text_size(self) -> Int { @files.usage.bytes }
 
 // Returns the messages to send, in order.
-pub fn Session.take_output(edit self) -> List<Text> {
+pub fn Session.take_output(edit self) -> List<Text> uses nothing {
   // Every reply is in it, once.
   claim result == old @outbox + (old @questions.replies).map(reply => lsp.response(reply))
-  claim @outbox.is_empty() and @questions.replies.is_empty()
+  claim @outbox.is_empty() and @questions.replies.is_empty() and @has_sent_its_answers()
 
   @outbox.take() + @questions.take_replies().map(reply => lsp.response(reply))
 }
 
 // Returns the jobs that should begin now, and answers the questions that are too quick to need one.
-pub fn Session.start_jobs(edit self) -> List<Job> {
+pub fn Session.start_jobs(edit self) -> List<Job> uses nothing {
   // A question is only left waiting for the analysis, or for slow questions of its own kind.
   claim @progress is not :due
   claim if @progress is :done(_) {
@@ -188,7 +192,7 @@ pub fn Session.wanted_jobs(self) -> List<JobId> {
     .map(ticket => JobId.question(ticket))
 }
 
-pub fn Session.finish_job(edit self, outcome: Outcome) {
+pub fn Session.finish_job(edit self, outcome: Outcome) uses nothing {
   // However a question's job ends, the question gets its reply, which frees its place.
   claim if @phase is not :abandoned
       and outcome is :answered(ticket, _) | :stopped(:question(ticket)) {
@@ -251,7 +255,7 @@ fn publish(
   }
 }
 
-pub fn Session.receive(edit self, body: [u8]) {
+pub fn Session.receive(edit self, body: [u8]) uses nothing {
   message = json.parse(body) catch e {
     return @reject(Refusal { code: :parse_error, message: "A message isn't JSON: {e}" })
   }

@@ -1,6 +1,10 @@
 // The terms of the session's claims.
 part of session
 
+pub spec fn Session.has_sent_its_answers(self) -> Bool {
+  every reply in @questions.replies { reply.verdict is not :answered(_, _) }
+}
+
 // Whether a job that was handed out is either known to be stale, or is about the current files.
 spec fn is_stale_or_current(job: Job, files: Workspace, questions: Ledger) -> Bool {
   match job {

@@ -22,6 +22,8 @@ pub const options: listener.Options = listener.Options {
 }
 
 pub fn handle_connection(edit connection: listener.Connection) {
+  claim never uses Session.receive except [receive]
+
   changed = tasks.Notify.new()
   with Board = JobBoard(changed) {
     tasks.cancel_when(() => converse(edit connection, changed), () => board.work(changed))
@@ -31,6 +33,8 @@ pub fn handle_connection(edit connection: listener.Connection) {
 fn converse(edit connection: listener.Connection, changed: tasks.Notify) {
   var session = Session()
   while not session.has_ended() {
+    invariant session.has_sent_its_answers()
+
     if not session.is_busy() { connection.mark_idle() }
 
     // An editor may be left alone for hours. TCP keepalive drops one that's gone.
@@ -61,6 +65,9 @@ fn converse(edit connection: listener.Connection, changed: tasks.Notify) {
 }
 
 fn receive(edit connection: listener.Connection, edit session: Session) {
+  // The input may have an edit, which would make an answer that's still here out of date.
+  proved require session.has_sent_its_answers()
+
   size_before = session.text_size()
 
   // A large message takes a while, so other editors get their turns during it.
@@ -73,6 +80,8 @@ fn receive(edit connection: listener.Connection, edit session: Session) {
 
 // Takes in the jobs that have finished, starts those that are due, and sends what there is to send.
 fn advance(edit connection: listener.Connection, edit session: Session) {
+  claim if succeeds { session.has_sent_its_answers() }
+
   for outcome in Board.take_outcomes() { session.finish_job(outcome.value) }
   started = session.start_jobs().map(job => Frozen.of(job))
   Board.post(started, session.wanted_jobs())
@@ -82,8 +91,12 @@ fn advance(edit connection: listener.Connection, edit session: Session) {
 // Passes some of the whole frames that the input begins with to the session, and returns their
 // size.
 fn receive_frames(edit session: Session, input: [u8]) -> Size {
+  claim if (old session).has_sent_its_answers() { session.has_sent_its_answers() }
+
   var rest = input
   for _ in 0..max_frames_per_turn {
+    invariant if (old session).has_sent_its_answers() { session.has_sent_its_answers() }
+
     if session.has_ended() { break }
     found = frame.first(rest) catch problem {
       session.abandon(match problem {
