@@ -1,5 +1,6 @@
-// Workspaces for tests.
+// Workspaces and sessions for tests.
 import ./analysis { Analysis }
+import ./session { Session }
 import ./workspace { Uri, Workspace }
 
 // Analyzes some files, whose URIs are "0", "1" and so on.
@@ -11,3 +12,13 @@ pub fn analyze(texts: [Text]) -> Analysis {
 
 // Writes a file on one line, with `;` for each line break.
 pub fn file(lines: Str) -> Text { lines.replace("; ", "\n") }
+
+// Gives a session one message, runs its jobs to the end, and returns what it sends.
+pub fn exchange(edit session: Session, message: Str) -> List<Text> {
+  session.receive(message)
+  while session.is_busy() {
+    for job in session.start_jobs() { session.finish_job(job.run()) }
+  }
+
+  session.take_output()
+}

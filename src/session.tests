@@ -1,6 +1,7 @@
 // Plays an editor that types and asks at random, while jobs finish late and in any order. All that
 // the session sends is compared with what a new session says when it's given the whole texts.
 import ./editor
+import ./samples { exchange }
 
 const uris: List<Text> = ["a", "b"]
 const openings: List<Text> = ["[p]\nx=1\ny=" + `${x}` + "\n", "[q:p]\nx=2\nz=" + `${p.y}` + "\n"]
@@ -18,16 +19,6 @@ type Step =
   | cancel_last
   | turn(finished_job: u8?)
 
-// Gives a session one message, runs its jobs to the end, and returns what it sends.
-fn Session.exchange(edit self, message: Str) -> List<Text> {
-  @receive(message)
-  while @is_busy() {
-    for job in @start_jobs() { @finish_job(job.run()) }
-  }
-
-  @take_output()
-}
-
 type Player {
   session: Session = Session(),
   jobs: List<Job> = [],
@@ -40,7 +31,7 @@ type Player {
 
 fn Player.new() -> Player {
   var player = Player {}
-  _ = player.session.exchange(editor.initialize())
+  _ = exchange(edit player.session, editor.initialize())
   for file in 0..uris.size { player.play(:close_or_open(FileIndex(file))) }
   player
 }
@@ -48,9 +39,9 @@ fn Player.new() -> Player {
 // A session that opens the current texts, last first, and the diagnostics that it sends.
 fn Player.fresh(self) -> (Session, Map<Text, Text>) {
   var session = Session(), shown = Map<Text, Text>()
-  _ = session.exchange(editor.initialize())
+  _ = exchange(edit session, editor.initialize())
   for file, text in reverse @texts {
-    for message in session.exchange(editor.open(uris[file], text else continue)) {
+    for message in exchange(edit session, editor.open(uris[file], text else continue)) {
       show(edit shown, json.parse(message).at("params"))
     }
   }
@@ -108,7 +99,7 @@ fn Player.play(edit self, step: Step) {
       }
 
       var fresh = @fresh().0
-      @expected[@last_id] = editor.summary(fresh.exchange(message)[0])
+      @expected[@last_id] = editor.summary(exchange(edit fresh, message)[0])
       @session.receive(message)
     }
     :cancel_last => {
@@ -155,8 +146,8 @@ test "each question gets one reply, from the texts as they were, or is out of da
 
 fn busy_session() -> Session {
   var session = Session()
-  _ = session.exchange(editor.initialize())
-  _ = session.exchange(editor.open("a", "[p]"))
+  _ = exchange(edit session, editor.initialize())
+  _ = exchange(edit session, editor.open("a", "[p]"))
   session.receive(editor.references(1, "a", (0, 1)))
   expect session.start_jobs().size == 1
   session

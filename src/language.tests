@@ -1,0 +1,109 @@
+// Compares all that a session says about some files with model.tests, from the editor's messages to
+// the server's.
+import json
+import ./editor
+import ./model { Model, Row, Span, Word }
+import ./samples { exchange }
+import ./session { Session }
+
+const version = 1
+
+fn span_of(uri: Str, range: json.Node) -> Text {
+  (start, end) = (range.at("start"), range.at("end"))
+  expect end.at("line").int() == start.at("line").int()
+  Span {
+    uri,
+    line: start.at("line").int(),
+    start: start.at("character").int(),
+    end: end.at("character").int(),
+  }.text()
+}
+
+fn ask(edit session: Session, message: Str) -> Text {
+  [reply] = exchange(edit session, message) else panic("not one reply")
+  reply
+}
+
+// Opens the files last first, and checks what the editor then shows for each.
+fn check_mistakes(edit session: Session, model: Model) {
+  var shown = Map<Text, List<Text>>()
+  for uri in reverse model.texts.keys() {
+    for text in exchange(edit session, editor.open(uri, model.texts[uri])) {
+      message = json.parse(text)
+      params = message.at("params")
+      about = params.at("uri").text()
+      shown[about] = params.at("diagnostics").items().map(item => {
+        "{span_of(about, item.at("range"))} {item.at("code").text()}: {item.at("message").text()}"
+      })
+    }
+  }
+
+  for uri, _ in model.texts { expect shown.get(uri) == model.mistakes(uri) }
+}
+
+// Each edit of a rename, with its new text.
+fn edits_in(reply: Str, with_versions: Bool) -> List<Text> {
+  message = json.parse(reply)
+  result = message.at("result")
+  var found = List<Text>()
+  if with_versions {
+    for file in result.at("documentChanges").items() {
+      expect file.at("textDocument").at("version").int() == version
+      found.append(describe(file.at("textDocument").at("uri").text(), file.at("edits")))
+    }
+  } else {
+    for file in result.at("changes").entries() { found.append(describe(file.name, file.value)) }
+  }
+
+  found
+}
+
+fn describe(uri: Str, edits: json.Node) -> List<Text> {
+  edits.items().map(item => "{span_of(uri, item.at("range"))} {item.at("newText").text()}")
+}
+
+fn check_token(edit session: Session, model: Model, at: Int, new_name: Str, with_versions: Bool) {
+  span = model.tokens[at].span
+  uri = span.uri
+  first = (span.line, span.start)
+  last = (span.line, span.end)
+  definition = editor.summary(ask(edit session, editor.definition(1, uri, first)))
+  uses = editor.summary(ask(edit session, editor.references(2, uri, last)))
+  range = ask(edit session, editor.prepare_rename(3, uri, first))
+  renamed = ask(edit session, editor.rename(4, uri, last, new_name))
+  nearest = model.definitions(at).first() else {
+    expect [definition, uses, editor.summary(range), editor.summary(renamed)]
+      == ["1: null", "2: null", "3: null", "4: error -32803"]
+    return
+  }
+
+  same = model.same_as(at).map(other => model.tokens[other])
+  expect definition == "1: {model.tokens[nearest].span.text()}"
+  expect uses
+    == "2: [{same.filter(token => token.use is not :header | :key).map(token => token.span.text()).join(", ")}]"
+  expect span_of(uri, json.parse(range).at("result")) == span.text()
+  if model.changes_meaning(at, new_name) {
+    expect editor.summary(renamed) == "4: error -32803"
+  } else {
+    expect edits_in(renamed, with_versions) == same.map(token => "{token.span.text()} {new_name}")
+  }
+}
+
+type Rows = List<Row> where it.size <= 6
+type NewName = a | bb | ccc | unused
+
+test "mistakes, definitions, uses and renames are those of the model" (
+  first: Rows,
+  second: Rows,
+  new_name: NewName,
+  with_versions: Bool,
+) {
+  set_time_limit(120s)
+  expected = Model.of([("one", first), ("two", second)])
+  var session = Session()
+  _ = ask(edit session, editor.initialize(with_versions))
+  check_mistakes(edit session, expected)
+  for at in 0..expected.tokens.size {
+    check_token(edit session, expected, at, new_name.name, with_versions)
+  }
+}
