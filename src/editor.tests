@@ -44,18 +44,26 @@ fn position(at: (Int, Int)) -> json.Writer {
   json.object().put("line", at.0).put("character", at.1)
 }
 
-pub fn open(uri: Str, text: Str) -> Text {
-  notification("textDocument/didOpen", file_params(uri, 1, text))
+pub fn open(uri: Str, text: Str, version: Int = 1) -> Text {
+  notification("textDocument/didOpen", file_params(uri, version, text))
 }
 
 pub fn close(uri: Str) -> Text { notification("textDocument/didClose", file_params(uri, 0)) }
 
-// A position is a line and a character.
-pub fn change(uri: Str, version: Int, from: (Int, Int), to: (Int, Int), text: Str) -> Text {
+// One of the changes in an edit. A position is a line and a character.
+pub fn splice(from: (Int, Int), to: (Int, Int), text: Str) -> Text {
   range = json.object().object("start", position(from)).object("end", position(to))
-  one = json.object().object("range", range).text("text", text).finish()
-  notification("textDocument/didChange", file_params(uri, version)
-    .raw_list("contentChanges", [one]))
+  json.object().object("range", range).text("text", text).finish()
+}
+
+pub fn whole_text(text: Str) -> Text { json.object().text("text", text).finish() }
+
+pub fn changes(uri: Str, version: Int, all: [Text]) -> Text {
+  notification("textDocument/didChange", file_params(uri, version).raw_list("contentChanges", all))
+}
+
+pub fn change(uri: Str, version: Int, from: (Int, Int), to: (Int, Int), text: Str) -> Text {
+  changes(uri, version, [splice(from, to, text)])
 }
 
 fn question_params(uri: Str, at: (Int, Int)) -> json.Writer {
