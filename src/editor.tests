@@ -77,8 +77,8 @@ pub fn definition(id: Int, uri: Str, at: (Int, Int)) -> Text {
   request(id, "textDocument/definition", question_params(uri, at))
 }
 
-pub fn references(id: Int, uri: Str, at: (Int, Int)) -> Text {
-  context = json.object().bool("includeDeclaration", false)
+pub fn references(id: Int, uri: Str, at: (Int, Int), with_definitions: Bool = false) -> Text {
+  context = json.object().bool("includeDeclaration", with_definitions)
   request(id, "textDocument/references", question_params(uri, at).object("context", context))
 }
 

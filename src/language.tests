@@ -81,6 +81,8 @@ fn check_token(edit session: Session, model: Model, at: Int, new_name: Str, with
   expect definition == "1: {model.tokens[nearest].span.text()}"
   expect uses
     == "2: [{same.filter(token => token.use is not :header | :key).map(token => token.span.text()).join(", ")}]"
+  expect editor.summary(ask(edit session, editor.references(5, uri, first, with_definitions: true)))
+    == "5: [{same.map(token => token.span.text()).join(", ")}]"
   expect span_of(uri, json.parse(range).at("result")) == span.text()
   if model.changes_meaning(at, new_name) {
     expect editor.summary(renamed) == "4: error -32803"

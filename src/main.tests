@@ -285,3 +285,61 @@ test "questions that race with edits are answered once, from their own version" 
     }))
   })
 }
+
+test "a flood of questions and cancels gets one reply to each question" with scenarios {
+  with_server(() => {
+    start_with_files("a")
+    var messages = List<Text>(), expected = List<Text>()
+
+    // These are read in one turn, so the cancels come before any of their jobs has begun.
+    for id in 400..406 { messages.push(references(id, "base", (1, 0))) }
+    for id in 400..403 {
+      messages.push(editor.cancel(id))
+      expected.extend(["{id}: error -32800", "{id + 3}: [prod 1:8-12]"])
+    }
+
+    for id in 0..400 {
+      if id % 40 == 0 {
+        messages.push(references(id, "base", (1, 0)))
+        expected.push("{id}: [prod 1:8-12]")
+      } else {
+        messages.push(definition(id, "prod", (1, 9)))
+        expected.push("{id}: base 1:0-4")
+      }
+    }
+
+    expect ask("a", messages).sorted() == expected.sorted()
+  })
+}
+
+// The other editor uses the same URIs, ids, revisions and tickets.
+test "nothing that another editor sends changes my answers" with scenarios {
+  hostile = each(
+    editor.frames([editor.cancel(1), editor.cancel(2), editor.cancel(3)]),
+    editor.frames([editor.close("base"), open("prod", "[base]"), references(1, "prod", (0, 1))]),
+    editor.frames([references(1, "base", (0, 1)), rename(2, "base", (0, 1), "x")]),
+    editor.frames([change("base", 2, (0, 1), (0, 0), "")]),
+    editor.frames([request(1, "shutdown"), notification("exit")]),
+    editor.frames(["\{"]),
+    "Content-Length: 99\r\n\r\n\{",
+  )
+  with_server(() => {
+    start_with_files("mine")
+    start_with_files("theirs")
+    questions = [
+      references(1, "base", (1, 0)),
+      definition(2, "prod", (1, 9)),
+      rename(3, "base", (1, 0), "p"),
+    ]
+    alone = ask("mine", questions).sorted()
+    simulate(only: [], () => tasks.each_index(2, n => {
+      if n == 0 {
+        expect ask("mine", questions).sorted() == alone
+      } else {
+        _ = exchange("theirs", hostile)
+      }
+    }))
+
+    expect ask("mine", questions).sorted() == alone
+  })
+}
