@@ -59,13 +59,13 @@ pub fn JobBoard.take_outcomes(edit self) -> List<Frozen<Outcome>> {
 
 // Runs each job as soon as it's posted, until this task is canceled. The session limits how many
 // there are at once.
-pub fn work(changed: tasks.Notify) {
+pub fn work(changed: tasks.Notify, limits: tasks.Limits = job_limits) {
   tasks.workers(
     () => changed.wait_for_item(() => Board.next()),
     job => {
       id = job.id()
       outcome = tasks.cancel_when(
-        () => run(job),
+        () => run(job, limits),
         () => { _ = changed.wait_until(() => not Board.is_wanted(id)) },
       )
       if Board.is_wanted(id) { Board.report(outcome else Frozen.of(Outcome.stopped(id))) }
@@ -74,9 +74,9 @@ pub fn work(changed: tasks.Notify) {
 }
 
 // Returns none if the job is canceled or stopped.
-fn run(job: Frozen<Job>) -> Frozen<Outcome>? {
+fn run(job: Frozen<Job>, limits: tasks.Limits) -> Frozen<Outcome>? {
   tasks.isolated(
-    job_limits,
+    limits,
     () => cores.compute(() => Frozen.of(job.run())),
   ) catch tasks.StopReport(stop) {
     if stop.reason is not :canceled { Log.line("a job was stopped: {stop}") }

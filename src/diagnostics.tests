@@ -24,5 +24,7 @@ test mistakes {
   `[a]; x = 1; x = 2 | [a]; x = 3`               => "0:2:0 duplicate_setting, 1:0:1 duplicate_section"
   `[a]; x = 1 | y = ${x}`                        => "1:0:0 outside_section, 1:0:6 missing_setting"
   `[a]; x = 1; [; y = ${x}; []`                  => "0:2:1 syntax, 0:3:6 missing_setting, 0:4:1 syntax"
+  `[a]; x ${y}`                                  => "0:1:2 syntax, 0:1:4 missing_setting"
+  `[a : A]; x = ${X}`                            => "0:0:5 missing_section, 0:1:6 missing_setting"
   `[a; x 1; y = ${x`                             => "0:0:2 syntax, 0:1:2 syntax, 0:2:7 syntax"
 }

@@ -247,6 +247,22 @@ test "an editor can ask what a rename would cover, and is told when one can't be
   })
 }
 
+test "no queue of slow questions holds up a definition, or the range of a rename" with scenarios {
+  with_server(() => {
+    start_with_files("a")
+    slow = List.filled_by(20, id => if id % 2 == 0 {
+      rename(id, "base", (1, 0), "p")
+    } else {
+      references(id, "base", (1, 0))
+    })
+
+    replies =
+      ask("a", slow + [definition(98, "prod", (1, 9)), editor.prepare_rename(99, "prod", (0, 6))])
+    expect replies.size == 22
+    expect replies[..2] == ["98: base 1:0-4", "99: null"]
+  })
+}
+
 test "a queue of renames doesn't hold up a search" with scenarios {
   with_server(() => {
     start_with_files("a")

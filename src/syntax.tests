@@ -47,3 +47,13 @@ test "each name is at its columns, whatever is on the line" (start: Text, chosen
     expect name.role is not :member or names[at - 1].role is :qualifier
   }
 }
+
+test "a name may have just ASCII letters, digits, '_' and '-'" {
+  allowed = "abcdefghijklmnopqrstuvwxyzABCDEFGHIJKLMNOPQRSTUVWXYZ0123456789_-"
+  for code in 0..0x180 {
+    char = "{Char.of(u32(code)) else panic("not a character")}"
+    is_allowed = allowed.contains(char)
+    expect is_name("x{char}") == is_allowed
+    expect (parse("x{char} = 1").names[0].text == "x{char}") == is_allowed
+  }
+}
