@@ -69,9 +69,6 @@ proof fn found_in(
 ) {
   require is_found_in(steps, definition, symbol, mentions, section, name, top)
   claim is_found(definition, symbol, mentions, section, name, top)
-
-  witness = Steps { count: steps }
-  prove is_found_in(witness.count, definition, symbol, mentions, section, name, top)
 }
 
 // Whether these are the bindings that a section sees.
@@ -125,8 +122,6 @@ proof fn finds_keys(sections: [Section], mentions: [Mention], section: Int) {
       and keys.last_where(key => mentions.get(key)?.name == name)
         == last_key(mentions, section, name)
   }
-
-  prove lists_keys(keys, mentions, section, mentions.size)
 }
 
 proof fn root_is_ready(visible: [Binding?], mentions: [Mention], root: Size, circle: [Size]) {
@@ -290,13 +285,6 @@ spec fn is_bound(mentions: [Mention], bindings: [Binding?], at: Int) -> Bool {
     }
 }
 
-proof fn sections_are_bound(mentions: [Mention], bindings: [Binding?]) {
-  require binds_only_sections(mentions, bindings)
-  claim every at in 0..mentions.size {
-    is_bound(mentions, bindings, at) or search_start(mentions, at) is not none
-  }
-}
-
 proof fn symbols_are_things(mentions: [Mention], bindings: [Binding?]) {
   require bindings.size == mentions.size,
     every at in 0..mentions.size { is_bound(mentions, bindings, at) }
@@ -358,18 +346,14 @@ proof fn member_is_bound(
   start = search_start(mentions, at) else 0
   name = mentions[at].name
   binding = after[at]
-  prove not names_a_section(mentions[at].role)
-  prove is_found(binding?.definition, binding?.symbol, mentions, start, name, top)
   prove every key in 0..mentions.size {
     if can_see(mentions, at, key) {
       binding is not none and after[key]?.symbol == binding?.symbol
     }
   } by {
     owner = mentions[key].section
-    prove search_start(mentions, key) == owner
     is_one_line(mentions, start, owner, top.root)
     if inherits(mentions, top.root, owner) { stays_in_circle(mentions, top.root, owner) }
-    prove is_found(after[key]?.definition, after[key]?.symbol, mentions, owner, name, top)
     prove every to_owner: Steps {
       every to_root: Steps {
         every from_owner: Steps {
@@ -417,7 +401,6 @@ proof fn member_is_bound(
       }
     } by {
       witness = Steps { count: steps.count + top.height }
-      prove nearest_key(mentions, start, name, witness.count) == found.definition
       finds_inherited_key(mentions, start, name, witness.count)
     }
   }
@@ -434,9 +417,6 @@ proof fn finds_inherited_key(mentions: [Mention], section: Int, name: Int, steps
   one_step(mentions, section, section)
   if steps > 0 and parent_of(mentions, section) is some(parent) {
     finds_inherited_key(mentions, parent, name, steps - 1)
-    if farthest_key(mentions, parent, name, steps - 1) is some(key) {
-      one_step(mentions, section, mentions[key].section)
-    }
   }
 }
 
@@ -477,6 +457,7 @@ proof fn stops_at_root(
   claim farthest_key(mentions, section, name, a) == farthest_key(mentions, section, name, b)
 
   if to_root == 0 {
+    // Neither search finds anything.
     finds_inherited_key(mentions, root, name, a)
     finds_inherited_key(mentions, root, name, b)
   } else if parent_of(mentions, section) is some(parent) {

@@ -54,13 +54,14 @@ pub fn find(analysis: Analysis) -> List<List<Diagnostic>> {
 
   var by_file = List.filled(analysis.files.size, List<Diagnostic>())
   for at, site in analysis.sites {
-    invariant by_file.size == analysis.files.size
+    // Only mistakes have been reported.
     invariant every file, found in by_file {
       every diagnostic in found {
         is_name_mistake(analysis, file, diagnostic.range, diagnostic.code)
       }
     }
 
+    // All of those so far have been.
     invariant every earlier in 0..at {
       if mistake_of(analysis, earlier) is some(code) {
         is_reported(by_file, analysis.sites[earlier], code)
@@ -74,7 +75,6 @@ pub fn find(analysis: Analysis) -> List<List<Diagnostic>> {
 
   spec of_names = by_file
   for file, edit found in by_file {
-    invariant by_file.size == analysis.files.size
     invariant every other, each in by_file {
       if other < file {
         adds_slips(of_names[other], each, analysis.files[other].document.lines)

@@ -152,7 +152,6 @@ fn split_lines(text: Str) -> List<Str> {
   for at, byte in text.bytes {
     invariant 0 <= start <= at and pieces.flat_map(piece => piece.bytes) == text.bytes[..start]
     invariant every k in start..at { not ends_line(text, k) }
-    invariant if pieces.last() is some(last) { not is_split_ending(last, text.bytes[start..]) }
 
     if byte == '\n' or (byte == '\r' and text.get(at + 1) != '\n') {
       pieces.push(text[start..at + 1])

@@ -113,18 +113,8 @@ proof fn offset_by_lines(lines: [Frozen<Line>], line: Int, character: Int) {
   first_line_ends(lines)
   text = text_of(lines)
   content = syntax.content(lines[0].text).bytes
-  prove content.size <= lines[0].text.size and content == text[..content.size]
-  prove every at in 0..content.size { text[at] != '\r' and text[at] != '\n' }
   prove first_ending(text) == content.size
-  if line > 0 and lines.size > 1 {
-    offset_by_lines(lines[1..], line - 1, character)
-    prove text[lines[0].text.size..] == text_of(lines[1..])
-    prove offset_of(text, line, character)
-      == lines[0].text.size + offset_of(text_of(lines[1..]), line - 1, character)
-    if line < lines.size {
-      prove text_of(lines[..line]) == lines[0].text.bytes + text_of(lines[1..][..line - 1])
-    }
-  }
+  if line > 0 and lines.size > 1 { offset_by_lines(lines[1..], line - 1, character) }
 }
 
 proof fn cut_at(lines: [Frozen<Line>], place: Place) {
@@ -136,10 +126,6 @@ proof fn earlier_line(lines: [Frozen<Line>], a: Place, b: Place) {
   require a.line < lines.size, b.line < lines.size, is_cut_into_lines(lines)
   require a.offset <= syntax.content(lines[a.line].text).size, b.offset <= lines[b.line].text.size
   claim if a.line < b.line { text_before(lines, a).size < text_before(lines, b).size }
-}
-
-proof fn text_of_join(a: [Frozen<Line>], b: [Frozen<Line>]) {
-  claim text_of(a + b) == text_of(a) + text_of(b)
 }
 
 // Lines that fit their neighbors can replace others.
@@ -154,8 +140,5 @@ proof fn splice(lines: [Frozen<Line>], from: Int, to: Int, added: [Frozen<Line>]
   claim is_cut_into_lines(spliced)
   claim text_of(spliced) == text_of(lines[..from]) + text_of(added) + text_of(lines[to..])
 
-  text_of_join(lines[..from] + added, lines[to..])
-  last = added.size - 1
   prove text_of(added) == added[0].text.bytes + text_of(added[1..])
-  prove text_of(added) == text_of(added[..last]) + added[last].text.bytes
 }

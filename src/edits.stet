@@ -95,9 +95,6 @@ proof fn adds_one(before: [FileEdits], after: [FileEdits], change: TextEdit) {
     after[last].edits == before[last].edits + [change]
 
   claim flatten(after) == flatten(before) + [(after[last].text_document, change)]
-
-  prove flatten(before) == flatten(before[..last]) + flatten([before[last]])
-  prove flatten(after) == flatten(after[..last]) + flatten([after[last]])
 }
 
 // Whether a text is the JSON for just these edits.

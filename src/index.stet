@@ -39,7 +39,6 @@ pub fn Index.of(files: [[Frozen<Line>]]) -> Index {
 
     invariant lists(earlier_files, names, sites, mentions)
     invariant section_count == sections_in(files[..file]) and top_sections.size == file
-    invariant every other, top in top_sections { top == sections_in(files[..other]) }
 
     top_sections.push(section_count)
     spec top = section_count
@@ -62,18 +61,13 @@ pub fn Index.of(files: [[Frozen<Line>]]) -> Index {
         )
         invariant section_count == above + 1 + headers_among(done)
 
-        prove contents.statement.names[..at + 1][..at] == done
         if name.role is :section { section_count += 1 }
         if name.text.is_empty() { continue }
         number = names.get_or_insert(name.text, names.size)
         mentions.push(Mention { role: name.role, name: number, section: section_count - 1 })
         sites.push(Site { file, line, columns: name.columns })
       }
-
-      prove lines[..line + 1][..line] == lines[..line]
     }
-
-    prove files[..file + 1][..file] == files[..file]
   }
 
   outline = Outline { mentions, name_count: names.size, section_count }

@@ -73,7 +73,6 @@ pub fn Job.run(self) -> Outcome {
       var notices = List<Frozen<Text>>()
       for at, found in take diagnostics.find(analyzed) {
         invariant notices.size == at
-        invariant every done, notice in notices { is_notice_for(notice.value, analyzed, done) }
 
         file = analyzed.files[at]
         notices.push(Frozen.of(lsp.publish_diagnostics(file.uri, file.version, found)))

@@ -125,8 +125,6 @@ pub fn Ledger.cancel(edit self, id: Id) {
   tickets = @open.filter_map((ticket, asked) => if asked.id == id { ticket } else { none })
   prove every ticket: Ticket { tickets.has(ticket) == (@open.get(ticket)?.id == id) }
   for at, ticket in tickets {
-    invariant @next_ticket >= old @next_ticket
-    invariant @revision == old @revision and only_adds(old @replies, @replies, :canceled)
     invariant every other: Ticket {
       @open.get(other) == if tickets[..at].has(other) { none } else { (old @open).get(other) }
     }
@@ -144,12 +142,9 @@ pub fn Ledger.overtake(edit self, revision: Int) {
   claim only_adds(old @replies, @replies, :out_of_date)
 
   while not @open.is_empty() {
-    invariant @next_ticket >= old @next_ticket
     invariant every ticket, asked in old @open {
       @open.get(ticket) == asked or is_told(@replies, ticket, asked.id, :out_of_date)
     }
-
-    invariant only_adds(old @replies, @replies, :out_of_date)
 
     @settle(@open.key_at(@open.size - 1), :out_of_date)
   }

@@ -33,9 +33,7 @@ pub fn resolve(outline: Outline) -> Resolution {
   sections = gather_sections(outline, bindings)
   roots = find_roots(sections, proof_only(mentions))
   var scope = Scope { mentions: outline.mentions, visible: List.filled(outline.name_count, none) }
-  proof sections_are_bound(mentions, bindings)
   for done, root in roots {
-    invariant bindings.size == mentions.size and scope.is_blank()
     invariant every at in 0..mentions.size {
       is_bound(mentions, bindings, at)
         or (search_start(mentions, at) is some(start)
@@ -55,7 +53,6 @@ fn bind_sections(outline: Outline) -> List<Binding?> {
 
   var headers = List<Binding?>.filled(outline.name_count, none)
   for at, mention in outline.mentions {
-    invariant headers.size == outline.name_count
     invariant every name, header in headers {
       is_header(header, first_header(outline.mentions[..at], name))
     }
@@ -86,7 +83,6 @@ fn gather_sections(outline: Outline, bindings: [Binding?]) -> List<Section> {
 
   var sections = List.filled(outline.section_count, Section {})
   for at, mention in outline.mentions {
-    invariant sections.size == outline.section_count
     invariant every number, section in sections {
       section.parent == parent_so_far(mentions, at, number) and section.children.is_empty()
     }
@@ -108,13 +104,11 @@ fn gather_sections(outline: Outline, bindings: [Binding?]) -> List<Section> {
   }
 
   for child in 0..sections.size {
-    invariant sections.size == outline.section_count
     invariant every number, section in sections {
       section.parent == parent_of(mentions, number)
         and if number < child { (section.parent else 0) < sections.size }
     }
 
-    invariant has_names(sections, mentions, mentions.size)
     invariant every number, section in sections {
       every other: Size {
         section.children.has(other) == (other < child and sections[other].parent == number)
@@ -139,8 +133,6 @@ fn find_roots(sections: [Section], mentions: ProofOnly<List<Mention>>) -> List<S
 
   var roots = List<Size>(), climbed_from = List<Size?>.filled(sections.size, none)
   for start in 0..sections.size {
-    invariant climbed_from.size == sections.size
-    invariant every root in roots { root < sections.size and is_root(mentions, root) }
     invariant every section, from in climbed_from {
       if from is some(earlier) {
         earlier < start and has_root_among(mentions, section, roots)
@@ -153,6 +145,8 @@ fn find_roots(sections: [Section], mentions: ProofOnly<List<Mention>>) -> List<S
     spec before = climbed_from
     while climbed_from[at] is none {
       invariant climbed_from.size == sections.size and (at == start or climbed_from[start] == start)
+
+      // This climb's sections all lead to `at`. So if it's one of them, it's in a circle.
       invariant every section, from in climbed_from {
         if from == start {
           parent_of(mentions, section) is some(parent) and inherits(mentions, parent, at)
@@ -166,11 +160,8 @@ fn find_roots(sections: [Section], mentions: ProofOnly<List<Mention>>) -> List<S
       at = sections[at].parent else break
     }
 
-    proof climbs_on(mentions, at)
     prove every section, from in climbed_from {
       if from == start { inherits(mentions, section, at) }
-    } by {
-      one_step(mentions, section, at)
     }
 
     prove every section in 0..sections.size {
@@ -205,9 +196,6 @@ fn rest_of_circle(
   var ancestors = List<Size>(), at = root
   while sections[at].parent is some(parent) and parent != root {
     invariant at == (ancestors.last() else root)
-    invariant every i, section in ancestors {
-      parent_of(mentions, if i == 0 { root } else { ancestors[i - 1] }) == section
-    }
 
     ancestors.push(parent)
     at = parent
@@ -228,7 +216,6 @@ fn mark_circles(
 
   var is_circular = List.filled(sections.size, false)
   for done, root in roots {
-    invariant is_circular.size == sections.size
     invariant every section, is_marked in is_circular {
       is_marked
         == (is_in_circle(mentions, section) and has_root_among(mentions, section, roots[..done]))
@@ -240,7 +227,6 @@ fn mark_circles(
     is_circular[root] = true
     circle = rest_of_circle(sections, root, mentions)
     for at, section in circle {
-      invariant is_circular.size == sections.size
       invariant every other, is_marked in is_circular {
         is_marked == (before[other] or other == root or circle[..at].has(other))
       }
@@ -313,18 +299,22 @@ fn bind_settings(
   var visits: List<Visit> = [Visit { section: root, undo_size: scope.undo.size }]
   while visits.pop() is some(visit) {
     invariant scope.as_at(0) == (old scope).as_at(0)
+
+    // Undoing the log to a visit's size gives the scope of that section's parent.
     invariant are_ready(visits, scope, top)
     invariant every each in visits { inherits(mentions, each.section, root) }
     invariant every number: Size {
       if reached.has(number) { inherits(mentions, number, root) }
     }
 
+    // No child of a section that's been reached is left out.
     invariant every number: Size {
       if number == root or (sections.get(number)?.parent is some(parent) and reached.has(parent)) {
         reached.has(number) or visits.any(each => each.section == number)
       }
     }
 
+    // Just the names that are looked up in those sections have been bound.
     invariant every at, binding in bindings {
       if search_start(mentions, at) is some(start) and reached.has(start) {
         is_found(binding?.definition, binding?.symbol, mentions, start, mentions[at].name, top)
@@ -339,7 +329,6 @@ fn bind_settings(
     prove is_ready(scope.visible, mentions, visit.section, top)
     scope.enter(section)
     prove is_inside(scope.visible, mentions, visit.section, top)
-    prove are_ready(visits, scope, top)
     spec before = bindings
     for done, at in section.lookups {
       invariant every other, binding in bindings {
@@ -363,13 +352,11 @@ fn bind_settings(
     spec waiting = visits
     for done, child in section.children {
       invariant waiting.is_prefix_of(visits) and are_ready(visits, scope, top)
-      invariant every each in visits { inherits(mentions, each.section, root) }
       invariant every other in section.children[..done] {
         other == root or visits.any(each => each.section == other)
       }
 
       proof child_is_ready(scope.visible, mentions, visit.section, child, top)
-      proof one_step(mentions, child, root)
       if child != root {
         visits.push(Visit { section: child, undo_size: scope.undo.size })
       }
@@ -409,20 +396,13 @@ fn Scope.enter(edit self, section: Section) {
     is_entered(binding, (old @visible)[name], @mentions, section.keys, name)
   }
 
-  for at, key in reverse section.keys {
+  for key in reverse section.keys {
     invariant @undo.size >= old @undo.size and @visible.size == old @visible.size
-    invariant every size in 0..=old @undo.size { @as_at(size) == (old self).as_at(size) }
-    invariant every name, binding in @visible {
-      is_entered(binding, (old @visible)[name], @mentions, section.keys[at..], name)
-    }
 
     name = @mentions[key].name
     overridden = @visible[name]
-    spec before = self
     @undo.push((name, overridden))
     @visible[name] = Binding { definition: key, symbol: overridden?.symbol else key }
-    prove @visible.with_item_at(name, overridden) == before.visible
-      and @undo[..@undo.size - 1] == before.undo
   }
 }
 
@@ -431,10 +411,5 @@ fn Scope.undo_to(edit self, size: Size) {
   claim every earlier in 0..=size { @as_at(earlier) == (old self).as_at(earlier) }
   claim @visible == (old self).as_at(size)
 
-  while @undo.size > size and @undo.pop() is some((name, binding)) {
-    invariant min(size, old @undo.size) <= @undo.size <= old @undo.size
-    invariant every earlier in 0..=size { @as_at(earlier) == (old self).as_at(earlier) }
-
-    @visible[name] = binding
-  }
+  while @undo.size > size and @undo.pop() is some((name, binding)) { @visible[name] = binding }
 }

@@ -4,9 +4,6 @@ part of resolve
 proof fn inherits_by(mentions: [Mention], section: Int, steps: Int, from: Int) {
   require steps >= 0, ancestor(mentions, section, steps) == from
   claim inherits(mentions, section, from)
-
-  witness = Steps { count: steps }
-  prove ancestor(mentions, section, witness.count) == from
 }
 
 proof fn steps_add_up(mentions: [Mention], section: Int, first: Int, second: Int) {
@@ -30,7 +27,6 @@ proof fn one_step(mentions: [Mention], section: Int, from: Int) {
     == (section == from
       or (parent_of(mentions, section) is some(parent) and inherits(mentions, parent, from)))
 
-  inherits_by(mentions, section, 0, section)
   if parent_of(mentions, section) is some(parent) {
     prove every steps: Steps {
       if steps.count >= 0 and ancestor(mentions, parent, steps.count) == from {
@@ -38,14 +34,6 @@ proof fn one_step(mentions: [Mention], section: Int, from: Int) {
       }
     } by {
       inherits_by(mentions, section, steps.count + 1, from)
-    }
-
-    prove every steps: Steps {
-      if steps.count > 0 and ancestor(mentions, section, steps.count) == from {
-        inherits(mentions, parent, from)
-      }
-    } by {
-      inherits_by(mentions, parent, steps.count - 1, from)
     }
   }
 }
@@ -65,7 +53,6 @@ proof fn is_transitive(mentions: [Mention], a: Int, b: Int, c: Int) {
     }
   } by {
     steps_add_up(mentions, a, first.count, second.count)
-    inherits_by(mentions, a, first.count + second.count, c)
   }
 }
 
@@ -86,10 +73,8 @@ proof fn is_one_line(mentions: [Mention], section: Int, a: Int, b: Int) {
   } by {
     if to_a.count <= to_b.count {
       steps_add_up(mentions, section, to_a.count, to_b.count - to_a.count)
-      inherits_by(mentions, a, to_b.count - to_a.count, b)
     } else {
       steps_add_up(mentions, section, to_b.count, to_a.count - to_b.count)
-      inherits_by(mentions, b, to_a.count - to_b.count, a)
     }
   }
 }
@@ -116,17 +101,13 @@ proof fn goes_round(mentions: [Mention], section: Int, steps: Int, from: Int) {
   claim inherits(mentions, from, section)
   claim is_in_circle(mentions, from) == is_in_circle(mentions, section)
 
-  one_step(mentions, section, section)
   if steps > 0 and parent_of(mentions, section) is some(parent) {
-    one_step(mentions, parent, section)
     one_step(mentions, parent, parent)
-    one_step(mentions, section, parent)
     if parent != section and parent_of(mentions, parent) is some(next) {
       is_transitive(mentions, next, section, parent)
     }
 
     goes_round(mentions, parent, steps - 1, from)
-    is_transitive(mentions, from, parent, section)
   }
 }
 
@@ -180,8 +161,6 @@ proof fn climbs_on(mentions: [Mention], at: Int) {
 
   one_step(mentions, at, at)
   if parent_of(mentions, at) is some(parent) {
-    one_step(mentions, parent, parent)
-    one_step(mentions, at, parent)
     prove every section: Size {
       if inherits(mentions, section, at) { inherits(mentions, section, parent) }
     } by {
@@ -208,11 +187,6 @@ proof fn line_has_all(mentions: [Mention], root: Size, line: [Size]) {
     line_by_steps(mentions, root, line, i + 1)
   }
 
-  prove every i, section in line { inherits(mentions, root, section) } by {
-    inherits_by(mentions, root, i + 1, section)
-  }
-
-  one_step(mentions, root, root)
   prove every steps: Steps {
     if steps.count >= 0 and ancestor(mentions, root, steps.count) is some(from) {
       from == root or line.any(each => each == from)

@@ -132,8 +132,6 @@ pub spec fn is_nearest(mentions: [Mention], at: Int, definition: Int) -> Bool {
 pub proof fn sees_itself(mentions: [Mention], at: Int) {
   require mentions.get(at)?.role is some(:section | :key)
   claim can_see(mentions, at, at)
-
-  one_step(mentions, mentions[at].section, mentions[at].section)
 }
 
 // A key's nearest definition is in its own section.

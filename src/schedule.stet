@@ -64,7 +64,6 @@ pub fn Schedule.start(edit self, open: Map<Ticket, Asked>) -> List<Ticket> {
 
   var started = List<Ticket>()
   for at, lane in Lane.all {
-    invariant @lanes.size == Lane.all.size and every ticket in started { open.has(ticket) }
     invariant every each: Lane {
       if Int(each) < at {
         has_advanced((old @lanes)[Int(each)], @lanes[Int(each)], each, open, started)

@@ -244,8 +244,6 @@ fn publish(
   claim every at, notice in notices { published.get(analyzed.files[at].uri) == notice }
 
   for at, notice in notices {
-    invariant at <= analyzed.files.size
-    invariant sends_changes(old published, old outbox, outbox, analyzed, notices[..at])
     invariant every other, file in analyzed.files {
       published.get(file.uri)
         == if other < at { notices[other] } else { (old published).get(file.uri) }

@@ -33,6 +33,7 @@ pub fn handle_connection(edit connection: listener.Connection) {
 fn converse(edit connection: listener.Connection, changed: tasks.Notify) {
   var session = Session()
   while not session.has_ended() {
+    // Each turn ends by sending, so no answer is held over to the next turn's input.
     invariant session.has_sent_its_answers()
 
     if not session.is_busy() { connection.mark_idle() }
@@ -95,8 +96,6 @@ fn receive_frames(edit session: Session, input: [u8]) -> Size {
 
   var rest = input
   for _ in 0..max_frames_per_turn {
-    invariant if (old session).has_sent_its_answers() { session.has_sent_its_answers() }
-
     if session.has_ended() { break }
     found = frame.first(rest) catch problem {
       session.abandon(match problem {

@@ -86,7 +86,6 @@ pub proof fn history_is_ignored(a: Workspace, b: Workspace) {
 
   same_members_sorted(ours.map(file => file.uri), theirs.map(file => file.uri), (x, y) => x < y)
   prove every at, file in ours { identical(file.document.lines, theirs[at].document.lines) } by {
-    prove file.uri == theirs[at].uri and a.text(file.uri) == b.text(file.uri)
     document.history_is_ignored(file.document, theirs[at].document)
   }
 }
