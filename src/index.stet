@@ -8,6 +8,10 @@ import ./syntax { Columns, Name }
 pub data Site { file: Size, line: Size, columns: Columns }
 
 pub fn Site.range(self) -> Range {
+  // The claims about answers and diagnostics all call this, so it has its own.
+  claim result.start.line == @line and result.end.line == @line
+  claim result.start.character == @columns.start and result.end.character == @columns.end
+
   Range {
     start: Position { line: @line, character: @columns.start },
     end: Position { line: @line, character: @columns.end },

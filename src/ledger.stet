@@ -152,7 +152,7 @@ pub fn Ledger.overtake(edit self, revision: Int) {
   @revision = revision
 }
 
-spec fn is_told(replies: [Reply], ticket: Ticket, id: Id, verdict: Verdict) -> Bool {
+pub spec fn is_told(replies: [Reply], ticket: Ticket, id: Id, verdict: Verdict) -> Bool {
   replies.any(reply => reply.ticket == ticket and reply.id == id and reply.verdict == verdict)
 }
 

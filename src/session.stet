@@ -45,8 +45,30 @@ pub type Session {
   // Questions only run once there's an analysis.
   claim @progress is :done(_) or every lane: Lane { @schedule.running_in(lane).is_empty() }
 
-  // The rest holds as long as the workers hand back only outcomes of this session's own jobs,
+  // Nothing counts as under way unless `start_jobs` has given out its job.
+  claim every method except [start_jobs] {
+    (@progress is not :started or (old @progress is :started and identical(@files, old @files)))
+      and every lane: Lane {
+        every ticket in @schedule.running_in(lane) { (old @schedule).running_in(lane).has(ticket) }
+      }
+  }
+
+  // A revision names one version of the files. When they change, each open question is told that
+  // it's out of date.
+  claim every method {
+    identical(@files, old @files)
+      or (@files.revision > old @files.revision and is_overtaken(old @questions, @questions))
+  }
+
+  // Taking in a message never makes an answer.
+  claim every method except [start_jobs, finish_job] {
+    if (old self).has_sent_its_answers() { @has_sent_its_answers() }
+  }
+
+  // The claims below suppose that the workers hand back only outcomes of this session's own jobs,
   // though they may do so late, twice or in any order.
+  claim every method except [finish_job] { @has_only_own_outcomes == old @has_only_own_outcomes }
+  claim every method except [start_jobs] { identical(@handed_out, old @handed_out) }
   claim if @has_only_own_outcomes {
     every job in @handed_out { is_stale_or_current(job, @files, @questions) }
   }
@@ -56,23 +78,10 @@ pub type Session {
     analyzed.is_of(@files) and shows(@published, analyzed.value)
   }
 
-  // A revision names one version of the files, and no question stays open when they change.
-  claim every method {
-    identical(@files, old @files)
-      or (@files.revision > old @files.revision and @questions.open.is_empty())
-  }
-
   // An answer is the right one for its question, from the current files.
   claim every method {
     if @has_only_own_outcomes { answers_rightly(old @questions, @questions, @files) }
   }
-
-  claim every method except [start_jobs, finish_job] {
-    if (old self).has_sent_its_answers() { @has_sent_its_answers() }
-  }
-
-  claim every method except [finish_job] { @has_only_own_outcomes == old @has_only_own_outcomes }
-  claim every method except [start_jobs] { identical(@handed_out, old @handed_out) }
 
 pub fn Session.new() -> Session {
   claim result.has_only_own_outcomes and result.has_sent_its_answers()

@@ -5,6 +5,12 @@ pub spec fn Session.has_sent_its_answers(self) -> Bool {
   every reply in @questions.replies { reply.verdict is not :answered(_, _) }
 }
 
+spec fn is_overtaken(before: Ledger, after: Ledger) -> Bool {
+  after.open.is_empty() and every ticket, asked in before.open {
+    ledger.is_told(after.replies, ticket, asked.id, :out_of_date)
+  }
+}
+
 // Whether a job that was handed out is either known to be stale, or is about the current files.
 spec fn is_stale_or_current(job: Job, files: Workspace, questions: Ledger) -> Bool {
   match job {
