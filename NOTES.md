@@ -26,6 +26,7 @@
 ## Other rules that a user would notice
 - Each section in a circle of inheritance is reported, at its parent's name. Sections that only
   inherit from a circle aren't. Names are still looked up once round the circle.
+- If the section in `${a.b}` is missing, only `a` is reported.
 - Values that refer to each other in a circle, as in `a = ${b}` and `b = ${a}`, aren't reported.
 - Of two sections with one name, the first counts, in order of URI and then of line. The other is
   reported, and its settings can't be reached from outside it. Of two keys in a section, the first
@@ -43,6 +44,10 @@
   file again replaces it. URIs are compared exactly as they're spelled.
 - A message that isn't JSON-RPC ends the connection, since it may have been an edit.
 - After `exit`, or closing its sending side, an editor still gets the answers that it's owed.
+- Edits and cancels before `initialize` or after `shutdown` are ignored, as the protocol has none
+  then. So they don't make a question out of date.
+- A question that takes 30 s of processor time or 1 GiB gets an internal error. An analysis that does
+  ends the connection, with a message.
 - An initialized editor may be silent for any time. Any other connection has 60 s.
 - A message may be 32 MiB, a URI 4,096 bytes, a new name 1,024 and a request's id 256. A list of
   uses is refused at about 128 MiB. A connection is dropped if it takes 60 s of processor time
