@@ -125,6 +125,21 @@ fn check_deepest_inheritance(port: net.Port) {
   editor.await("An edit was refused")
 }
 
+// Some editors send each of a rename's edits in a message of its own.
+fn check_many_small_edits(port: net.Port) {
+  edits = 30_000
+  var editor = Editor.connect(port)
+  editor.send(open("f", "\n".repeat(max_lines - 1)))
+  editor.await(`"diagnostics":[]`)
+  messages = List.filled_by(edits, n => change(n + 2, [insertion(n * 8, 0, "#")])).join("")
+  tasks.limit_waits(30s, () => {
+    editor.send(messages)
+    while not editor.next().contains("\"version\":{edits + 1},") {}
+  }) catch e {
+    panic("{edits} small edits weren't taken in 30 s: {e}")
+  }
+}
+
 fn check_most_mistakes(port: net.Port) {
   var editor = Editor.connect(port)
   editor.send(open("f", `${a}`.repeat(max_names)))
@@ -167,6 +182,7 @@ fn main() {
   if Exec.stream(server, :output)?.next() is none { panic("the server didn't start") }
 
   check_deepest_inheritance(port)
+  check_many_small_edits(port)
   check_most_mistakes(port)
   check_most_files(port)
   check_many_editors(port)
