@@ -1,4 +1,5 @@
-import ./document { quota }
+import tasks
+import ./document { Position, Range, quota }
 
 test "only an open file can be changed, and only to a later version" {
   var workspace = Workspace()
@@ -24,4 +25,33 @@ test "there's a limit on the number of files" {
   for n in 0..max_files { workspace.apply(:open(Uri("{n}"), 1, "")) }
   workspace.apply(:open("0", 1, ""))
   expect workspace.apply(:open("more", 1, "")) fails BadEdit.too_many_files
+}
+
+const long_file_lines = 100_000
+const typed: List<Text> = ["", "a", "\n", "\r", "a = 1\n\n"]
+
+type LineNumber = Int where 0 <= it <= long_file_lines
+type Few = Int where 0 <= it <= 3
+type Typed = Int where 0 <= it < typed.size
+data SmallChange { line: LineNumber, removed_lines: Few, typed: Typed }
+type SmallChanges = List<SmallChange> where it.size <= 3
+
+fn SmallChange.change(self) -> Change {
+  start = Position { line: @line, character: 0 }
+  end = Position { line: @line + @removed_lines, character: 0 }
+  Change { range: Range { start, end }, text: typed[@typed] }
+}
+
+// Memory stands in for time, which a test can't measure exactly. The limit is too small for any
+// copy of the file's lines.
+test "a small edit doesn't copy its file, even while a job has the version before" (
+  changes: SmallChanges,
+) {
+  set_time_limit(120s)
+  var before = Workspace()
+  before.apply(:open("a", 1, "\n".repeat(long_file_lines)))
+  tasks.isolated(tasks.Limits { memory: 2 * long_file_lines }, () => {
+    var after = copy before
+    after.apply(:change("a", 2, changes.map(each => each.change())))
+  })
 }
