@@ -35,7 +35,7 @@ pub type Analysis {
   claim resolve.is_resolution_of(@resolution, @outline)
 
 pub spec fn lines_of(files: [Frozen<File>]) -> [[Frozen<Line>]] {
-  files.map(file => file.document.lines[..])
+  files.map(file => file.document.lines.items())
 }
 
 spec fn is_name_at(
@@ -46,7 +46,7 @@ spec fn is_name_at(
 ) -> Bool {
   opaque
 
-  line = files.get(site.file)?.document.lines.get(site.line) else return false
+  line = files.get(site.file)?.document.lines.items().get(site.line) else return false
   any name in line.statement.names {
     name.columns == site.columns
       and names.get(name.text) == mention?.name
@@ -64,8 +64,8 @@ pub fn Analysis.of(open: Workspace) -> Analysis {
   claim result.revision == open.revision and result.files == open.sorted_files()
 
   files = open.sorted_files()
-  Index { top_sections, names, sites, outline } =
-    Index.of(files.map(file => file.document.lines[..]))
+  lines = files.map(file => file.document.lines.list())
+  Index { top_sections, names, sites, outline } = Index.of(lines.map(each => each[..]))
   proof index.names_are_placed(lines_of(files))
   resolution = resolve.resolve(outline)
   Analysis { revision: open.revision, files, top_sections, names, sites, outline, resolution }

@@ -77,13 +77,13 @@ pub fn find(analysis: Analysis) -> List<List<Diagnostic>> {
   for file, edit found in by_file {
     invariant every other, each in by_file {
       if other < file {
-        adds_slips(of_names[other], each, analysis.files[other].document.lines)
+        adds_slips(of_names[other], each, analysis.files[other].document.lines.items())
       } else {
         each == of_names[other]
       }
     }
 
-    add_slips(edit found, file, analysis.files[file].document.lines)
+    add_slips(edit found, file, analysis.files[file].document.lines.list())
   }
 
   prove every at, site in analysis.sites {

@@ -74,7 +74,7 @@ spec fn is_slip(lines: [Frozen<Line>], range: Range) -> Bool {
 
 spec fn is_mistake(analysis: Analysis, file: Int, range: Range, code: Mistake) -> Bool {
   if code is not :syntax { return is_name_mistake(analysis, file, range, code) }
-  analysis.files.get(file) is some(found) and is_slip(found.document.lines, range)
+  analysis.files.get(file) is some(found) and is_slip(found.document.lines.items(), range)
 }
 
 // Whether these report all of a file's mistakes, and nothing else.

@@ -3,6 +3,7 @@
 part document_rules
 
 import json { Json }
+import ./paged_list { PagedList }
 import ./syntax { Statement }
 
 // Both count from 0, and `character` counts UTF-16 code units.
@@ -51,16 +52,16 @@ fn Line.new(text: Str) -> Line {
 }
 
 // Only the last line has no ending, so there's always at least one.
-pub type Document { pub readonly lines: List<Frozen<Line>>, pub readonly usage: Usage }
+pub type Document { pub readonly lines: PagedList<Frozen<Line>>, pub readonly usage: Usage }
   // The lines depend only on the text, and not on the edits that led to it.
-  claim is_cut_into_lines(@lines)
+  claim is_cut_into_lines(@lines.items())
 
 pub fn Document.empty() -> Document {
-  Document { lines: [Frozen.of(Line(""))], usage: Usage { lines: 1 } }
+  Document { lines: PagedList.of([Frozen.of(Line(""))]), usage: Usage { lines: 1 } }
 }
 
 pub fn Document.of(text: Str) -> Document {
-  claim if succeeds { text_of(result.lines) == text.bytes }
+  claim if succeeds { text_of(result.lines.items()) == text.bytes }
 
   var document = Document.empty()
   document.apply(Change { text })
@@ -69,37 +70,42 @@ pub fn Document.of(text: Str) -> Document {
 
 pub fn Document.apply(edit self, change: Change) {
   // The result is what the same change makes of the plain text.
-  claim if succeeds { text_of(@lines) == changed(text_of(old @lines), change) }
-  claim if succeeds { not is_backwards(text_of(old @lines), change) }
-  claim if fails :backwards { is_backwards(text_of(old @lines), change) }
+  claim if succeeds {
+    text_of(@lines.items()) == changed(text_of(old @lines.items()), change)
+  }
+
+  claim if succeeds { not is_backwards(text_of(old @lines.items()), change) }
+  claim if fails :backwards { is_backwards(text_of(old @lines.items()), change) }
 
   // The new text replaces just what's in the range.
-  claim if succeeds and change.range is none { text_of(@lines) == change.text.bytes }
+  claim if succeeds and change.range is none { text_of(@lines.items()) == change.text.bytes }
   claim if succeeds and change.range is some(range) {
-    text_of(@lines)
-      == text_before(old @lines, (old self).locate(range.start))
+    text_of(@lines.items())
+      == text_before(old @lines.items(), (old self).locate(range.start))
         + change.text.bytes
-        + text_after(old @lines, (old self).locate(range.end))
+        + text_after(old @lines.items(), (old self).locate(range.end))
   }
 
   range = change.range else return @replace_lines(0, @lines.size, change.text)
   start = @locate(range.start)
   end = @locate(range.end)
-  proof cut_at(@lines, start)
-  proof cut_at(@lines, end)
+  proof cut_at(@lines.items(), start)
+  proof cut_at(@lines.items(), end)
 
   // Places are in the same order as their offsets in the text.
   proof {
-    earlier_line(@lines, start, end)
-    earlier_line(@lines, end, start)
+    earlier_line(@lines.items(), start, end)
+    earlier_line(@lines.items(), end, start)
   }
 
   if (end.line, end.offset) < (start.line, start.offset) { fail BadChange.backwards }
-  text = @lines[start.line].text[..start.offset] + change.text + @lines[end.line].text[end.offset..]
+  first = @lines.at(start.line)
+  last = @lines.at(end.line)
+  text = first.text[..start.offset] + change.text + last.text[end.offset..]
 
   // An LF that lands just after a CR becomes part of that line's ending.
-  if start.line > 0 and @lines[start.line - 1].text.ends_with("\r") {
-    @replace_lines(start.line - 1, end.line + 1, @lines[start.line - 1].text + text)
+  if start.line > 0 and @lines.at(start.line - 1).text.ends_with("\r") {
+    @replace_lines(start.line - 1, end.line + 1, @lines.at(start.line - 1).text + text)
   } else {
     @replace_lines(start.line, end.line + 1, text)
   }
@@ -107,13 +113,14 @@ pub fn Document.apply(edit self, change: Change) {
 
 fn Document.replace_lines(edit self, from: Size, to: Size, text: Str) {
   proved require from < to <= @lines.size
-  proved require from == 0 or not is_split_ending(@lines[from - 1].text, text)
+  proved require from == 0 or not is_split_ending(@lines.items()[from - 1].text, text)
   proved require to == @lines.size
     or (text.size > 0
       and ends_line(text, text.size - 1)
-      and not is_split_ending(text, @lines[to].text))
+      and not is_split_ending(text, @lines.items()[to].text))
   claim if succeeds {
-    text_of(@lines) == text_of(old @lines[..from]) + text.bytes + text_of(old @lines[to..])
+    text_of(@lines.items())
+      == text_of(old @lines.items()[..from]) + text.bytes + text_of(old @lines.items()[to..])
   }
 
   if text.size > quota.bytes { fail BadChange.too_large }
@@ -127,9 +134,10 @@ fn Document.replace_lines(edit self, from: Size, to: Size, text: Str) {
     flat_map_same(added, line => line.text.bytes, pieces, piece => piece.bytes)
   }
 
-  usage = @usage.exchange(usage_of(@lines[from..to]), usage_of(added))
+  removed = List.filled_by(to - from, n => @lines.at(from + n))
+  usage = @usage.exchange(usage_of(removed), usage_of(added))
   if not usage.is_within_quota() { fail BadChange.too_large }
-  proof splice(@lines, from, to, added)
+  proof splice(@lines.items(), from, to, added)
   @lines.replace_range(from, to, added)
   @usage = usage
 }
@@ -169,20 +177,25 @@ data Place { line: Size, offset: Size }
 // As the protocol says, a position past the end of a line or of the file means that end.
 fn Document.locate(self, position: Position) -> Place {
   claim if succeeds {
-    result.line < @lines.size and result.offset <= syntax.content(@lines[result.line].text).size
+    result.line < @lines.size
+      and result.offset <= syntax.content(@lines.items()[result.line].text).size
   }
 
   claim if succeeds {
-    text_before(@lines, result).size
-      == offset_of(text_of(@lines), position.line, position.character)
+    text_before(@lines.items(), result).size
+      == offset_of(text_of(@lines.items()), position.line, position.character)
   }
 
-  proof offset_by_lines(@lines, position.line, position.character)
+  proof offset_by_lines(@lines.items(), position.line, position.character)
   last = @lines.size - 1
-  if position.line > last { return Place { line: last, offset: @lines[last].text.size } }
+  if position.line > last {
+    return Place { line: last, offset: @lines.at(last).text.size }
+  }
+
+  line = @lines.at(position.line)
   var offset = 0, column = 0
-  for char in syntax.content(@lines[position.line].text).chars {
-    spec content = syntax.content(@lines[position.line].text).bytes
+  for char in syntax.content(line.text).chars {
+    spec content = syntax.content(line.text).bytes
 
     invariant offset + _rest.size == content.size
     invariant offset + size_of_units(_rest, position.character - column)

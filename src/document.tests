@@ -1,4 +1,4 @@
-fn Document.texts(self) -> List<Text> { @lines.map(line => line.text) }
+fn Document.texts(self) -> List<Text> { @lines.list().map(line => line.text) }
 
 fn change(from: (Size, Size), to: (Size, Size), text: Str) -> Change {
   start = Position { line: from.0, character: from.1 }
@@ -70,6 +70,7 @@ test "edits give the editor's text, and the same document as opening it" (steps:
 
     whole = document.texts().join("")
     expect whole.to_utf16() == units
-    expect document == Document.of(whole)
+    opened = Document.of(whole)
+    expect document.lines.list() == opened.lines.list() and document.usage == opened.usage
   }
 }

@@ -4,12 +4,12 @@ part of document
 // However two documents were edited, if they have the same text, then they have the same names and
 // syntax mistakes on the same lines.
 pub proof fn history_is_ignored(a: Document, b: Document) {
-  require text_of(a.lines) == text_of(b.lines)
+  require text_of(a.lines.items()) == text_of(b.lines.items())
   claim a.lines.size == b.lines.size
-  claim every i in 0..a.lines.size { a.lines[i].statement == b.lines[i].statement }
-  claim identical(a.lines, b.lines)
+  claim every i in 0..a.lines.size { a.lines.items()[i].statement == b.lines.items()[i].statement }
+  claim identical(a.lines.items(), b.lines.items())
 
-  one_way_to_cut(a.lines, b.lines)
+  one_way_to_cut(a.lines.items(), b.lines.items())
 }
 
 pub spec fn text_of(lines: [Frozen<Line>]) -> [u8] { lines.flat_map(line => line.text.bytes) }

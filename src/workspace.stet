@@ -31,7 +31,7 @@ pub type Workspace {
 
 // The plain text of an open file.
 pub spec fn Workspace.text(self, uri: Text) -> [u8]? {
-  document.text_of((try @files.get(uri)).document.lines)
+  document.text_of((try @files.get(uri)).document.lines.items())
 }
 
 // What some changes make of a plain text, one after another.
@@ -73,7 +73,8 @@ pub proof fn history_is_ignored(a: Workspace, b: Workspace) {
   spec theirs = b.sorted_files()
   claim ours.size == theirs.size
   claim every at, file in ours {
-    file.uri == theirs[at].uri and identical(file.document.lines, theirs[at].document.lines)
+    file.uri == theirs[at].uri
+      and identical(file.document.lines.items(), theirs[at].document.lines.items())
   }
 
   prove every file in ours {
@@ -85,7 +86,9 @@ pub proof fn history_is_ignored(a: Workspace, b: Workspace) {
   }
 
   same_members_sorted(ours.map(file => file.uri), theirs.map(file => file.uri), (x, y) => x < y)
-  prove every at, file in ours { identical(file.document.lines, theirs[at].document.lines) } by {
+  prove every at, file in ours {
+    identical(file.document.lines.items(), theirs[at].document.lines.items())
+  } by {
     document.history_is_ignored(file.document, theirs[at].document)
   }
 }
@@ -127,8 +130,8 @@ pub fn Workspace.apply(edit self, take next: Edit) {
       if version <= file.version { fail BadEdit.old_version }
       var edited = file.document
       for at, change in changes {
-        invariant document.text_of(edited.lines)
-          == changed_in_order(document.text_of(file.document.lines), changes[..at])
+        invariant document.text_of(edited.lines.items())
+          == changed_in_order(document.text_of(file.document.lines.items()), changes[..at])
 
         edited.apply(change)
       }
