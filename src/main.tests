@@ -359,3 +359,16 @@ test "nothing that another editor sends changes my answers" with scenarios {
     expect ask("mine", questions).sorted() == alone
   })
 }
+
+test "a character that's typed in two halves gets the same mistake as a whole one" with scenarios {
+  with_server(() => {
+    start("a")
+    expect ask("a", [open("whole", "😀"), open("typed", "")])
+      == ["typed v1: []", "whole v1: [0:0-2 syntax]"]
+    halves = [
+      change("typed", 2, (0, 0), (0, 0), "?").replace("?", `\ud83d`),
+      change("typed", 3, (0, 1), (0, 1), "?").replace("?", `\ude00`),
+    ]
+    expect ask("a", halves) == ["typed v3: [0:0-2 syntax]"]
+  })
+}
