@@ -109,3 +109,24 @@ test "mistakes, definitions, uses and renames are those of the model" (
     check_token(edit session, expected, at, new_name.name, with_versions)
   }
 }
+
+const keys: List<Text> = ["[", "]", ":", "a", "=", `${`, "}", ".", " ", "\r", "\n", "é", "😀", "𐐀"]
+
+type KeyIndex = Int where 0 <= it < keys.size
+type Keystrokes = List<KeyIndex> where it.size <= 12
+
+// The proofs begin once a message has been decoded, which turns half a character into U+FFFD.
+test "a text that's sent a code unit at a time gets the same mistakes as when it's opened" (
+  typed: Keystrokes,
+) {
+  text = typed.map(key => keys[key]).join("")
+  end = (text.size, 0)
+  changes =
+    text.to_utf16().map(unit => editor.splice(end, end, "?").replace("?", `\u` + Int(unit).hex(4)))
+
+  var session = Session()
+  _ = ask(edit session, editor.initialize())
+  _ = ask(edit session, editor.open("f", ""))
+  expect ask(edit session, editor.changes("f", 2, changes))
+    == ask(edit session, editor.open("f", text, 2))
+}
