@@ -33,7 +33,8 @@
   counts. A rename changes the duplicates too.
 - Two sections that set the same name have unrelated settings, unless one inherits from the other
   or both inherit that setting.
-- A line has at most one syntax mistake, and the names that can be made out on it still count.
+- A line has at most one syntax mistake, and the names that can be made out on it still count. The
+  mistake covers one character, or a whole run of those that aren't ASCII.
 - A rename is refused if the new name would collide with, override or be overridden by another, if
   it would give a missing reference a meaning, or if the files would go over their size limit.
 - A name that refers to nothing has no definition and no uses, and can't be renamed.

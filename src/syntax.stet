@@ -149,8 +149,15 @@ fn Scanner.read_name(edit self, role: Role) -> Bool {
 // Notes a mistake at the next character, unless the line already has one.
 fn Scanner.report(edit self, expected: Expected) {
   if @statement.slip is none {
-    @statement.slip = Slip { expected, columns: @columns_of(@rest.first_chars(1)) }
+    @statement.slip = Slip { expected, columns: @columns_of(@unexpected()) }
   }
+}
+
+// The next character, or a whole run of those that aren't ASCII. A character that an editor sent in
+// two halves is kept as two U+FFFDs, and has to be marked just as if it had come whole.
+fn Scanner.unexpected(self) -> Str {
+  run = @rest.bytes.find_where(byte => byte < 0x80) else @rest.size
+  @rest.first_bytes(max(run, 1))
 }
 
 fn Scanner.name_size(self) -> Size { @rest.bytes.skip(0, name_bytes) }

@@ -25,6 +25,7 @@ test describe {
   "[a : b, c]"                   => "section a@1, parent b@5, no bracket@6-7"
   "[a] b"                        => "section a@1, no line_end@4-5"
   `😀 = ${a}`                    => "reference a@7, no setting_name@0-2"
+  "größe = 1"                    => "key gr@0, no equals@2-4"
   `port ${a}`                    => "key port@0, reference a@7, no equals@5-6"
   `a = ${b ${c}`                 => "key a@0, reference b@6, reference c@10, no brace@7-8"
   `a = ${}`                      => "key a@0, no setting_name@6-7"
