@@ -12,6 +12,8 @@ import unix
 const max_lines = 250_000
 const max_names = 500_000
 const max_files = 10_000
+const max_questions = 10_000
+const max_uri_size = 4096
 
 type Editor { socket: net.Conn, input: List<u8> = [] }
 
@@ -78,11 +80,11 @@ fn insertion(line: Int, character: Int, text: Str) -> Text {
   json.object().object("range", range).text("text", text).finish()
 }
 
-// Asks about the first setting in the file "f". A rename is to "y".
-fn question(id: Int, method: Str) -> Text {
+// Asks about the file "f", by default at its first setting. A rename is to "y".
+fn question(id: Int, method: Str, at: (Int, Int) = (1, 0)) -> Text {
   message(
     "textDocument/{method}",
-    about("f").object("position", position(1, 0)).text("newName", "y"),
+    about("f").object("position", position(at.0, at.1)).text("newName", "y"),
     id,
   )
 }
@@ -162,6 +164,22 @@ fn check_most_files(port: net.Port) {
   editor.await("An edit was refused")
 }
 
+// Each answer has a URI that's six times as long in JSON. All of the definitions wait for the
+// analysis, so they're sent along with the longest list of mistakes.
+fn check_largest_replies(port: net.Port) {
+  var editor = Editor.connect(port)
+  editor.send(
+    open("g", "a-long-setting $\{a-missing-name\n".repeat(max_lines - 10_000))
+      + open("\u{1}".repeat(max_uri_size), "[base]\nx = " + `${base.x}`.repeat(9000))
+      + open("f", "[s :base]")
+      + List.filled_by(max_questions, id => question(id, "definition", (0, 4))).join("")
+  )
+  var answered = 0
+  while answered < max_questions { answered += editor.next().count(`"result":{"uri"`) }
+  editor.send(question(1, "references", (0, 4)))
+  editor.await("The answer is too large")
+}
+
 // Each closes its sending side at once, and still gets its own answer.
 fn check_many_editors(port: net.Port) {
   tasks.each_index(100, n => {
@@ -185,6 +203,7 @@ fn main() {
   check_many_small_edits(port)
   check_most_mistakes(port)
   check_most_files(port)
+  check_largest_replies(port)
   check_many_editors(port)
 
   // On Windows, :term is a kill.
