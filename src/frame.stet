@@ -38,7 +38,9 @@ fn content_length(header: [u8]) -> Size? {
   length
 }
 
-pub fn around(body: Str) -> Text { "Content-Length: {body.size}\r\n\r\n{body}" }
+pub fn header_for(body: Str) -> Text { "Content-Length: {body.size}\r\n\r\n" }
+
+pub fn around(body: Str) -> Text { header_for(body) + body }
 
 test "a frame is only found once all of it has arrived" (body: Text, rest: Text) {
   whole = around(body)

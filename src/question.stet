@@ -68,7 +68,8 @@ fn tell(topic: Topic, analysis: Analysis, mention: Size) -> Text? {
     :definition => json.encode(location(analysis, try lookup.definition(analysis, mention)))
     :uses(with_definitions) => {
       uses = try lookup.uses(analysis, mention, with_definitions)
-      check_size(uses.sum(at => location(analysis, at).uri.size + range_overhead))
+      uri_sizes = analysis.files.map(file => json.encode(file.uri).size)
+      check_size(uses.sum(at => uri_sizes[analysis.sites[at].file] + range_overhead))
       json.encode(uses.map(at => location(analysis, at)))
     }
     :rename_range => {

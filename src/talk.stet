@@ -13,6 +13,9 @@ import ./session { Session }
 // Replies go out between turns, so a flood of messages doesn't pile them up.
 const max_frames_per_turn = 256
 
+// Small messages are joined into one write. A turn's whole output can be too large to copy.
+const max_batch_size = 64 << 10
+
 pub const options: listener.Options = listener.Options {
   shutdown_timeout: 4s,
   read_timeout: 60s,
@@ -116,11 +119,19 @@ fn receive_frames(edit session: Session, input: [u8]) -> Size {
 
 // An editor may send many edits before it reads anything, so this goes on reading as it sends.
 fn send(edit connection: listener.Connection, messages: [Text]) {
-  if messages.is_empty() { return }
-  connection.send_while_reading(
-    messages.map(body => frame.around(body)).join(""),
-    frame.max_body_size,
-  )
+  var batch = ""
+  for body in messages {
+    batch.add(frame.header_for(body))
+    if batch.size + body.size <= max_batch_size {
+      batch.add(body)
+    } else {
+      connection.send_while_reading(batch, frame.max_body_size)
+      connection.send_while_reading(body, frame.max_body_size)
+      batch.clear()
+    }
+  }
+
+  if not batch.is_empty() { connection.send_while_reading(batch, frame.max_body_size) }
 }
 
 // The listener calls this whenever a connection ends, unless handle_connection returned normally.
