@@ -1,7 +1,7 @@
 // What the right answer to each question is, down to its JSON.
 part of question
 
-// A question about an open file is only refused if it's a rename, or a search that finds too much.
+// This lets any rename or search be refused. That those are refused only with cause is just tested.
 pub spec fn Question.is_answered_by(self, answer: Answer, analysis: Analysis) -> Bool {
   opaque
 
