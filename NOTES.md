@@ -11,6 +11,19 @@
   together. Otherwise a rename would silently turn the override off.
 - **Which protocol and syntax?** The spec names neither. The protocol is the Language Server
   Protocol, which editors already speak, and the syntax is like an INI file's.
+- **May a file begin with a byte-order mark?** Here it's a syntax mistake, and a header on that line
+  isn't seen, so a rename misses that section's overrides and uses. It could be skipped instead, if
+  whatever loads the settings skips it too.
+- **Should a rename go ahead while the files have mistakes?** Here it does, with no warning. It then
+  misses the `base` in `[prod eu : base]` and `${ base.port }`, and the settings of a duplicate
+  section, and it takes `db.host = 1` for a key named `db`. It could be refused instead.
+- **Should values that refer to each other in a circle be reported,** as in `a = ${b}` and
+  `b = ${a}`? Here they aren't, since the spec names only circular inheritance.
+- **Who should be dropped when memory is short?** Here it's whoever next adds text, so large editors
+  can cost one with two lines its connection. Each could have a share instead.
+- **Are the limits on one message enough?** An editor that sends a rename back as one edit is dropped
+  if that has about 350,000 changes, or about 25,000 on one line. 5,000 on one line take 2 s. Such
+  renames could be refused instead.
 
 ## Rules that must always hold
 1. A rename changes every reference to my setting, and nothing else, even if another setting has
@@ -27,14 +40,13 @@
 - Each section in a circle of inheritance is reported, at its parent's name. Sections that only
   inherit from a circle aren't. Names are still looked up once round the circle.
 - If the section in `${a.b}` is missing, only `a` is reported.
-- Values that refer to each other in a circle, as in `a = ${b}` and `b = ${a}`, aren't reported.
 - Of two sections with one name, the first counts, in order of URI and then of line. The other is
   reported, and its settings can't be reached from outside it. Of two keys in a section, the first
-  counts. A rename changes the duplicates too.
+  counts. Renaming a section or a key changes its duplicates too.
 - Two sections that set the same name have unrelated settings, unless one inherits from the other
   or both inherit that setting.
-- A line has at most one syntax mistake, and the names that can be made out on it still count. The
-  mistake covers one character, or a whole run of those that aren't ASCII.
+- A line has at most one syntax mistake, which covers one character, or a whole run of those that
+  aren't ASCII. The names before it still count, and so do a setting's later references.
 - A rename is refused if the new name would collide with, override or be overridden by another, if
   it would give a missing reference a meaning, or if the files would go over their size limit.
 - A name that refers to nothing has no definition and no uses, and can't be renamed.
@@ -47,8 +59,11 @@
 - After `exit`, or closing its sending side, an editor still gets the answers that it's owed.
 - Edits and cancels before `initialize` or after `shutdown` are ignored, as the protocol has none
   then. So they don't make a question out of date.
-- A question that takes 30 s of processor time or 1 GiB gets an internal error. An analysis that does
-  ends the connection, with a message.
+- A question that takes 30 s of processor time, or takes its connection over 1 GiB, gets an internal
+  error. An analysis that does ends the connection, with a message.
+- When the server is stopped, questions have a few seconds to finish. The rest get no reply, and the
+  editor is told that the server is stopping.
+- Half a UTF-16 character is read as U+FFFD, in a text, a URI or a request's id.
 - An initialized editor may be silent for any time. Any other connection has 60 s.
 - A message may be 32 MiB, a URI 4,096 bytes, a new name 1,024 and a request's id 256. A list of
   uses is refused at about 128 MiB. A connection is dropped if it takes 60 s of processor time
