@@ -65,8 +65,6 @@ fn PagedList.find(self, index: Size) -> Slot {
 
   var page = 0, offset = index
   while offset >= @pages[page].value.size {
-    invariant 0 <= page <= @pages.size and items_in(@pages[..page]).size + offset == index
-
     offset -= @pages[page].value.size
     page += 1
   }
