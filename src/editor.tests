@@ -92,7 +92,7 @@ pub fn rename(id: Int, uri: Str, at: (Int, Int), new_name: Str) -> Text {
 
 pub fn cancel(id: Int) -> Text { notification("$/cancelRequest", json.object().put("id", id)) }
 
-fn short_range(range: json.Node) -> Text {
+pub fn short_range(range: json.Node) -> Text {
   start = range.at("start")
   "{start.at("line").int()}:{start.at("character").int()}-{range.at("end").at("character").int()}"
 }

@@ -1,5 +1,6 @@
 // These tests run the real main on a simulated network and clock, so a wait takes no time and a
 // race can be repeated.
+import json
 import sim
 import tasks
 import server/scenarios { checkpoint, send_sigterm, wait, write_bytes }
@@ -370,5 +371,54 @@ test "a character that's typed in two halves gets the same mistake as a whole on
       change("typed", 3, (0, 1), (0, 1), "?").replace("?", `\ude00`),
     ]
     expect ask("a", halves) == ["typed v3: [0:0-2 syntax]"]
+  })
+}
+
+const a_conf = "file:///a.conf"
+const b_conf = "file:///b.conf"
+
+fn start_with_base(connection: Str) {
+  start(connection)
+  expect ask(connection, [open(a_conf, "[base]\nport = 80\n")]) == ["{a_conf} v1: []"]
+}
+
+// Renames something in a.conf, and returns the place of each edit, or else the whole error.
+fn try_rename(connection: Str, at: (Int, Int) = (1, 0), new_name: Str = "p") -> List<Text> {
+  [text] = send(connection, [rename(1, a_conf, at, new_name)]) else panic("not one reply")
+  reply = json.parse(text)
+  error = reply.at("error")
+  if error.has_value() {
+    return ["{error.at("code").int()} {error.at("message").text()}"]
+  }
+
+  var places = List<Text>()
+  for file in reply.at("result").at("changes").entries() {
+    for item in file.value.items() {
+      places.push("{file.name} {editor.short_range(item.at("range"))}")
+    }
+  }
+
+  places
+}
+
+const marked_prod = "\u{feff}[prod : base]\nport = 443\nurl = $\{port}\n"
+
+test "a rename reaches a file that begins with a byte-order mark" with scenarios {
+  with_server(() => {
+    start_with_base("a")
+    expect ask("a", [open(b_conf, marked_prod)]) == ["{b_conf} v1: []"]
+    expect try_rename("a") == ["{a_conf} 1:0-4", "{b_conf} 1:0-4", "{b_conf} 2:8-12"]
+    expect try_rename("a", (0, 1), "root") == ["{a_conf} 0:1-5", "{b_conf} 0:9-13"]
+  })
+}
+
+test "a byte-order mark is an ordinary character unless it's a file's very first" with scenarios {
+  with_server(() => {
+    start_with_base("a")
+    expect ask("a", [open(b_conf, marked_prod), change(b_conf, 2, (0, 0), (0, 0), "\n")])
+      == ["{b_conf} v2: [1:0-1 syntax, 2:0-4 outside_section, 3:0-3 outside_section]"]
+    expect ask("a", [change(b_conf, 3, (0, 0), (1, 0), "")]) == ["{b_conf} v3: []"]
+    expect ask("a", [open("twice", "\u{feff}\u{feff}[x]\n")]) == ["twice v1: [0:1-2 syntax]"]
+    expect ask("a", [open("indented", " \u{feff}[x]\n")]) == ["indented v1: [0:1-2 syntax]"]
   })
 }
