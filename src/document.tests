@@ -45,7 +45,8 @@ fn model_offset(units: [u16], line: Int, character: Int) -> Int {
   at
 }
 
-const pieces: List<Text> = ["\n", "\r", "\r\n", "a", "é", "😀", "[s]", `k=${k}`]
+const mark = "\u{feff}"
+const pieces: List<Text> = ["\n", "\r", "\r\n", "a", "é", "😀", "[s]", `k=${k}`, mark]
 
 type Piece = Int where 0 <= it < pieces.size
 type Small = Int where 0 <= it <= 4
@@ -73,4 +74,29 @@ test "edits give the editor's text, and the same document as opening it" (steps:
     opened = Document.of(whole)
     expect document.lines.list() == opened.lines.list() and document.usage == opened.usage
   }
+}
+
+// The names and syntax mistakes in a text. The first line's columns are counted from `margin`.
+fn meaning(text: Str, margin: Int = 0) -> List<Text> {
+  var found = List<Text>()
+  for at, line in Document.of(text).lines.list() {
+    var parts = line.statement.names.map(name => ("{name.role.name} {name.text}", name.columns))
+    if line.statement.slip is some(slip) { parts.push(("no {slip.expected.name}", slip.columns)) }
+    from = if at == 0 { margin } else { 0 }
+    for (what, columns) in parts {
+      found.push("{at}:{columns.start - from}-{columns.end - from} {what}")
+    }
+  }
+
+  found
+}
+
+test "a byte-order mark at the front only takes a column, and any other is like any character" (
+  start: Text,
+  chosen: List<Piece>,
+) {
+  text = each("", " ", "#", "[", start[..]) + chosen.map(piece => pieces[piece]).join("")
+  ordinary = meaning(text.replace(mark, "é"))
+  expect meaning(mark + text, margin: 1) == ordinary
+  if not text.starts_with(mark) { expect meaning(text) == ordinary }
 }

@@ -2,7 +2,7 @@
 // the server's.
 import json
 import ./editor
-import ./model { Model, Row, Span, Word }
+import ./model { Draft, Model, Span, Word }
 import ./samples { exchange }
 import ./session { Session }
 
@@ -91,12 +91,11 @@ fn check_token(edit session: Session, model: Model, at: Int, new_name: Str, with
   }
 }
 
-type Rows = List<Row> where it.size <= 6
 type NewName = a | bb | ccc | unused
 
 test "mistakes, definitions, uses and renames are those of the model" (
-  first: Rows,
-  second: Rows,
+  first: Draft,
+  second: Draft,
   new_name: NewName,
   with_versions: Bool,
 ) {

@@ -23,6 +23,8 @@ type Statement =
   | comment
 
 pub data Row { statement: Statement, gap: Gap, ending: Ending }
+pub type Rows = List<Row> where it.size <= 6
+pub data Draft { has_byte_order_mark: Bool, rows: Rows }
 
 pub type Use = header | parent | key | reference | qualifier | member
 
@@ -48,13 +50,14 @@ type Writer {
 }
 
 // The files have to be in order of their URIs.
-pub fn Model.of(files: [(Text, List<Row>)]) -> Model {
+pub fn Model.of(files: [(Text, Draft)]) -> Model {
   var writer = Writer {}
-  for (uri, rows) in files {
+  for (uri, draft) in files {
     writer = Writer { model: writer.model, uri, section: writer.section + 1 }
     var text = ""
-    for row in rows {
-      writer.text = gaps[row.gap]
+    for row in draft.rows {
+      writer.text = if draft.has_byte_order_mark and text.is_empty() { "\u{feff}" } else { "" }
+      writer.text.add(gaps[row.gap])
       writer.write(row.statement, gaps[row.gap])
       text.add(writer.text + endings[row.ending])
       writer.line += 1

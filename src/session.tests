@@ -20,6 +20,7 @@ const pieces: List<Text> = [
   "\r\n",
   `é${w}`,
   `😀${w}`,
+  "\u{feff}",
 ]
 
 type FileIndex = Int where 0 <= it < uris.size
