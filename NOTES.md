@@ -11,9 +11,6 @@
   together. Otherwise a rename would silently turn the override off.
 - **Which protocol and syntax?** The spec names neither. The protocol is the Language Server
   Protocol, which editors already speak, and the syntax is like an INI file's.
-- **May a file begin with a byte-order mark?** Here it's a syntax mistake, and a header on that line
-  isn't seen, so a rename misses that section's overrides and uses. It could be skipped instead, if
-  whatever loads the settings skips it too.
 - **Should a rename go ahead while the files have mistakes?** Here it does, with no warning. It then
   misses the `base` in `[prod eu : base]` and `${ base.port }`, and the settings of a duplicate
   section, and it takes `db.host = 1` for a key named `db`. It could be refused instead.
@@ -35,6 +32,7 @@
 5. However I typed my way to a text, I see the same mistakes as if I had just opened it.
 6. Every missing reference and every circle of inheritance is reported, and nothing sound is.
 7. Nothing that another editor sends changes my files or my answers.
+8. Adding a byte-order mark to the front of a file that had none doesn't change what it means.
 
 ## Other rules that a user would notice
 - Each section in a circle of inheritance is reported, at its parent's name. Sections that only

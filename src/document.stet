@@ -35,9 +35,9 @@ pub fn Usage.exchange(self, removed: Usage, added: Usage) -> Usage {
 }
 
 // `text` includes the line's ending, which is LF, CR LF or CR.
-pub type Line { pub readonly text: Text, pub readonly statement: Statement }
+pub type Line { pub readonly text: Text, is_first: Bool, pub readonly statement: Statement }
   // What's remembered about a line is never out of date.
-  claim @statement == syntax.parse(@text)
+  claim @statement == syntax.parse(@text, @is_first)
 
   // Its names are in order, and each is at its columns.
   claim syntax.are_in_order(@statement.names)
@@ -45,19 +45,20 @@ pub type Line { pub readonly text: Text, pub readonly statement: Statement }
     syntax.is_at_columns(name, utf16_of_utf8(syntax.content(@text)))
   }
 
-fn Line.new(text: Str) -> Line {
-  claim result.text == text
+fn Line.new(text: Str, is_first: Bool) -> Line {
+  claim result.text == text and result.is_first == is_first
 
-  Line { text, statement: syntax.parse(text) }
+  Line { text, is_first, statement: syntax.parse(text, is_first) }
 }
 
 // Only the last line has no ending, so there's always at least one.
 pub type Document { pub readonly lines: PagedList<Frozen<Line>>, pub readonly usage: Usage }
   // The lines depend only on the text, and not on the edits that led to it.
   claim is_cut_into_lines(@lines.items())
+  claim every at, line in @lines.items() { line.is_first == (at == 0) }
 
 pub fn Document.empty() -> Document {
-  Document { lines: PagedList.of([Frozen.of(Line(""))]), usage: Usage { lines: 1 } }
+  Document { lines: PagedList.of([Frozen.of(Line("", is_first: true))]), usage: Usage { lines: 1 } }
 }
 
 pub fn Document.of(text: Str) -> Document {
@@ -129,7 +130,7 @@ fn Document.replace_lines(edit self, from: Size, to: Size, text: Str) {
   // Unless the text ends the file, it ends with a line ending, and the next line follows that.
   if to < @lines.size { pieces.pop() }
   if pieces.size > quota.lines { fail BadChange.too_large }
-  added = pieces.map(piece => Frozen.of(Line(piece)))
+  added = List.filled_by(pieces.size, n => Frozen.of(Line(pieces[n], is_first: from + n == 0)))
   prove text_of(added) == text.bytes by {
     flat_map_same(added, line => line.text.bytes, pieces, piece => piece.bytes)
   }

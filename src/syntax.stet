@@ -1,9 +1,10 @@
-// Reads one line of a settings file. A line's meaning doesn't depend on the lines around it, so an
-// edit only has to read the lines that it touches.
+// Reads one line of a settings file. A line's meaning depends only on its text and on whether it's
+// the file's first, so an edit only has to read the lines that it touches.
 //
 // A line with a mistake still gives the names that can be made out in it. That way one slip is
 // reported once, and a rename doesn't miss a reference that's half typed.
 
+const byte_order_mark = "\u{feff}"
 const blanks = ascii_set(" \t")
 const name_bytes = ascii_set_where(c => c is 'a'..='z' | 'A'..='Z' | '0'..='9' | '_' | '-')
 
@@ -63,13 +64,14 @@ pub spec fn is_at_columns(name: Name, units: [u16]) -> Bool {
     and units[name.columns.start..name.columns.end] == utf16_of_utf8(name.text)
 }
 
-pub fn parse(line: Str) -> Statement {
+pub fn parse(line: Str, is_first: Bool) -> Statement {
   claim never panics
   claim terminates
   claim are_in_order(result.names)
   claim every name in result.names { is_at_columns(name, utf16_of_utf8(content(line))) }
 
   var scanner = Scanner { rest: content(line), units: proof_only(utf16_of_utf8(content(line))) }
+  if is_first { _ = scanner.accept(byte_order_mark) }
   scanner.skip_blanks()
   if scanner.accept("[") {
     scanner.read_header()

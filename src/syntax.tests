@@ -1,5 +1,5 @@
 fn describe(line: Str) -> Text {
-  statement = parse(line)
+  statement = parse(line, is_first: false)
   var parts = statement.names.map(name => "{name.role.name} {name.text}@{name.columns.start}")
   if statement.slip is some(slip) {
     parts.push("no {slip.expected.name}@{slip.columns.start}-{slip.columns.end}")
@@ -39,9 +39,9 @@ const pieces: List<Text> = ["[", "]", ":", " ", "=", "$", `${`, "}", ".", "a", "
 type Piece = Int where 0 <= it < pieces.size
 
 test "each name is at its columns, whatever is on the line" (start: Text, chosen: List<Piece>) {
-  line = each("", "[", "a = ", start[..]) + chosen.map(piece => pieces[piece]).join("")
+  line = each("", "[", "\u{feff}[", "a = ", start[..]) + chosen.map(piece => pieces[piece]).join("")
   units = line.to_utf16()
-  names = parse(line).names
+  names = parse(line, is_first: each(false, true)).names
   for at, name in names {
     expect units[name.columns.start..name.columns.end] == name.text.to_utf16()
     expect at == 0 or names[at - 1].columns.end < name.columns.start
@@ -55,6 +55,6 @@ test "a name may have just ASCII letters, digits, '_' and '-'" {
     char = "{Char.of(u32(code)) else panic("not a character")}"
     is_allowed = allowed.contains(char)
     expect is_name("x{char}") == is_allowed
-    expect (parse("x{char} = 1").names[0].text == "x{char}") == is_allowed
+    expect (parse("x{char} = 1", is_first: false).names[0].text == "x{char}") == is_allowed
   }
 }
