@@ -376,6 +376,7 @@ test "a character that's typed in two halves gets the same mistake as a whole on
 
 const a_conf = "file:///a.conf"
 const b_conf = "file:///b.conf"
+const c_conf = "file:///c.conf"
 
 fn start_with_base(connection: Str) {
   start(connection)
@@ -420,5 +421,73 @@ test "a byte-order mark is an ordinary character unless it's a file's very first
     expect ask("a", [change(b_conf, 3, (0, 0), (1, 0), "")]) == ["{b_conf} v3: []"]
     expect ask("a", [open("twice", "\u{feff}\u{feff}[x]\n")]) == ["twice v1: [0:1-2 syntax]"]
     expect ask("a", [open("indented", " \u{feff}[x]\n")]) == ["indented v1: [0:1-2 syntax]"]
+  })
+}
+
+fn told_to_fix(place: Str) -> List<Text> { ["-32803 Fix the mistake at {place} before renaming."] }
+
+test "a rename is refused while a file can't be made out, but other questions aren't"
+    with scenarios {
+  (text, line) = each(
+    ("[prod eu : base]\nport = 443\n", 1),
+    ("[web]\nurl = $\{ base.port }\n", 2),
+    ("[base]\nport = 81\n", 1),
+    ("[prod : bsae]\nport = 443\n", 1),
+  )
+  with_server(() => {
+    start_with_base("a")
+    _ = ask("a", [open(b_conf, text)])
+    expect try_rename("a") == told_to_fix("file:///b.conf:{line}")
+    expect ask("a", [definition(1, a_conf, (1, 0))]) == ["1: {a_conf} 1:0-4"]
+    expect ask("a", [references(1, a_conf, (1, 0), true)]) == ["1: [{a_conf} 1:0-4]"]
+    expect ask("a", [editor.prepare_rename(1, a_conf, (1, 0))])
+      == [`1: {"start":{"line":1,"character":0},"end":{"line":1,"character":4}}`]
+  })
+}
+
+test "a rename goes ahead once the mistake is fixed" with scenarios {
+  with_server(() => {
+    start_with_base("a")
+    _ = ask("a", [open(b_conf, "[prod eu : base]\nport = 443\n")])
+    expect try_rename("a") == told_to_fix("file:///b.conf:1")
+    _ = ask("a", [change(b_conf, 2, (0, 5), (0, 8), "")])
+    expect try_rename("a") == ["{a_conf} 1:0-4", "{b_conf} 1:0-4"]
+  })
+}
+
+test "a rename's refusal names the first mistake, in order of URI" with scenarios {
+  with_server(() => {
+    start_with_base("a")
+    _ = ask("a", [open(c_conf, "[base]\nport = 81\n")])
+    _ = ask("a", [open(b_conf, "[web]\nurl = $\{ base.port }\n")])
+    expect try_rename("a") == told_to_fix("file:///b.conf:2")
+    _ = ask("a", [editor.close(b_conf)])
+    expect try_rename("a") == told_to_fix("file:///c.conf:1")
+    _ = ask("a", [editor.close(c_conf)])
+    expect try_rename("a") == ["{a_conf} 1:0-4"]
+  })
+}
+
+test "only a bad name, or nothing to rename, is refused ahead of a mistake" with scenarios {
+  with_server(() => {
+    start_with_base("a")
+    _ = ask("a", [open(b_conf, "[prod : bsae]\nport = 443\n")])
+    expect try_rename("a", (1, 0), "no good")
+      == ["-32602 A name can only have ASCII letters, digits, '_' and '-'."]
+    expect try_rename("a", (1, 8)) == ["-32803 There's no setting or section here to rename."]
+    expect try_rename("a", (0, 1), "prod") == told_to_fix("file:///b.conf:1")
+    expect try_rename("a", (1, 0), "port") == told_to_fix("file:///b.conf:1")
+  })
+}
+
+test "no other kind of mistake stops a rename" with scenarios {
+  with_server(() => {
+    start_with_base("a")
+    text = "top = 1\n[c : c]\nx = $\{gone}\nx = $\{no.y}$\{base.port}\n"
+    expect ask("a", [open(b_conf, text)]) == [
+      "{b_conf} v1: [0:0-3 outside_section, 1:5-6 circular_inheritance, 2:6-10 missing_setting, "
+        + "3:0-1 duplicate_setting, 3:6-8 missing_section]",
+    ]
+    expect try_rename("a") == ["{a_conf} 1:0-4", "{b_conf} 3:18-22"]
   })
 }
