@@ -84,7 +84,11 @@ fn check_token(edit session: Session, model: Model, at: Int, new_name: Str, with
   expect editor.summary(ask(edit session, editor.references(5, uri, first, with_definitions: true)))
     == "5: [{same.map(token => token.span.text()).join(", ")}]"
   expect span_of(uri, json.parse(range).at("result")) == span.text()
-  if model.changes_meaning(at, new_name) {
+  if model.blocker() is some(first_mistake) {
+    expect editor.summary(renamed) == "4: error -32803"
+    expect json.parse(renamed).at("error").at("message").text()
+      == "Fix the mistake at {first_mistake.uri}:{first_mistake.line + 1} before renaming."
+  } else if model.changes_meaning(at, new_name) {
     expect editor.summary(renamed) == "4: error -32803"
   } else {
     expect edits_in(renamed, with_versions) == same.map(token => "{token.span.text()} {new_name}")
@@ -100,12 +104,16 @@ test "mistakes, definitions, uses and renames are those of the model" (
   with_versions: Bool,
 ) {
   set_time_limit(120s)
-  expected = Model.of([("one", first), ("two", second)])
-  var session = Session()
-  _ = ask(edit session, editor.initialize(with_versions))
-  check_mistakes(edit session, expected)
-  for at in 0..expected.tokens.size {
-    check_token(edit session, expected, at, new_name.name, with_versions)
+
+  // Most files that are drawn stop every rename, so they're also tried once they've been mended.
+  files: List<(Text, Draft)> = [("one", first), ("two", second)]
+  for expected in [Model.of(files), Model.of_mended(files)] {
+    var session = Session()
+    _ = ask(edit session, editor.initialize(with_versions))
+    check_mistakes(edit session, expected)
+    for at in 0..expected.tokens.size {
+      check_token(edit session, expected, at, new_name.name, with_versions)
+    }
   }
 }
 

@@ -213,3 +213,27 @@ pub fn Model.mistakes(self, uri: Str) -> List<Text> {
     .sorted_by(((span, _)) => (span.line, span.start))
     .map(((span, mistake)) => "{span.text()} {mistake}")
 }
+
+// The first mistake that stops a rename.
+pub fn Model.blocker(self) -> Span? {
+  headers = @find_all(token => token.use is :header).filter(at => @definitions(at).first() != at)
+  parents = @find_all(token => token.use is :parent).filter(at => @definitions(at).is_empty())
+  spans = (headers + parents).map(at => @tokens[at].span) + @slips.map(((span, _)) => span)
+  spans.min_by(span => (span.uri[..], span.line))
+}
+
+// The files after each mistake that stops a rename has been fixed. Their other mistakes stay.
+pub fn Model.of_mended(files: [(Text, Draft)]) -> Model {
+  var drafts = copy files
+  while Model.of(drafts).blocker() is some(span) {
+    file = drafts.find_where(((uri, _)) => uri == span.uri) else panic("no such file")
+    edit row = drafts[file].1.rows[span.line]
+    row.statement = if row.statement is :header(name, some(_)) {
+      :header(name, none)
+    } else {
+      :comment
+    }
+  }
+
+  Model.of(drafts)
+}

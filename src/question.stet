@@ -3,6 +3,7 @@ part question_rules
 
 import json { Json }
 import ./analysis { Analysis }
+import ./blockers
 import ./document { Position, Range }
 import ./edits { FileEdits }
 import ./lookup

@@ -49,7 +49,8 @@ spec fn tells(text: [u8], topic: Topic, analysis: Analysis, mention: Int) -> Boo
     }
     :rename_range => analysis.sites.get(mention) is some(site) and json.spells(text, site.range())
     :rename(new_name, with_versions) => any listed: List<Size> {
-      rename.lists_same_thing(listed, mentions, mention)
+      blockers.are_absent(analysis)
+        and rename.lists_same_thing(listed, mentions, mention)
         and rename.keeps_meaning(analysis, listed, new_name)
         and any files: List<FileEdits> {
           edits.are_for(files, analysis, listed, new_name)

@@ -1,5 +1,6 @@
 // Plans a rename of a setting or a section.
 import ./analysis { Analysis }
+import ./blockers
 import ./document { quota }
 import ./lookup
 import ./resolve { Mention, Outline }
@@ -64,6 +65,9 @@ pub fn plan(analysis: Analysis, mention: Size, new_name: Str) -> List<Size> {
           == resolve.names_a_section(written[mention].role)
     }
   }
+
+  // It never goes ahead on a guess at what the files mean.
+  claim if succeeds { blockers.are_absent(analysis) }
 
   claim (fails :not_a_name) == not syntax.is_name(new_name)
   claim if fails :refers_to_nothing { resolve.is_missing(written, mention) }
