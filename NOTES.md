@@ -11,9 +11,6 @@
   together. Otherwise a rename would silently turn the override off.
 - **Which protocol and syntax?** The spec names neither. The protocol is the Language Server
   Protocol, which editors already speak, and the syntax is like an INI file's.
-- **Should a rename go ahead while the files have mistakes?** Here it does, with no warning. It then
-  misses the `base` in `[prod eu : base]` and `${ base.port }`, and the settings of a duplicate
-  section, and it takes `db.host = 1` for a key named `db`. It could be refused instead.
 - **Should values that refer to each other in a circle be reported,** as in `a = ${b}` and
   `b = ${a}`? Here they aren't, since the spec names only circular inheritance.
 - **Who should be dropped when memory is short?** Here it's whoever next adds text, so large editors
@@ -33,6 +30,8 @@
 6. Every missing reference and every circle of inheritance is reported, and nothing sound is.
 7. Nothing that another editor sends changes my files or my answers.
 8. Adding a byte-order mark to the front of a file that had none doesn't change what it means.
+9. No rename goes ahead while my files have a syntax mistake, a duplicate section or a missing
+   parent, and I'm never told to fix one that isn't there.
 
 ## Other rules that a user would notice
 - Each section in a circle of inheritance is reported, at its parent's name. Sections that only
@@ -40,13 +39,15 @@
 - If the section in `${a.b}` is missing, only `a` is reported.
 - Of two sections with one name, the first counts, in order of URI and then of line. The other is
   reported, and its settings can't be reached from outside it. Of two keys in a section, the first
-  counts. Renaming a section or a key changes its duplicates too.
+  counts. Renaming a key changes its duplicates too.
 - Two sections that set the same name have unrelated settings, unless one inherits from the other
   or both inherit that setting.
 - A line has at most one syntax mistake, which covers one character, or a whole run of those that
   aren't ASCII. The names before it still count, and so do a setting's later references.
 - A rename is refused if the new name would collide with, override or be overridden by another, if
   it would give a missing reference a meaning, or if the files would go over their size limit.
+- A rename's refusal for a mistake in the files comes before those. It comes after the refusals of
+  a new name that isn't allowed, and of a place with nothing to rename, as in a file that isn't open.
 - A name that refers to nothing has no definition and no uses, and can't be renamed.
 - A file's diagnostics are sent after it's edited, or when they change. Edits that come faster than
   the analysis get just one report, for the last. Closing a file clears its diagnostics.

@@ -41,7 +41,7 @@ spec fn are_same_reports(a: [List<Diagnostic>], b: [List<Diagnostic>]) -> Bool {
 }
 
 // The mistake that a name is, if any.
-spec fn mistake_of(analysis: Analysis, at: Int) -> Mistake? {
+pub spec fn mistake_of(analysis: Analysis, at: Int) -> Mistake? {
   opaque
 
   mentions = analysis.outline.mentions

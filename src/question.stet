@@ -48,7 +48,7 @@ fn Question.find(self, analysis: Analysis) -> Text? {
   }
 
   mention = found else {
-    if @topic is :rename(_, _) { fail refusal_for(:refers_to_nothing) }
+    if @topic is :rename(_, _) { fail refusal_for(:refers_to_nothing, analysis) }
     return none
   }
 
@@ -78,7 +78,7 @@ fn tell(topic: Topic, analysis: Analysis, mention: Size) -> Text? {
       json.encode(analysis.sites[mention].range())
     }
     :rename(new_name, with_versions) => {
-      mentions = rename.plan(analysis, mention, new_name) catch e { fail refusal_for(e) }
+      mentions = rename.plan(analysis, mention, new_name) catch e { fail refusal_for(e, analysis) }
       edits.encode(edits.group(analysis, mentions, new_name), with_versions)
     }
   }
@@ -89,10 +89,12 @@ fn location(analysis: Analysis, mention: Size) -> Location {
   Location { uri: analysis.files[site.file].uri, range: site.range() }
 }
 
-fn refusal_for(obstacle: rename.Obstacle) -> Refusal {
+fn refusal_for(obstacle: rename.Obstacle, analysis: Analysis) -> Refusal {
   message = match obstacle {
     :not_a_name => "A name can only have ASCII letters, digits, '_' and '-'."
     :refers_to_nothing => "There's no setting or section here to rename."
+    :blocked(at) =>
+      "Fix the mistake at {analysis.files[at.file].uri}:{at.line + 1} before renaming."
     :changes_meaning => "That name is already in use here, so the files would mean something else."
     :over_quota => "The files would be too large."
   }

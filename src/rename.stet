@@ -1,12 +1,12 @@
 // Plans a rename of a setting or a section.
 import ./analysis { Analysis }
-import ./blockers
+import ./blockers { Blocker }
 import ./document { quota }
 import ./lookup
 import ./resolve { Mention, Outline }
 import ./syntax
 
-pub type Obstacle = not_a_name | refers_to_nothing | changes_meaning | over_quota
+pub type Obstacle = not_a_name | refers_to_nothing | blocked(Blocker) | changes_meaning | over_quota
 
 // Whether these are all the mentions of the same section or setting as this one, in order.
 pub spec fn lists_same_thing(listed: [Size], mentions: [Mention], mention: Int) -> Bool {
@@ -69,11 +69,18 @@ pub fn plan(analysis: Analysis, mention: Size, new_name: Str) -> List<Size> {
   // It never goes ahead on a guess at what the files mean.
   claim if succeeds { blockers.are_absent(analysis) }
 
+  // It points to the first mistake that's really there, unless the request itself is at fault.
+  claim if fails :blocked(blocker) { blockers.is_first(blocker, analysis) }
+  claim if not blockers.are_absent(analysis) {
+    fails :not_a_name | :refers_to_nothing | :blocked(_)
+  }
+
   claim (fails :not_a_name) == not syntax.is_name(new_name)
   claim if fails :refers_to_nothing { resolve.is_missing(written, mention) }
 
   if not syntax.is_name(new_name) { fail Obstacle.not_a_name }
   binding = analysis.resolution.bindings[mention] else fail Obstacle.refers_to_nothing
+  if blockers.find_first(analysis) is some(blocker) { fail Obstacle.blocked(blocker) }
   mentions = lookup.mentions_of(analysis, binding.symbol)
   growth = mentions.size * (new_name.size - analysis.name_of(mention).size)
   if analysis.files.sum(file => file.document.usage.bytes) + growth > quota.bytes {

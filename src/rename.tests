@@ -19,7 +19,10 @@ fn renamed(files: Str, line: Size, new_name: Str) -> Text {
   texts = files.split_text(" | ").map(text => samples.file(text))
   analysis = samples.analyze(texts)
   mention = lookup.mention_at(analysis, "0", Position { line, character: 1 }) else panic("no name")
-  mentions = plan(analysis, mention, new_name) catch obstacle { return obstacle.name }
+  mentions = plan(analysis, mention, new_name) catch obstacle {
+    return if obstacle is :blocked(at) { "blocked at {at.file}:{at.line}" } else { "{obstacle}" }
+  }
+
   apply(texts, analysis, mentions, new_name).join(" | ").replace("\n", "; ")
 }
 
@@ -37,21 +40,27 @@ test "a rename follows inheritance, and leaves other things of that name alone" 
 }
 
 test renamed {
-  `[a : b]; x = 1; [b : a]; y = ${x`, 1, "z" => `[a : b]; z = 1; [b : a]; y = ${z`
-  `[a]; x = 1; [b]; y = 2`, 1, "y"           => `[a]; y = 1; [b]; y = 2`
-  `[a]; x = 1`, 1, "x"                       => `[a]; x = 1`
-  `[a]; x = 1`, 1, "x y"                     => "not_a_name"
-  `[a]; x = 1`, 1, ""                        => "not_a_name"
-  `[a]; x = 1; y = 2`, 1, "y"                => "changes_meaning"
-  `[a]; x = 1 | [b : a]; y = 2`, 1, "y"      => "changes_meaning"
-  `[b : a]; x = 1 | [a]; y = 2`, 1, "y"      => "changes_meaning"
-  `[a]; x = 1 | [b]; z = ${a.y}`, 1, "y"     => "changes_meaning"
-  `[a] | [b]`, 0, "b"                        => "changes_meaning"
-  `[a] | [c : b]`, 0, "b"                    => "changes_meaning"
+  `[a : b]; x = 1; [b : a]; y = ${x}`, 1, "z" => `[a : b]; z = 1; [b : a]; y = ${z}`
+  `[a : b]; x = 1; [b : a]; y = ${x`, 1, "z"  => "blocked at 0:3"
+  `[a]; x = 1; [a]; y; [b : c]`, 1, "z"       => "blocked at 0:2"
+  `[a]; x = 1; y; [a]`, 1, "z"                => "blocked at 0:2"
+  `[a]; x = 1; [b : c] | y`, 1, "z"           => "blocked at 0:2"
+  `[a]; x = 1; [b]; y = 2`, 1, "y"            => `[a]; y = 1; [b]; y = 2`
+  `[a]; x = 1`, 1, "x"                        => `[a]; x = 1`
+  `[a]; x = 1`, 1, "x y"                      => "not_a_name"
+  `[a]; x = 1`, 1, ""                         => "not_a_name"
+  `[a]; x = 1; y = 2`, 1, "y"                 => "changes_meaning"
+  `[a]; x = 1 | [b : a]; y = 2`, 1, "y"       => "changes_meaning"
+  `[b : a]; x = 1 | [a]; y = 2`, 1, "y"       => "changes_meaning"
+  `[a]; x = 1 | [b]; z = ${a.y}`, 1, "y"      => "changes_meaning"
+  `[a] | [b]`, 0, "b"                         => "changes_meaning"
+  `[a] | [c]; x = ${b.x}`, 0, "b"             => "changes_meaning"
+  `[a] | [c : b]`, 0, "b"                     => "blocked at 1:0"
 }
 
 test "a rename that the quota has no room for is refused" {
   expect renamed("[a]; x = " + `${x}`.repeat(9000), 1, "n".repeat(1000)) == "over_quota"
+  expect renamed("[a; x = " + `${x}`.repeat(9000), 1, "n".repeat(1000)) == "blocked at 0:0"
 }
 
 type Word = a | b | c
@@ -74,13 +83,22 @@ fn mistakes(analysis: Analysis) -> List<diagnostics.Diagnostic> {
   diagnostics.find(analysis).flatten().map(found => diagnostics.Diagnostic { ..found, message: "" })
 }
 
+// Writes the files, without the headers that would stop every rename.
+fn unblocked_texts(take files: List<List<Line>>) -> List<Text> {
+  loop {
+    texts = files.map(lines => lines.map(line => line.text()).join("\n"))
+    blocker = blockers.find_first(samples.analyze(texts)) else return texts
+    files[blocker.file].remove(blocker.line)
+  }
+}
+
 // This goes through the real text, which the check in `plan` doesn't.
 test "renamed files mean the same, and an unused name is never refused" (
   first: List<Line>,
   second: List<Line>,
   new: Word?,
 ) {
-  texts = [first, second].map(lines => lines.first_items(8).map(line => line.text()).join("\n"))
+  texts = unblocked_texts([first, second].map(lines => copy lines.first_items(8)))
   new_name = new?.name else "z"
   before = samples.analyze(texts)
   for mention, binding in before.resolution.bindings {

@@ -2,7 +2,7 @@
 // the file's first, so an edit only has to read the lines that it touches.
 //
 // A line with a mistake still gives the names that can be made out in it. That way one slip is
-// reported once, and a rename doesn't miss a reference that's half typed.
+// reported once, and a search doesn't miss a reference that's half typed.
 
 const byte_order_mark = "\u{feff}"
 const blanks = ascii_set(" \t")
