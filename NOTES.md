@@ -1,23 +1,7 @@
 # Notes
 
 ## Open questions about the spec
-- **Do a team's editors share one set of files?** Here they don't: each connection has its own. Two
-  people's unsaved copies of a file differ, and an editor can only apply a rename to text that it
-  holds itself.
-- **Which files are there?** Those that the editor has opened, and not closed. The server may be on
-  another machine, so it reads no disk. An editor has to keep all of the team's files open with the
-  server, or a rename misses the uses in the others.
-- **Is an override the same setting as the one that it overrides?** Here it is, so they're renamed
-  together. Otherwise a rename would silently turn the override off.
-- **Which protocol and syntax?** The spec names neither. The protocol is the Language Server
-  Protocol, which editors already speak, and the syntax is like an INI file's.
-- **Should values that refer to each other in a circle be reported,** as in `a = ${b}` and
-  `b = ${a}`? Here they aren't, since the spec names only circular inheritance.
-- **Who should be dropped when memory is short?** Here it's whoever next adds text, so large editors
-  can cost one with two lines its connection. Each could have a share instead.
-- **Are the limits on one message enough?** An editor that sends a rename back as one edit is dropped
-  if that has about 350,000 changes, or about 25,000 on one line. 5,000 on one line take 2 s. Such
-  renames could be refused instead.
+None.
 
 ## Rules that must always hold
 1. A rename changes every reference to my setting, and nothing else, even if another setting has
@@ -34,6 +18,9 @@
    parent, and I'm never told to fix one that isn't there.
 
 ## Other rules that a user would notice
+- Each connection has its own files, which are those that it has open. The server reads no disk, so
+  a rename misses the uses in a closed file.
+- Values that refer to each other in a circle, as in `a = ${b}` and `b = ${a}`, aren't reported.
 - Each section in a circle of inheritance is reported, at its parent's name. Sections that only
   inherit from a circle aren't. Names are still looked up once round the circle.
 - If the section in `${a.b}` is missing, only `a` is reported.
@@ -67,3 +54,6 @@
 - A message may be 32 MiB, a URI 4,096 bytes, a new name 1,024 and a request's id 256. A list of
   uses is refused at about 128 MiB. A connection is dropped if it takes 60 s of processor time
   without a pause for the editor, as a message with thousands of changes to one huge line can.
+- So an editor that sends a rename back as one edit is dropped if that has about 350,000 changes, or
+  about 25,000 on one line. Such a rename isn't refused.
+- A byte-order mark's three bytes count toward the files' size limit.
