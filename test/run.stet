@@ -164,6 +164,28 @@ fn check_most_files(port: net.Port) {
   editor.await("An edit was refused")
 }
 
+// The one mistake is on the last line of the last file, and each file has a byte-order mark.
+fn check_last_mistake_stops_rename(port: net.Port) {
+  lines = max_lines / max_files
+  keys = List.filled_by(lines - 2, n => "\nk{n} = $\{x}").join("")
+  children = max_files - 2
+  var editor = Editor.connect(port)
+  editor.send(open("f", "\u{feff}[base]\nx = 1"))
+  editor.send(List.filled_by(children, n => open("f{n}", "\u{feff}[s{n} : base]{keys}\n")).join(""))
+  for _ in 0..=children { editor.await(`"diagnostics":[]`) }
+  for mistake in ["[z", "[base]", "[z : gone]"] {
+    editor.send(open("z", "\u{feff}" + "\n".repeat(lines - 1) + mistake))
+    editor.await(`"code"`)
+    editor.send(question(1, "rename"))
+    editor.await("Fix the mistake at z:{lines} before renaming.")
+  }
+
+  editor.send(open("z", "\u{feff}"))
+  editor.await(`"diagnostics":[]`)
+  editor.send(question(2, "rename"))
+  editor.await("newText", 1 + children * (lines - 2))
+}
+
 // Each answer has a URI that's six times as long in JSON. All of the definitions wait for the
 // analysis, so they're sent along with the longest list of mistakes.
 fn check_largest_replies(port: net.Port) {
@@ -203,6 +225,7 @@ fn main() {
   check_many_small_edits(port)
   check_most_mistakes(port)
   check_most_files(port)
+  check_last_mistake_stops_rename(port)
   check_largest_replies(port)
   check_many_editors(port)
 
