@@ -26,10 +26,9 @@ fn first_slip(analysis: Analysis) -> Blocker? {
   }
 
   for file, each in analysis.files {
-    lines = each.document.lines.list()
-    if lines.find_where(contents => contents.statement.slip is not none) is some(line) {
-      return Blocker { file, line }
-    }
+    line =
+      each.document.lines.find_where(contents => contents.statement.slip is not none) else continue
+    return Blocker { file, line }
   }
 
   none

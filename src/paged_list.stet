@@ -43,6 +43,21 @@ pub fn PagedList.at(self, index: Size) -> T {
   @pages[slot.page].value[slot.offset]
 }
 
+pub fn PagedList.find_where(self, is_wanted: fn(T) -> Bool) -> Size? {
+  claim result == @items().find_where(is_wanted)
+
+  var passed: Size = 0
+  for at, page in @pages {
+    invariant passed == items_in(@pages[..at]).size
+    invariant items_in(@pages[..at]).find_where(is_wanted) is none
+
+    if page.value.find_where(is_wanted) is some(offset) { return passed + offset }
+    passed += page.value.size
+  }
+
+  none
+}
+
 // Replaces one or more items.
 pub fn PagedList.replace_range(edit self, from: Size, to: Size, added: [T]) {
   require from < to <= @size

@@ -13,6 +13,7 @@ test "it holds what a plain list would, and a copy doesn't see later changes" (s
     plain.replace_range(from, to, added)
     paged.replace_range(from, to, added)
     expect paged.list() == plain
+    expect paged.find_where(n => n % 1000 == from) == plain.find_where(n => n % 1000 == from)
     expect List.filled_by(paged.size, index => paged.at(index)) == plain
     expect paged.pages.all(page => page.value.size <= max_page_size)
   }
