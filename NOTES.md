@@ -1,7 +1,10 @@
 # Notes
 
 ## Open questions about the spec
-None.
+- Should a rename that's refused for a mistake be checked against the disk too? Only one that would
+  go ahead is. So if an unopened file is mended and nobody says so, the refusal names the old mistake
+  until that file is opened or the folder is read again. In rules 6 and 9, "my files" is taken to mean
+  the unopened ones as they were last read.
 
 ## Rules that must always hold
 1. A rename changes every reference to my setting, and nothing else, even if another setting has
@@ -16,10 +19,15 @@ None.
 8. Adding a byte-order mark to the front of a file that had none doesn't change what it means.
 9. No rename goes ahead while my files have a syntax mistake, a duplicate section or a missing
    parent, and I'm never told to fix one that isn't there.
+10. I get the same mistakes, definitions, uses and renames whether a file is only on disk or is open
+    with the same text.
+11. A rename that goes ahead is right for my unopened files as they were on disk at some time after I
+    asked, even if nobody reported a change.
+12. The server writes no file, and nothing that an editor sends makes it read outside `--root`.
 
 ## Other rules that a user would notice
-- Each connection has its own files, which are those that it has open. The server reads no disk, so
-  a rename misses the uses in a closed file.
+- Each connection has its own files: those that it has open, and the rest of its folder's. Without a
+  folder, a rename misses the uses in a closed file.
 - Values that refer to each other in a circle, as in `a = ${b}` and `b = ${a}`, aren't reported.
 - Each section in a circle of inheritance is reported, at its parent's name. Sections that only
   inherit from a circle aren't. Names are still looked up once round the circle.
@@ -34,14 +42,17 @@ None.
 - A rename is refused if the new name would collide with, override or be overridden by another, if
   it would give a missing reference a meaning, or if the files would go over their size limit.
 - A rename's refusal for a mistake in the files comes before those. It comes after the refusals of
-  a new name that isn't allowed, and of a place with nothing to rename, as in a file that isn't open.
+  a new name that isn't allowed, and of a place with nothing to rename, as in an unknown file.
 - A name that refers to nothing has no definition and no uses, and can't be renamed.
-- A file's diagnostics are sent after it's edited, or when they change. Edits that come faster than
-  the analysis get just one report, for the last. Closing a file clears its diagnostics.
+- An open file's diagnostics are sent after it's edited, or when they change. Edits that come faster
+  than the analysis get just one report, for the last. Closing a file clears its diagnostics, unless
+  it stays as one of the folder's. Then they're sent with no version, unless it had none and has none.
+- When a file's URI changes its spelling, any diagnostics under the old spelling are cleared first.
 - An edit's position past the end of a line or a file means that end. An edit is refused if its file
   isn't open, its version isn't later, or its range runs backwards or splits a character. Opening a
-  file again replaces it. URIs are compared exactly as they're spelled.
-- A message that isn't JSON-RPC ends the connection, since it may have been an edit.
+  file again replaces it. Without a folder, URIs are compared exactly as they're spelled.
+- A message that isn't JSON-RPC ends the connection, since it may have been an edit. So does a reply
+  to a request that the server didn't make.
 - After `exit`, or closing its sending side, an editor still gets the answers that it's owed.
 - Edits and cancels before `initialize` or after `shutdown` are ignored, as the protocol has none
   then. So they don't make a question out of date.
@@ -57,3 +68,12 @@ None.
 - So an editor that sends a rename back as one edit is dropped if that has about 350,000 changes, or
   about 25,000 on one line. Such a rename isn't refused.
 - A byte-order mark's three bytes count toward the files' size limit.
+- A `rootUri` may spell `--root` as its real path, or as it was given if that's absolute.
+- With a folder, a `%` that doesn't begin an escape stands for itself, and `%2F` is a slash.
+- Closing a file reads only that file. An editor's later messages wait until it has been read, as they
+  do for the whole folder. They don't wait for a rename's check, unless that finds a change.
+- If a connection's folder is removed or replaced by a link, its files are gone. If it can't be listed,
+  it's `unreadable`, as a subfolder is.
+- An unreadable file or subfolder counts toward the limits as an empty file. A file of over 8 MiB is
+  `unreadable` if its first 8 MiB aren't UTF-8, and otherwise it's over the limit.
+- While an editor has the URI of an unreadable subfolder open as a file, a rename gets -32801.
