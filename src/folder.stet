@@ -1,0 +1,34 @@
+// The folder that an editor works in, and which files belong to it. Reading them is left to
+// disk.stet.
+import ./file_uri
+
+// `uri` is in the server's spelling, with no final slash.
+pub type Folder { pub readonly uri: Text }
+
+// Returns none unless it's a `file:///` URI, each of whose parts is a name.
+pub fn Folder.of(root_uri: Str) -> Folder? {
+  if not root_uri.starts_with("file:///") { return none }
+  spelled = file_uri.canonical(root_uri)
+  uri = spelled.trim_suffix("/")
+  has_bad_part = uri.strip_prefix("file:///") is some(path) and not path.split('/').all(is_name)
+  if has_bad_part { none } else { Folder { uri } }
+}
+
+// Where a URI is below the folder. Returns none if it's somewhere else, or is hidden.
+pub fn Folder.path_of(self, uri: Str) -> Text? {
+  spelled = file_uri.canonical(uri)
+  path = try spelled.strip_prefix("{@uri}/")
+  if path.split('/').any(part => not is_name(part) or is_hidden(part)) { return none }
+  file_uri.decode_path(path)
+}
+
+// An empty path is the folder itself.
+pub fn Folder.uri_of(self, path: Str) -> Text {
+  if path.is_empty() { @uri } else { "{@uri}/{file_uri.encode_path(path)}" }
+}
+
+fn is_name(part: Str) -> Bool { part is not "" | "." | ".." and not part.contains("%00") }
+
+pub fn is_hidden(name: [u8]) -> Bool { name.starts_with(".") }
+
+pub fn is_settings_file(name: [u8]) -> Bool { name.ends_with(".conf") }
