@@ -8,7 +8,8 @@ import ./workspace { File, Workspace }
 
 pub type Analysis {
   pub readonly revision: Int,
-  pub readonly files: List<Frozen<File>>,  // in order of their URIs
+  pub readonly source: Workspace,
+  pub readonly files: List<Frozen<File>>,  // in order of their keys
   pub readonly top_sections: List<Size>,   // for each file, the section above its first header
   pub readonly names: Map<Text, Size>,     // each name's number, which is also its position here
   pub readonly sites: List<Site>,          // for each mention
@@ -56,7 +57,7 @@ spec fn is_name_at(
 
 // Whether it was made from just these files.
 pub spec fn Analysis.is_of(self, open: Workspace) -> Bool {
-  @revision == open.revision and open.has_just(@files)
+  @revision == open.revision and identical(@source, open) and open.has_just(@files)
 }
 
 pub fn Analysis.of(open: Workspace) -> Analysis {
@@ -68,7 +69,16 @@ pub fn Analysis.of(open: Workspace) -> Analysis {
   Index { top_sections, names, sites, outline } = Index.of(lines.map(each => each[..]))
   proof index.names_are_placed(lines_of(files))
   resolution = resolve.resolve(outline)
-  Analysis { revision: open.revision, files, top_sections, names, sites, outline, resolution }
+  Analysis {
+    revision: open.revision,
+    source: open,
+    files,
+    top_sections,
+    names,
+    sites,
+    outline,
+    resolution,
+  }
 }
 
 pub fn Analysis.name_of(self, mention: Size) -> Str {

@@ -7,7 +7,7 @@ pub proof fn history_is_ignored(a: Workspace, b: Workspace) {
   require workspace.have_same_texts(a, b)
 
   claim if Analysis.of(a) returns ours and Analysis.of(b) returns theirs {
-    ours.files.map(file => file.uri) == theirs.files.map(file => file.uri)
+    ours.files.map(file => file.key) == theirs.files.map(file => file.key)
       and if find(ours) returns found and find(theirs) returns other {
         are_same_reports(found, other)
       }

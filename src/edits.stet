@@ -47,7 +47,7 @@ pub spec fn are_for(
 
 spec fn lists_each_once(files: [FileEdits]) -> Bool {
   every j in 0..files.size {
-    every i in 0..j { files[i].text_document.uri < files[j].text_document.uri }
+    every i in 0..j { files[i].text_document.uri != files[j].text_document.uri }
   }
 }
 

@@ -8,14 +8,14 @@ pub data NotOpen {}
 // A cursor that's just after a name is still on it.
 pub spec fn is_at(analysis: Analysis, mention: Int, uri: Str, position: Position) -> Bool {
   analysis.sites.get(mention) is some(site)
-    and analysis.files[site.file].uri == uri
+    and analysis.files[site.file].key == analysis.source.key_of(uri)
     and site.line == position.line
     and site.columns.start <= position.character <= site.columns.end
 }
 
 // The name at a position.
 pub fn mention_at(analysis: Analysis, uri: Str, position: Position) -> Size? {
-  claim fails == not analysis.files.any(file => file.uri == uri)
+  claim fails == not analysis.files.any(file => file.key == analysis.source.key_of(uri))
   claim if succeeds {
     if result is some(found) {
       is_at(analysis, found, uri, position)
@@ -24,8 +24,9 @@ pub fn mention_at(analysis: Analysis, uri: Str, position: Position) -> Size? {
     }
   }
 
-  file = analysis.files.partition_point(each => each.uri < uri)
-  if analysis.files.get(file)?.uri != uri { fail NotOpen {} }
+  key = analysis.source.key_of(uri)
+  file = analysis.files.partition_point(each => each.key < key)
+  if analysis.files.get(file)?.key != key { fail NotOpen {} }
   at = analysis.sites.partition_point(
     site => (site.file, site.line, site.columns.end) < (file, position.line, position.character)
   )

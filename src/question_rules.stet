@@ -12,7 +12,8 @@ pub spec fn Question.is_answered_by(self, answer: Answer, analysis: Analysis) ->
 }
 
 spec fn Question.may_be_refused(self, analysis: Analysis) -> Bool {
-  @topic is :uses(_) | :rename(_, _) or not analysis.files.any(file => file.uri == @uri)
+  @topic is :uses(_) | :rename(_, _)
+    or not analysis.files.any(file => file.key == analysis.source.key_of(@uri))
 }
 
 spec fn Question.has_no_result(self, analysis: Analysis) -> Bool {

@@ -55,3 +55,24 @@ test "a small edit doesn't copy its file, even while a job has the version befor
     after.apply(:change("a", 2, changes.map(each => each.change())))
   })
 }
+
+fn Workspace.uris(self) -> List<Text> { @sorted_files().map(file => file.uri) }
+
+test "with a folder, a file keeps the spelling it was opened with, and answers to any other" {
+  var workspace = Workspace(Folder.of("file:///w"))
+  for uri in ["file:///w/%7a", "file:///w/b", "file:///w/é"] {
+    workspace.apply(:open(Uri(uri), 1, ""))
+  }
+
+  workspace.apply(:change("file:///w/z", 2, []))
+  expect workspace.uris() == ["file:///w/é", "file:///w/b", "file:///w/%7a"]
+  workspace.apply(:close("file:///w/%c3%a9"))
+  workspace.apply(:open("file:///w/%62", 1, ""))
+  expect workspace.uris() == ["file:///w/%62", "file:///w/%7a"]
+}
+
+test "without a folder, each spelling is a file of its own" {
+  var workspace = Workspace()
+  for uri in ["file:///z", "file:///%7a"] { workspace.apply(:open(Uri(uri), 1, "")) }
+  expect workspace.uris() == ["file:///%7a", "file:///z"]
+}
