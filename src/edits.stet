@@ -5,13 +5,14 @@ import ./document { Range }
 
 pub data TextEdit { range: Range, new_text: Str }
 pub data FileEdits { text_document: FileVersion, edits: List<TextEdit> }
-pub data FileVersion is Json { uri: Str, version: Int }
+pub data FileVersion { uri: Str, version: Int? }  // An unopened file has no version.
 
 data VersionedEdit { document_changes: List<FileEdits> }
 data PlainEdit is Json { changes: Map<Text, List<TextEdit>> }
 
 TextEdit is Json { casing = :camel }
 FileEdits is Json { casing = :camel }
+FileVersion is Json { writes_null = true }
 VersionedEdit is Json { casing = :camel }
 
 // Whether an edit puts the new name in place of a mention, in the version that was analyzed.
@@ -24,7 +25,7 @@ spec fn rewrites(
 ) -> Bool {
   analysis.sites.get(mention) is some(site)
     and file.uri == analysis.files[site.file].uri
-    and file.version == analysis.files[site.file].version
+    and file.version == analysis.files[site.file].version()
     and change.range == site.range()
     and change.new_text == new_name
 }
@@ -64,7 +65,7 @@ pub fn group(analysis: Analysis, mentions: [Size], new_name: Str) -> List<FileEd
       analysis.sites.get(mentions[i - 1]) is some(last)
         and files.last() is some(current)
         and current.text_document.uri == analysis.files[last.file].uri
-        and current.text_document.version == analysis.files[last.file].version
+        and current.text_document.version == analysis.files[last.file].version()
     }
 
     site = analysis.sites[at]
@@ -72,7 +73,7 @@ pub fn group(analysis: Analysis, mentions: [Size], new_name: Str) -> List<FileEd
     if i == 0 or analysis.sites[mentions[i - 1]].file != site.file {
       file = analysis.files[site.file]
       files.push(FileEdits {
-        text_document: FileVersion { uri: file.uri, version: file.version },
+        text_document: FileVersion { uri: file.uri, version: file.version() },
         edits: [],
       })
     }

@@ -5,6 +5,15 @@ import ./file_uri
 // `uri` is in the server's spelling, with no final slash.
 pub type Folder { pub readonly uri: Text }
 
+pub type Contents = text(Text) | unreadable
+
+pub fn Contents.counted_text(self) -> Str {
+  if self is :text(text) { text } else { "" }
+}
+
+// What was found on disk, by URI in the server's spelling.
+pub type Listing = Map<Text, Contents>
+
 // Returns none unless it's a `file:///` URI, each of whose parts is a name.
 pub fn Folder.of(root_uri: Str) -> Folder? {
   if not root_uri.starts_with("file:///") { return none }

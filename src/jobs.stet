@@ -38,7 +38,7 @@ pub spec fn is_notice_for(notice: Text, analyzed: Analysis, at: Int) -> Bool {
   file = analyzed.files.get(at) else return false
   any found: List<Diagnostic> {
     diagnostics.reports_all(found, analyzed, at)
-      and lsp.is_notice(notice, file.uri, file.version, found)
+      and lsp.is_notice(notice, file.uri, file.version(), found)
   }
 }
 
@@ -75,7 +75,7 @@ pub fn Job.run(self) -> Outcome {
         invariant notices.size == at
 
         file = analyzed.files[at]
-        notices.push(Frozen.of(lsp.publish_diagnostics(file.uri, file.version, found)))
+        notices.push(Frozen.of(lsp.publish_diagnostics(file.uri, file.version(), found)))
       }
 
       :analyzed(Frozen.of(analyzed), notices)

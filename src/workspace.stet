@@ -1,24 +1,41 @@
-// The files that one editor has open. A copy is cheap, and doesn't see later edits.
+// The files that one editor has open, and the rest of its folder's. A copy is cheap, and doesn't
+// see later edits.
 import ./document { BadChange, Change, Document, Usage }
 import ./file_uri
-import ./folder { Folder }
+import ./folder { Contents, Folder, Listing }
 
 pub const max_files = 10_000
 
 pub type Uri = Text where it.size <= 4096
 
+// `version` is the editor's own number for an open file's text.
+pub type Origin = editor(version: Int) | disk(Contents)
+
 // `key` tells it from other files and puts it in order, and `uri` is how it's spelled to the
-// editor. `version` is the editor's own number for this text.
-pub data File { key: Text, uri: Text, version: Int, document: Document }
+// editor.
+pub data File { key: Text, uri: Text, origin: Origin, document: Document }
+
+fn File.unopened(key: Str, contents: Contents) -> File {
+  File { key, uri: key, origin: :disk(contents), document: Document.of(contents.counted_text()) }
+}
+
+pub fn File.version(self) -> Int? {
+  if @origin is :editor(version) { version } else { none }
+}
+
+pub fn File.is_open(self) -> Bool { @origin is :editor(_) }
+
+pub fn File.is_unreadable(self) -> Bool { @origin is :disk(:unreadable) }
 
 pub type Edit =
   | open(uri: Uri, version: Int, text: Text)
   | change(uri: Uri, version: Int, changes: List<Change>)
   | close(uri: Uri)
+  | revert(uri: Uri, on_disk: Contents)  // closes a file that's also on disk
 
 pub fn Edit.uri(self) -> Str {
   match self {
-    :open(uri, _, _) | :change(uri, _, _) | :close(uri) => uri
+    :open(uri, _, _) | :change(uri, _, _) | :close(uri) | :revert(uri, _) => uri
   }
 }
 
@@ -33,11 +50,39 @@ pub type Workspace {
 }
   claim every key, file in @files { file.key == key and key_in(@folder, file.uri) == key }
 
+  // An unopened file has the text that was read, and the server's spelling.
+  claim every key, file in @files {
+    if file.origin is :disk(contents) {
+      file.uri == key
+        and document.text_of(file.document.lines.items()) == contents.counted_text().bytes
+    }
+  }
+
+  claim every method { @folder == old @folder }
+
 fn key_in(known: Folder?, uri: Str) -> Text {
   if known is none { uri } else { file_uri.canonical(uri) }
 }
 
 pub fn Workspace.key_of(self, uri: Str) -> Text { key_in(@folder, uri) }
+
+pub fn Workspace.is_open(self, key: Str) -> Bool {
+  @files.get(key) is some(file) and file.is_open()
+}
+
+pub fn Workspace.has_unopened(self, key: Str, contents: Contents) -> Bool {
+  @files.get(key) is some(file) and file.origin is :disk(known) and known == contents
+}
+
+// Whether the unopened files are just these, with these contents.
+pub fn Workspace.agrees_with(self, found: Listing) -> Bool {
+  claim result == every key: Text {
+    every contents: Contents { @has_unopened(key, contents) == (found.get(key) == contents) }
+  }
+
+  found.all((key, contents) => @has_unopened(key, contents))
+    and @files.all((key, file) => file.is_open() or found.has(key))
+}
 
 // The plain text of a file.
 pub spec fn Workspace.text(self, key: Text) -> [u8]? {
@@ -71,8 +116,12 @@ pub fn Workspace.sorted_files(self) -> List<Frozen<File>> {
   @files.values().sorted_by(file => file.key[..])
 }
 
+// It doesn't matter which of them are open.
 pub spec fn have_same_texts(a: Workspace, b: Workspace) -> Bool {
-  every key: Text { a.text(key) == b.text(key) }
+  every key: Text {
+    a.text(key) == b.text(key)
+      and a.has_unopened(key, :unreadable) == b.has_unopened(key, :unreadable)
+  }
 }
 
 // Two workspaces with the same texts have the same parsed lines, in the same order of files.
@@ -84,6 +133,7 @@ pub proof fn history_is_ignored(a: Workspace, b: Workspace) {
   claim ours.size == theirs.size
   claim every at, file in ours {
     file.key == theirs[at].key
+      and file.is_unreadable() == theirs[at].is_unreadable()
       and identical(file.document.lines.items(), theirs[at].document.lines.items())
   }
 
@@ -115,16 +165,17 @@ pub fn Workspace.apply(edit self, take next: Edit) {
     match old next {
       :open(uri, version, text) => {
         @files.get(own)?.uri == uri
-          and @files.get(own)?.version == version
+          and @files.get(own)?.origin == :editor(version)
           and @text(own) == text.bytes
       }
       :change(_, version, changes) => {
         @files.get(own)?.uri == (old @files).get(own)?.uri
-          and @files.get(own)?.version == version
+          and @files.get(own)?.origin == :editor(version)
           and (old self).text(own) is some(before)
           and @text(own) == changed_in_order(before, changes)
       }
       :close(_) => not @files.has(own)
+      :revert(_, on_disk) => @has_unopened(own, on_disk)
     }
   }
 
@@ -134,18 +185,19 @@ pub fn Workspace.apply(edit self, take next: Edit) {
 
   // A change is turned away if, and only if, its file isn't open or it's not a later version.
   claim if old next is :change(_, version, _) {
-    (fails BadEdit) == not ((old @files).get(own) is some(file) and file.version < version)
+    (fails BadEdit) == not ((old @files).get(own)?.origin is some(:editor(last)) and last < version)
   }
 
   key = @key_of(next.uri())
   match take next {
     :open(uri, version, text) => {
-      if @files.size >= max_files and not @files.has(key) { fail BadEdit.too_many_files }
-      @put(File { key, uri, version, document: Document.of(text) })
+      @check_room_for(key)
+      @put(Frozen.of(File { key, uri, origin: :editor(version), document: Document.of(text) }))
     }
     :change(_, version, changes) => {
       file = @files.get(key) else fail BadEdit.not_open
-      if version <= file.version { fail BadEdit.old_version }
+      last = file.version() else fail BadEdit.not_open
+      if version <= last { fail BadEdit.old_version }
       var edited = file.document
       for at, change in changes {
         invariant document.text_of(edited.lines.items())
@@ -154,20 +206,64 @@ pub fn Workspace.apply(edit self, take next: Edit) {
         edited.apply(change)
       }
 
-      @put(File { key, uri: file.uri, version, document: edited })
+      @put(Frozen.of(File { key, uri: file.uri, origin: :editor(version), document: edited }))
     }
     :close(_) => if @files.swap_remove(key) is some(file) {
       @usage = @usage.exchange(file.document.usage, Usage {})
+    }
+    :revert(_, on_disk) => {
+      @check_room_for(key)
+      @put(Frozen.of(File.unopened(key, on_disk)))
     }
   }
 
   @revision += 1
 }
 
-fn Workspace.put(edit self, take file: File) {
+// Replaces all the unopened files, as one edit.
+pub fn Workspace.load(edit self, found: Listing) {
+  claim if succeeds { @revision == old @revision + 1 }
+  claim if fails { identical(self, old self) }
+
+  // It leaves the open files alone, and takes all of the others.
+  claim if succeeds {
+    every key: Text {
+      if (old self).is_open(key) {
+        identical(@files.get(key), (old @files).get(key))
+      } else if found.get(key) is some(contents) {
+        @has_unopened(key, contents)
+      } else {
+        not @files.has(key)
+      }
+    }
+  }
+
+  // Starting from nothing means that only the end result has to be within the limits.
+  var loaded = Workspace { folder: @folder, revision: @revision + 1 }
+  for _, file in @files {
+    if file.is_open() { loaded.put(file) }
+  }
+
+  for key, contents in found {
+    if @is_open(key) { continue }
+    loaded.check_room_for(key)
+    is_same = @has_unopened(key, contents)
+    loaded.put(if is_same { @files[key] } else { Frozen.of(File.unopened(key, contents)) })
+  }
+
+  self = loaded
+}
+
+fn Workspace.check_room_for(self, key: Str) {
+  if @files.size >= max_files and not @files.has(key) { fail BadEdit.too_many_files }
+}
+
+fn Workspace.put(edit self, take file: Frozen<File>) {
+  require @key_of(file.uri) == file.key
+
   usage = @usage.exchange(@files.get(file.key)?.document.usage else Usage {}, file.document.usage)
   if not usage.is_within_quota() { fail BadChange.too_large }
   @usage = usage
   key = copy file.key
-  @files[key] = Frozen.of(file)
+  @files[key] = file
 }

@@ -76,3 +76,44 @@ test "without a folder, each spelling is a file of its own" {
   for uri in ["file:///z", "file:///%7a"] { workspace.apply(:open(Uri(uri), 1, "")) }
   expect workspace.uris() == ["file:///%7a", "file:///z"]
 }
+
+fn listing(texts: [(Str, Str)]) -> Listing {
+  Map.of(texts, ((uri, text)) => (copy uri, Contents.text(text)))
+}
+
+test "a reading replaces the unopened files, which can't be edited, and leaves the open ones" {
+  var workspace = Workspace()
+  workspace.load(listing([("a", "1"), ("b", "2"), ("c", "3")]))
+  expect workspace.apply(:change("a", 2, [])) fails BadEdit.not_open
+  workspace.apply(:open("a", 1, "open"))
+  expect workspace.agrees_with(listing([("c", "3"), ("b", "2")]))
+  expect not workspace.agrees_with(listing([("b", "2")]))
+  expect not workspace.agrees_with(listing([("b", "2"), ("c", "4")]))
+  expect not workspace.agrees_with(listing([("b", "2"), ("c", "3"), ("d", "")]))
+  workspace.load(listing([("a", "1"), ("d", "22")]))
+  expect workspace.uris() == ["a", "d"] and workspace.usage.bytes == 6
+  workspace.apply(:revert("a", :text("5")))
+  expect workspace.agrees_with(listing([("a", "5"), ("d", "22")]))
+}
+
+test "the quota counts each file once, whether it's open or not, and only after a whole reading" {
+  var workspace = Workspace()
+  half = "#".repeat(quota.bytes / 2)
+  workspace.load(listing([("a", half), ("b", half)]))
+  workspace.apply(:open("a", 1, half))
+  expect workspace.apply(:open("c", 1, "#")) fails BadChange.too_large
+  workspace.load(listing([("c", half), ("b", "")]))
+  expect workspace.load(listing([("c", half), ("b", "#")])) fails BadChange.too_large
+  expect workspace.apply(:revert("a", :text(half + "#"))) fails BadChange.too_large
+}
+
+test "the limit on the number of files covers open and unopened ones together" {
+  var workspace = Workspace(), found = Listing()
+  for n in 0..max_files { found["{n}"] = :text("") }
+  workspace.load(found)
+  workspace.apply(:open("0", 1, ""))
+  expect workspace.apply(:open("more", 1, "")) fails BadEdit.too_many_files
+  expect workspace.apply(:revert("more", :unreadable)) fails BadEdit.too_many_files
+  found["more"] = :unreadable
+  expect workspace.load(found) fails BadEdit.too_many_files
+}
