@@ -1,5 +1,6 @@
 // The mistakes that stop a rename: a syntax mistake, a duplicate section and a missing parent. Each
-// can hide a reference, or the inheritance that makes a key an override.
+// can hide a reference, or the inheritance that makes a key an override. An unreadable file counts
+// as a syntax mistake on its first line.
 import ./analysis { Analysis }
 import ./diagnostics
 import ./resolve { Mention }
@@ -26,6 +27,7 @@ fn first_slip(analysis: Analysis) -> Blocker? {
   }
 
   for file, each in analysis.files {
+    if each.is_unreadable() { return Blocker { file, line: 0 } }
     line =
       each.document.lines.find_where(contents => contents.statement.slip is not none) else continue
     return Blocker { file, line }
@@ -78,7 +80,9 @@ spec fn is_on_line(analysis: Analysis, file: Int, line: Int) -> Bool {
 }
 
 spec fn has_slip(analysis: Analysis, file: Int, line: Int) -> Bool {
-  analysis.files.get(file)?.document.lines.items().get(line)?.statement.slip is not none
+  found = analysis.files.get(file) else return false
+  (found.is_unreadable() and line == 0)
+    or found.document.lines.items().get(line)?.statement.slip is not none
 }
 
 spec fn is_header_mistake(analysis: Analysis, at: Int) -> Bool {
@@ -88,7 +92,8 @@ spec fn is_header_mistake(analysis: Analysis, at: Int) -> Bool {
     and diagnostics.mistake_of(analysis, at) is some(:duplicate_section | :missing_section)
 }
 
-// Whether every line parses, no two headers have one name, and every parent has a header.
+// Whether every file was read, every line parses, no two headers have one name, and every parent
+// has a header.
 pub spec fn are_absent(analysis: Analysis) -> Bool {
   opaque
 
@@ -97,7 +102,8 @@ pub spec fn are_absent(analysis: Analysis) -> Bool {
 
 spec fn has_sound_syntax(analysis: Analysis) -> Bool {
   every file in analysis.files {
-    every line in file.document.lines.items() { line.statement.slip is none }
+    not file.is_unreadable()
+      and every line in file.document.lines.items() { line.statement.slip is none }
   }
 }
 

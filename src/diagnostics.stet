@@ -3,10 +3,10 @@ part diagnostics_rules
 
 import json { Json }
 import ./analysis { Analysis }
-import ./document { Line, Range }
+import ./document { Line, Position, Range }
 import ./index { Site }
 import ./resolve { Mention }
-import ./workspace { Workspace }
+import ./workspace { File, Workspace }
 
 pub type Mistake =
   | syntax
@@ -16,8 +16,10 @@ pub type Mistake =
   | duplicate_section
   | duplicate_setting
   | outside_section
+  | unreadable
 
 const error_severity = 1
+const file_start: Position = Position { line: 0, character: 0 }
 
 pub data Diagnostic is Json {
   range: Range,
@@ -77,13 +79,13 @@ pub fn find(analysis: Analysis) -> List<List<Diagnostic>> {
   for file, edit found in by_file {
     invariant every other, each in by_file {
       if other < file {
-        adds_slips(of_names[other], each, analysis.files[other].document.lines.items())
+        adds_own_mistakes(of_names[other], each, analysis.files[other].value)
       } else {
         each == of_names[other]
       }
     }
 
-    add_slips(edit found, file, analysis.files[file].document.lines.list())
+    add_own_mistakes(edit found, file, analysis.files[file].value)
   }
 
   prove every at, site in analysis.sites {
@@ -97,6 +99,21 @@ pub fn find(analysis: Analysis) -> List<List<Diagnostic>> {
   }
 
   by_file
+}
+
+// Adds the mistakes that don't depend on any other file.
+fn add_own_mistakes(edit found: List<Diagnostic>, at: Size, file: File) {
+  claim adds_own_mistakes(old found, found, file)
+
+  if file.is_unreadable() {
+    found.push(Diagnostic {
+      range: Range { start: file_start, end: file_start },
+      code: :unreadable,
+      message: "This can't be read, or isn't UTF-8.",
+    })
+  }
+
+  add_slips(edit found, at, file.document.lines.list())
 }
 
 // Adds a file's syntax mistakes to its others, and puts them all in order.

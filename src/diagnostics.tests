@@ -28,3 +28,9 @@ test mistakes {
   `[a : A]; x = ${X}`                            => "0:0:5 missing_section, 0:1:6 missing_setting"
   `[a; x 1; y = ${x`                             => "0:0:2 syntax, 0:1:2 syntax, 0:2:7 syntax"
 }
+
+test "an unreadable file has one mistake, and an empty one has none" {
+  [[], [Diagnostic { range, code: :unreadable, .. }]] =
+    find(samples.analyze_unopened(["", none])) else panic("not just that mistake")
+  expect range.start == Position { line: 0, character: 0 } and range.end == range.start
+}

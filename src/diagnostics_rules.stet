@@ -1,8 +1,8 @@
 // What counts as a mistake. None of this reads what the resolver found.
 part of diagnostics
 
-// However two sets of files were opened and edited, if they have the same texts, then the same
-// kinds of mistake are reported at the same places.
+// However two sets of files were read, opened and edited, if they have the same texts, then the
+// same kinds of mistake are reported at the same places.
 pub proof fn history_is_ignored(a: Workspace, b: Workspace) {
   require workspace.have_same_texts(a, b)
 
@@ -72,9 +72,17 @@ spec fn is_slip(lines: [Frozen<Line>], range: Range) -> Bool {
     and (range.start.character, range.end.character) == (slip.columns.start, slip.columns.end)
 }
 
+spec fn is_own_mistake(file: File, range: Range, code: Mistake) -> Bool {
+  if code is :syntax { return is_slip(file.document.lines.items(), range) }
+  code is :unreadable
+    and file.is_unreadable()
+    and (range.start.line, range.start.character, range.end.line, range.end.character)
+      == (0, 0, 0, 0)
+}
+
 spec fn is_mistake(analysis: Analysis, file: Int, range: Range, code: Mistake) -> Bool {
-  if code is not :syntax { return is_name_mistake(analysis, file, range, code) }
-  analysis.files.get(file) is some(found) and is_slip(found.document.lines.items(), range)
+  if code is not :syntax | :unreadable { return is_name_mistake(analysis, file, range, code) }
+  analysis.files.get(file) is some(found) and is_own_mistake(found.value, range, code)
 }
 
 // Whether these report all of a file's mistakes, and nothing else.
@@ -92,6 +100,15 @@ spec fn has_report(found: [Diagnostic], range: Range, code: Mistake) -> Bool {
 
 spec fn is_reported(by_file: [List<Diagnostic>], site: Site, code: Mistake) -> Bool {
   by_file.get(site.file) is some(found) and has_report(found, site.range(), code)
+}
+
+spec fn adds_own_mistakes(before: [Diagnostic], after: [Diagnostic], file: File) -> Bool {
+  every range: Range {
+    every code: Mistake {
+      has_report(after, range, code)
+        == (has_report(before, range, code) or is_own_mistake(file, range, code))
+    }
+  }
 }
 
 spec fn adds_slips(before: [Diagnostic], after: [Diagnostic], lines: [Frozen<Line>]) -> Bool {

@@ -114,3 +114,15 @@ test "renamed files mean the same, and an unused name is never refused" (
     expect mistakes(after) == mistakes(before)
   }
 }
+
+test "an unreadable file stops a rename, in its turn among other mistakes" {
+  expect plan(samples.analyze_unopened(["[a]", none, "["]), 0, "b") fails :blocked(Blocker {
+    file: 1,
+    line: 0,
+  })
+
+  expect plan(samples.analyze_unopened(["[a]\n[a]", none]), 0, "b") fails :blocked(Blocker {
+    file: 0,
+    line: 1,
+  })
+}

@@ -10,6 +10,18 @@ pub fn analyze(texts: [Text]) -> Analysis {
   Analysis.of(workspace)
 }
 
+// The same for unopened files, of which any that's none is unreadable.
+pub fn analyze_unopened(texts: [Text?]) -> Analysis {
+  var workspace = Workspace()
+  for n, text in texts {
+    workspace.apply(
+      :revert(Uri("{n}"), if text is some(known) { :text(known) } else { :unreadable })
+    )
+  }
+
+  Analysis.of(workspace)
+}
+
 // Writes a file on one line, with `;` for each line break.
 pub fn file(lines: Str) -> Text { lines.replace("; ", "\n") }
 
