@@ -14,6 +14,17 @@ pub fn Contents.counted_text(self) -> Str {
 // What was found on disk, by URI in the server's spelling.
 pub type Listing = Map<Text, Contents>
 
+pub type Scope = all_but(open: Set<Text>) | only(path: Text)
+pub data Request { folder: Folder, scope: Scope }
+
+// The URI of what's asked for.
+pub fn Request.uri(self) -> Text {
+  @folder.uri_of(if @scope is :only(path) { path } else { "" })
+}
+
+// A reading has all that was asked for, or nothing. If it's `unreachable`, the folder may be there.
+pub type Reading = found(Listing) | no_folder | unreachable | too_large
+
 // Returns none unless it's a `file:///` URI, each of whose parts is a name.
 pub fn Folder.of(root_uri: Str) -> Folder? {
   if not root_uri.starts_with("file:///") { return none }
@@ -26,6 +37,7 @@ pub fn Folder.of(root_uri: Str) -> Folder? {
 // Where a URI is below the folder. Returns none if it's somewhere else, or is hidden.
 pub fn Folder.path_of(self, uri: Str) -> Text? {
   spelled = file_uri.canonical(uri)
+  if spelled == @uri { return "" }
   path = try spelled.strip_prefix("{@uri}/")
   if path.split('/').any(part => not is_name(part) or is_hidden(part)) { return none }
   file_uri.decode_path(path)

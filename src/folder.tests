@@ -29,5 +29,5 @@ test path_in_w {
   "file:///w//a.conf"            => none
   "file:///w/.git/a.conf"        => none
   "file:///w/.conf"              => none
-  "file:///w"                    => none
+  "file:///w"                    => ""
 }
