@@ -1,5 +1,6 @@
 // Reads editors' folders. Everything below the root is reached through an open `io.Folder`, which
 // follows no link and can't be left.
+import cores
 import file_trees
 import io
 import system { FsError }
@@ -14,9 +15,15 @@ pub data Root { path: Path, given: Text }
 data NoFolder {}
 data TooLarge {}
 
-pub fn Root.read(self, request: Request) -> Reading {
-  :found(@find(request)) catch e {
+pub fn Root.is_folder(self) -> Bool {
+  (io.stat(@path)?.kind == :folder) catch _ { false }
+}
+
+// Other tasks carry on meanwhile, even if the disk has hung. Returns none if this one is canceled.
+pub fn Root.read(self, request: Request) -> Reading? {
+  :found(cores.without_blocking(() => @find(request))) catch e {
     match e {
+      cores.Interrupted(_) => none
       NoFolder(_) => :no_folder
       TooLarge(_) => :too_large
       io.Error(failure) => if is_gone(failure.reason) { :no_folder } else { :unreachable }
@@ -28,7 +35,7 @@ pub fn Root.read(self, request: Request) -> Reading {
 fn Root.find(self, request: Request) -> Listing {
   (top, path) = @locate(request.folder)
   {
-    opened = if path.is_empty() { top } else { top.subfolder(path) }
+    opened = if path.is_empty() { take top } else { top.subfolder(path) }
     match request.scope {
       :all_but(open) => list_all(opened, request.folder, open)
       :only(wanted) => list_one(opened, request.folder, wanted)

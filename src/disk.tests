@@ -13,7 +13,8 @@ fn read_in(
   root: Root = Root { path: "/d", given: "/d" },
 ) -> List<Text> {
   wanted = Folder.of(uri) else panic("not a folder's URI")
-  match root.read(Request { folder: wanted, scope }) {
+  reading = root.read(Request { folder: wanted, scope }) else panic("it was canceled")
+  match reading {
     :found(found) => found
       .map((key, contents) => {
         "{key.trim_prefix("file:///d/")} {if contents is :text(text) { text } else { "unreadable" }}"

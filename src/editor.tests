@@ -35,6 +35,20 @@ pub fn initialize(takes_versions: Bool = false) -> Text {
   request(0, "initialize", json.object().raw("capabilities", capabilities))
 }
 
+// `root_uri` is JSON.
+pub fn initialize_in(root_uri: Str, can_watch: Bool = false) -> Text {
+  workspace = json
+    .object()
+    .object("workspaceEdit", json.object().bool("documentChanges", true))
+    .object("didChangeWatchedFiles", json.object().bool("dynamicRegistration", can_watch))
+  capabilities = json.object().object("workspace", workspace)
+  request(
+    0,
+    "initialize",
+    json.object().raw("rootUri", root_uri).object("capabilities", capabilities),
+  )
+}
+
 fn file_params(uri: Str, version: Int, text: Text? = none) -> json.Writer {
   file = json.object().text("uri", uri).put("version", version).opt_text("text", text)
   json.object().object("textDocument", file)

@@ -11,8 +11,11 @@ pub type JobId = analysis(revision: Int) | question(Ticket)
 
 pub type Job = analyze(Workspace) | answer(Ticket, Question, Frozen<Analysis>)
 
+// The message that gives a file's diagnostics.
+pub data Notice { text: Text, has_mistakes: Bool }
+
 pub type Outcome =
-  | analyzed(Frozen<Analysis>, notices: List<Frozen<Text>>)  // with each file's diagnostics
+  | analyzed(Frozen<Analysis>, notices: List<Frozen<Notice>>)  // with each file's diagnostics
   | answered(Ticket, Verdict)
   | stopped(JobId)  // by a panic or a limit
 
@@ -32,13 +35,14 @@ pub spec fn Outcome.job_id(self) -> JobId {
 }
 
 // Whether a message gives all of a file's mistakes and no others, with the file's URI and version.
-pub spec fn is_notice_for(notice: Text, analyzed: Analysis, at: Int) -> Bool {
+pub spec fn is_notice_for(notice: Notice, analyzed: Analysis, at: Int) -> Bool {
   opaque
 
   file = analyzed.files.get(at) else return false
   any found: List<Diagnostic> {
     diagnostics.reports_all(found, analyzed, at)
-      and lsp.is_notice(notice, file.uri, file.version(), found)
+      and notice.has_mistakes == not found.is_empty()
+      and lsp.is_notice(notice.text, file.uri, file.version(), found)
   }
 }
 
@@ -70,12 +74,14 @@ pub fn Job.run(self) -> Outcome {
   match self {
     :analyze(files) => {
       analyzed = Analysis.of(files)
-      var notices = List<Frozen<Text>>()
+      var notices = List<Frozen<Notice>>()
       for at, found in take diagnostics.find(analyzed) {
         invariant notices.size == at
 
         file = analyzed.files[at]
-        notices.push(Frozen.of(lsp.publish_diagnostics(file.uri, file.version(), found)))
+        has_mistakes = not found.is_empty()
+        text = lsp.publish_diagnostics(file.uri, file.version(), found)
+        notices.push(Frozen.of(Notice { text, has_mistakes }))
       }
 
       :analyzed(Frozen.of(analyzed), notices)

@@ -1,8 +1,10 @@
 // These tests run the real main on a simulated network and clock, so a wait takes no time and a
 // race can be repeated.
+import file_details
 import json
 import sim
 import tasks
+import unix { FileControl, FileInfo }
 import server/scenarios { checkpoint, send_sigterm, wait, write_bytes }
 import ./editor { change, definition, notification, open, references, rename, request }
 
@@ -489,5 +491,178 @@ test "no other kind of mistake stops a rename" with scenarios {
         + "3:0-1 duplicate_setting, 3:6-8 missing_section]",
     ]
     expect try_rename("a") == ["{a_conf} 1:0-4", "{b_conf} 3:18-22"]
+  })
+}
+
+// The rest of these tests have the root /d, and the folder w in it.
+const w = "file:///d/w"
+const base_uri = "file:///d/w/base.conf"
+const prod_uri = "file:///d/w/env/prod%20eu.conf"
+const base_text = "[base]\nport = 80\n"
+const prod_text = "[prod : base]\nport = 443\nurl = $\{port}\n"
+
+fn with_folder(scenario: fn()) {
+  scenarios.run(
+    main,
+    settings: ["--listen", "127.0.0.1:8090", "--root", "/d"],
+    files: [("/d/w/base.conf", base_text), ("/d/w/env/prod eu.conf", prod_text)],
+    scenario,
+  )
+}
+
+fn write(name: Str, contents: [u8]) { scenarios.write_file("/d/w/{name}", contents) }
+
+fn link(target: Path, at: Path) {
+  scenarios.main_host().edit_disk(fake => {
+    with Fs, Disk, FileInfo, FileControl = edit fake {
+      file_details.make_symlink(target, at) catch e { panic("{e}") }
+    }
+  })
+}
+
+// Returns what's sent after the reply to `initialize`.
+fn start_in(connection: Str, root_uri: Str = w, can_watch: Bool = false) -> List<Text> {
+  replies = ask(connection, [editor.initialize_in(json.quote(root_uri), can_watch)])
+  expect replies[0].starts_with(`0: {"capabilities":`)
+  replies[1..]
+}
+
+// Renames base's port, and returns each edit's file, version and range, or else the whole error.
+fn rename_port(connection: Str) -> List<Text> {
+  [text] = send(connection, [rename(1, base_uri, (1, 0), "p")]) else panic("not one reply")
+  reply = json.parse(text)
+  error = reply.at("error")
+  if error.has_value() {
+    return ["{error.at("code").int()} {error.at("message").text()}"]
+  }
+
+  var places = List<Text>()
+  for file in reply.at("result").at("documentChanges").items() {
+    about = file.at("textDocument")
+    expect about.get("version") is not none
+    for item in file.at("edits").items() {
+      places.push(
+        "{about.at("uri").text()} {about.at("version").json()} {editor.short_range(item.at("range"))}"
+      )
+    }
+  }
+
+  places
+}
+
+fn three_edits() -> List<Text> {
+  ["{base_uri} null 1:0-4", "{prod_uri} null 1:0-4", "{prod_uri} null 2:8-12"]
+}
+
+test "unopened files take part in every answer" with scenarios {
+  with_folder(() => {
+    expect start_in("a") == []
+    expect ask("a", [definition(1, prod_uri, (0, 8))]) == ["1: {base_uri} 0:1-5"]
+    expect ask("a", [open(prod_uri, prod_text)]) == ["{prod_uri} v1: []"]
+    expect rename_port("a")
+      == ["{base_uri} null 1:0-4", "{prod_uri} 1 1:0-4", "{prod_uri} 1 2:8-12"]
+  })
+}
+
+test "messages that are sent along with initialize wait for the folder" with scenarios {
+  with_folder(() => {
+    replies = ask("a", [
+      editor.initialize_in(json.quote(w)),
+      definition(1, prod_uri, (0, 8)),
+      notification("exit"),
+    ])
+    expect replies[1..] == ["1: {base_uri} 0:1-5", "closed"]
+  })
+}
+
+test "hidden files, other kinds of file and links aren't read" with scenarios {
+  with_folder(() => {
+    for name in [".git/old.conf", "base.txt"] { write(name, base_text) }
+    scenarios.write_file("/out/base.conf", base_text)
+    link("/out/base.conf", "/d/w/link.conf")
+    expect start_in("a") == []
+    expect rename_port("a") == three_edits()
+  })
+}
+
+test "a rootUri that isn't allowed gets one message, whatever the cause" with scenarios {
+  with_folder(() => {
+    scenarios.write_file("/d2/base.conf", base_text)
+    link("/d2", "/d/out")
+    uris: List<Text> = [
+      "{w}/../..",
+      "{w}/%2E%2E/%2E%2E",
+      "{w}/none",
+      "file:///d/out",
+      "file:///d2",
+      base_uri,
+      "",
+    ]
+    for root_uri in uris.map(uri => json.quote(uri)) + ["7", "[]"] {
+      expect send("a", [editor.initialize_in(root_uri)]) == [
+        `{"jsonrpc":"2.0","id":0,"error":{"code":-32602,`
+          + `"message":"rootUri isn't a folder that this server may read."}}`,
+      ]
+    }
+
+    expect ask("a", [definition(1, prod_uri, (0, 8))]) == ["1: error -32002"]
+    expect start_in("a", "{w}/") == []
+    expect rename_port("a") == three_edits()
+  })
+}
+
+test "there's no folder without both --root and rootUri" with scenarios {
+  if each(false, true) {
+    with_server(() => {
+      expect start_in("a", "file:///..") == []
+      expect ask("a", [definition(1, base_uri, (0, 1))]) == ["1: error -32602"]
+    })
+  } else {
+    with_folder(() => {
+      start("a")
+      expect ask("b", [editor.initialize_in("null")]).size == 1
+      for connection in ["a", "b"] {
+        expect ask(connection, [definition(1, base_uri, (0, 1))]) == ["1: error -32602"]
+      }
+    })
+  }
+}
+
+test "--root has to be a folder" with scenarios {
+  scenarios.run(main, autostart: false, files: [("/file", "")], () => {
+    for root in ["/file", "/none"] {
+      expect scenarios.run_command("--listen 127.0.0.1:8090 --root {root}").exit_code == 2
+    }
+  })
+}
+
+test "an unreadable file stops a rename until it's opened" with scenarios {
+  with_folder(() => {
+    write("bad.conf", [0xff, 0xfe])
+    expect start_in("a") == ["{w}/bad.conf v0: [0:0-0 unreadable]"]
+    expect rename_port("a") == told_to_fix("{w}/bad.conf:1")
+    expect ask("a", [open("{w}/bad.conf", "[bad]\n")]) == ["{w}/bad.conf v1: []"]
+    expect rename_port("a") == three_edits()
+  })
+}
+
+test "a folder that's over a limit is refused, and may be tried again" with scenarios {
+  set_time_limit(120s)
+  with_folder(() => {
+    write("long.conf", each("\n".repeat(250_000), "#".repeat(8 << 20)))
+    expect ask("a", [editor.initialize_in(json.quote(w))]) == ["0: error -32803"]
+    write("long.conf", "")
+    expect start_in("a") == []
+  })
+}
+
+test "a disk that hangs for one editor doesn't hold up another" with scenarios {
+  with_folder(() => {
+    expect start_in("a") == []
+    scenarios.set_disk_fault(:stalled("/d/w/base.conf"))
+    expect ask("b", [editor.initialize_in(json.quote(w))]) == []
+    expect ask("a", [definition(1, prod_uri, (0, 8))]) == ["1: {base_uri} 0:1-5"]
+    scenarios.set_disk_fault(:ok)
+    expect ask("b", []).size == 1
   })
 }

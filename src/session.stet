@@ -1,11 +1,12 @@
 // All that the server knows about one editor, and what it does with each message. Nothing here
-// waits or uses a port: talk.stet feeds it and sends its output.
+// waits or uses a port: talk.stet feeds it, reads the disk for it and sends its output.
 part session_rules
 
 import json
 import ./analysis { Analysis }
 import ./document { BadChange, quota }
-import ./jobs { Job, JobId, Outcome }
+import ./folder { Folder, Reading, Request }
+import ./jobs { Job, JobId, Notice, Outcome }
 import ./ledger { Ledger, Ticket, Verdict }
 import ./lsp
 import ./question { Question }
@@ -18,12 +19,24 @@ type Phase = starting | running | shut_down | exited | abandoned
 // How far the analysis of the current revision has got.
 type Progress = due | started | done(Frozen<Analysis>)
 
+// What's left to do once the disk has been read.
+type Awaited = initialize(Id, Folder)
+
+// It doesn't give the cause, which could tell a stranger what's on the disk.
+const bad_root: Refusal = Refusal {
+  code: :invalid_params,
+  message: "rootUri isn't a folder that this server may read.",
+}
+
 pub type Session {
+  can_read: Bool,
+  awaited: Awaited? = none,
   phase: Phase = :starting,
   takes_versions: Bool = false,
   files: Workspace = Workspace(),
   progress: Progress = :done(Frozen.of(Analysis.of(Workspace()))),
-  published: Map<Text, Frozen<Text>> = Map(),  // the last diagnostics that were sent for each file
+  published: Map<Text, Frozen<Notice>> = Map(),  // each file's last diagnostics, by its URI
+  flagged: Set<Text> = Set(),                    // the URIs at which the editor shows mistakes
   questions: Ledger = Ledger(Workspace().revision),
   schedule: Schedule = Schedule(),
   outbox: List<Text> = [],
@@ -83,10 +96,10 @@ pub type Session {
     if @has_only_own_outcomes { answers_rightly(old @questions, @questions, @files) }
   }
 
-pub fn Session.new() -> Session {
+pub fn Session.new(can_read: Bool = false) -> Session {
   claim result.has_only_own_outcomes and result.has_sent_its_answers()
 
-  Session {}
+  Session { can_read }
 }
 
 pub fn Session.has_started(self) -> Bool { @phase is not :starting }
@@ -97,6 +110,30 @@ pub fn Session.has_ended(self) -> Bool { @phase is :exited | :abandoned }
 // Whether there's more to send, even if the editor says nothing more.
 pub fn Session.is_busy(self) -> Bool {
   @phase is not :abandoned and (@progress is not :done(_) or not @questions.open.is_empty())
+}
+
+// Whether it takes no message until `finish_reading`. That keeps edits and questions in order.
+pub fn Session.is_reading(self) -> Bool { @awaited is not none }
+
+pub fn Session.wanted_reading(self) -> Request? {
+  claim (result is not none) == @is_reading()
+
+  match try @awaited {
+    :initialize(_, within) => Request { folder: within, scope: :all_but(Set()) }
+  }
+}
+
+pub fn Session.finish_reading(edit self, reading: Reading) uses nothing {
+  claim not @is_reading()
+
+  // An `initialize` that has waited gets one reply.
+  claim if old @awaited is some(:initialize(_, _)) { @outbox.size == old @outbox.size + 1 }
+
+  match @awaited.take() else return {
+    :initialize(id, within) => @start_in(id, within, reading) catch refusal {
+      @outbox.push(rpc.error_response(id, refusal))
+    }
+  }
 }
 
 pub fn Session.text_size(self) -> Int { @files.usage.bytes }
@@ -219,7 +256,7 @@ pub fn Session.finish_job(edit self, outcome: Outcome) uses nothing {
   // An analysis sends each of its notices that the editor doesn't have yet, unless it's stale.
   claim if outcome is :analyzed(analyzed, notices) {
     if analyzed.revision == @files.revision and @phase is not :abandoned {
-      sends_changes(old @published, old @outbox, @outbox, analyzed.value, notices)
+      sends_changes(old @published, old @flagged, old @outbox, @outbox, analyzed.value, notices)
     } else {
       @outbox == old @outbox
     }
@@ -230,7 +267,7 @@ pub fn Session.finish_job(edit self, outcome: Outcome) uses nothing {
   if @phase is :abandoned { return }
   match outcome {
     :analyzed(analyzed, notices) => if analyzed.revision == @files.revision {
-      publish(edit @published, edit @outbox, analyzed.value, notices)
+      publish(edit @published, edit @flagged, edit @outbox, analyzed.value, notices)
       @progress = :done(analyzed)
     }
     :answered(ticket, verdict) => @questions.settle(ticket, verdict)
@@ -241,15 +278,16 @@ pub fn Session.finish_job(edit self, outcome: Outcome) uses nothing {
   }
 }
 
-// A notice has the file's version in it, so one is sent after each edit of that file, and otherwise
-// only when its mistakes change.
+// A notice has an open file's version in it, so one is sent after each edit of that file, and
+// otherwise only when its mistakes change.
 fn publish(
-  edit published: Map<Text, Frozen<Text>>,
+  edit published: Map<Text, Frozen<Notice>>,
+  edit flagged: Set<Text>,
   edit outbox: List<Text>,
   analyzed: Analysis,
-  notices: [Frozen<Text>],
+  notices: [Frozen<Notice>],
 ) {
-  claim sends_changes(old published, old outbox, outbox, analyzed, notices)
+  claim sends_changes(old published, old flagged, old outbox, outbox, analyzed, notices)
   claim every at, notice in notices { published.get(analyzed.files[at].uri) == notice }
 
   for at, notice in notices {
@@ -258,11 +296,22 @@ fn publish(
         == if other < at { notices[other] } else { (old published).get(file.uri) }
     }
 
-    if published.put(analyzed.files[at].uri, notice) != notice { outbox.push(notice.value) }
+    invariant every other, file in analyzed.files {
+      if other >= at { flagged.has(file.uri) == (old flagged).has(file.uri) }
+    }
+
+    file = analyzed.files[at]
+    is_new = published.put(file.uri, notice) != notice
+    if is_new and (file.is_open() or notice.has_mistakes or flagged.has(file.uri)) {
+      outbox.push(notice.text)
+      if notice.has_mistakes { flagged.add(file.uri) } else { flagged.swap_remove(file.uri) }
+    }
   }
 }
 
 pub fn Session.receive(edit self, body: [u8]) uses nothing {
+  require not @is_reading()
+
   message = json.parse(body) catch e {
     return @reject(Refusal { code: :parse_error, message: "A message isn't JSON: {e}" })
   }
@@ -296,9 +345,15 @@ fn Session.reject(edit self, refusal: Refusal) {
 }
 
 fn Session.take_request(edit self, id: Id, method: Str, params: json.Node) {
-  // A request gets one reply at once, or else becomes an open question, and never both.
+  // A request gets one reply at once, or becomes an open question, or waits for the disk, and only
+  // one of those.
   claim if @questions.open.get(old @questions.next_ticket) is some(asked) {
-    asked.id == id and @outbox == old @outbox
+    asked.id == id and @outbox == old @outbox and @awaited == old @awaited
+  } else if @awaited != old @awaited {
+    @awaited is some(:initialize(waiting, _))
+      and waiting == id
+      and @outbox == old @outbox
+      and identical(@questions, old @questions)
   } else {
     @outbox.size == old @outbox.size + 1 and identical(@questions, old @questions)
   }
@@ -311,9 +366,11 @@ fn Session.take_request(edit self, id: Id, method: Str, params: json.Node) {
 fn Session.handle_request(edit self, id: Id, method: Str, params: json.Node) {
   match (@phase, method) {
     (:starting, "initialize") => {
-      @phase = :running
       @takes_versions = lsp.takes_versions(params)
-      @outbox.push(rpc.response(id, lsp.initialize_result))
+      if not @can_read { return @start(id) }
+      root_uri = params.at("rootUri").opt_text() catch _ { fail bad_root }
+      within = Folder.of(root_uri else return @start(id)) else fail bad_root
+      @awaited = :initialize(id, within)
     }
     (:starting, _) => fail Refusal { code: :not_initialized, message: "Send initialize first." }
     (:running, "initialize") => {
@@ -328,6 +385,31 @@ fn Session.handle_request(edit self, id: Id, method: Str, params: json.Node) {
       fail Refusal { code: :invalid_request, message: "The session has been shut down." }
     }
   }
+}
+
+fn Session.start(edit self, id: Id) {
+  @phase = :running
+  @outbox.push(rpc.response(id, lsp.initialize_result))
+}
+
+fn Session.start_in(edit self, id: Id, within: Folder, reading: Reading) {
+  found = match reading {
+    :found(listing) => listing
+    :no_folder | :unreachable => fail bad_root
+    :too_large => fail too_much()
+  }
+
+  @files.move_to(within, found) catch _ { fail too_much() }
+  @questions.overtake(@files.revision)
+  @schedule = Schedule()
+  @progress = :due
+  @start(id)
+}
+
+fn too_much() -> Refusal {
+  limits =
+    "{workspace.max_files} files, {quota.bytes} bytes, {quota.lines} lines or {quota.names} names"
+  Refusal { code: :request_failed, message: "The folder and the open files have over {limits}." }
 }
 
 fn Session.ask(edit self, id: Id, method: Str, params: json.Node) {

@@ -6,6 +6,8 @@ import tasks
 import server/config
 import server/listener
 import ./board { Board, JobBoard }
+import ./disk { Root }
+import ./folder { Reading, Request }
 import ./frame
 import ./rpc
 import ./session { Session }
@@ -16,7 +18,7 @@ const max_frames_per_turn = 256
 // Small messages are joined into one write. A turn's whole output can be too large to copy.
 const max_batch_size = 64 << 10
 
-pub const options: listener.Options = listener.Options {
+const options: listener.Options = listener.Options {
   shutdown_timeout: 4s,
   read_timeout: 60s,
   files_per_connection: 0,
@@ -24,17 +26,22 @@ pub const options: listener.Options = listener.Options {
   limits: tasks.Limits { cpu: :between_waits(60s), memory: 1 << 30 },
 }
 
-pub fn handle_connection(edit connection: listener.Connection) {
+// A connection may have three readings under way, and each holds the folders that it's inside.
+pub fn options_for(root: Root?) -> listener.Options {
+  if root is none { options } else { listener.Options { ..options, files_per_connection: 16 } }
+}
+
+pub fn handle_connection(edit connection: listener.Connection, root: Root?) {
   claim never uses Session.receive except [receive]
 
   changed = tasks.Notify.new()
   with Board = JobBoard(changed) {
-    tasks.cancel_when(() => converse(edit connection, changed), () => board.work(changed))
+    tasks.cancel_when(() => converse(edit connection, changed, root), () => board.work(changed))
   }
 }
 
-fn converse(edit connection: listener.Connection, changed: tasks.Notify) {
-  var session = Session()
+fn converse(edit connection: listener.Connection, changed: tasks.Notify, root: Root?) {
+  var session = Session(can_read: root is not none)
   while not session.has_ended() {
     // Each turn ends by sending, so no answer is held over to the next turn's input.
     invariant session.has_sent_its_answers()
@@ -53,7 +60,7 @@ fn converse(edit connection: listener.Connection, changed: tasks.Notify) {
 
     // Input comes first, so that an edit overtakes any outcome that hasn't been sent yet.
     match event {
-      :input => receive(edit connection, edit session)
+      :input => receive(edit connection, edit session, root)
       :condition_met => {}
       :timed_out => fail listener.EndReason.idle
     }
@@ -68,18 +75,32 @@ fn converse(edit connection: listener.Connection, changed: tasks.Notify) {
   }
 }
 
-fn receive(edit connection: listener.Connection, edit session: Session) {
+fn receive(edit connection: listener.Connection, edit session: Session, root: Root?) {
   // The input may have an edit, which would make an answer that's still here out of date.
   proved require session.has_sent_its_answers()
 
   size_before = session.text_size()
+  var frames_left = max_frames_per_turn
+  loop {
+    invariant session.has_sent_its_answers()
 
-  // A large message takes a while, so other editors get their turns during it.
-  consumed = serving.yielding(() => receive_frames(edit session, connection.buffered()))
-  connection.skip(consumed)
+    // A large message takes a while, so other editors get their turns during it.
+    consumed =
+      serving.yielding(() => receive_frames(edit session, connection.buffered(), edit frames_left))
+    connection.skip(consumed)
+    request = session.wanted_reading() else break
+    reading = read_disk(root, request)
+    serving.yielding(() => session.finish_reading(reading))
+  }
+
   if session.text_size() > size_before and not config.has_memory_for_growth() {
     fail listener.EndReason.full
   }
+}
+
+fn read_disk(root: Root?, request: Request) -> Reading {
+  dir = root else panic("a session with no root wants to read")
+  dir.read(request) else fail listener.EndReason.aborted
 }
 
 // Takes in the jobs that have finished, starts those that are due, and sends what there is to send.
@@ -94,12 +115,12 @@ fn advance(edit connection: listener.Connection, edit session: Session) {
 
 // Passes some of the whole frames that the input begins with to the session, and returns their
 // size.
-fn receive_frames(edit session: Session, input: [u8]) -> Size {
+fn receive_frames(edit session: Session, input: [u8], edit frames_left: Int) -> Size {
   claim if (old session).has_sent_its_answers() { session.has_sent_its_answers() }
 
   var rest = input
-  for _ in 0..max_frames_per_turn {
-    if session.has_ended() { break }
+  while frames_left > 0 and not session.has_ended() and not session.is_reading() {
+    frames_left -= 1
     found = frame.first(rest) catch problem {
       session.abandon(match problem {
         :bad_header => "A message doesn't begin with a Content-Length header."

@@ -58,7 +58,7 @@ pub type Workspace {
     }
   }
 
-  claim every method { @folder == old @folder }
+  claim every method except [move_to] { @folder == old @folder }
 
 fn key_in(known: Folder?, uri: Str) -> Text {
   if known is none { uri } else { file_uri.canonical(uri) }
@@ -252,6 +252,19 @@ pub fn Workspace.load(edit self, found: Listing) {
   }
 
   self = loaded
+}
+
+// Starts again, with just a folder's files.
+pub fn Workspace.move_to(edit self, within: Folder, found: Listing) {
+  claim if succeeds {
+    @revision == old @revision + 1 and @folder == within and @agrees_with(found)
+  }
+
+  claim if fails { identical(self, old self) }
+
+  var moved = Workspace { folder: within, revision: @revision }
+  moved.load(found)
+  self = moved
 }
 
 fn Workspace.check_room_for(self, key: Str) {
