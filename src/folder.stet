@@ -25,6 +25,16 @@ pub fn Request.uri(self) -> Text {
 // A reading has all that was asked for, or nothing. If it's `unreachable`, the folder may be there.
 pub type Reading = found(Listing) | no_folder | unreachable | too_large
 
+// What a reading means for a folder that's already in use. Returns none if it's too large.
+pub fn Reading.listing(self, asked_for: Str) -> Listing? {
+  match self {
+    :found(listing) => listing
+    :no_folder => Listing()
+    :unreachable => Map.of_pairs([(copy asked_for, Contents.unreadable)])
+    :too_large => none
+  }
+}
+
 // Returns none unless it's a `file:///` URI, each of whose parts is a name.
 pub fn Folder.of(root_uri: Str) -> Folder? {
   if not root_uri.starts_with("file:///") { return none }

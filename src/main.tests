@@ -520,6 +520,14 @@ fn link(target: Path, at: Path) {
   })
 }
 
+fn set_mode(path: Path, mode: Int) {
+  scenarios.main_host().edit_disk(fake => {
+    with Fs, Disk, FileInfo, FileControl = edit fake {
+      file_details.chmod(path, mode) catch e { panic("{e}") }
+    }
+  })
+}
+
 // Returns what's sent after the reply to `initialize`.
 fn start_in(connection: Str, root_uri: Str = w, can_watch: Bool = false) -> List<Text> {
   replies = ask(connection, [editor.initialize_in(json.quote(root_uri), can_watch)])
@@ -664,5 +672,89 @@ test "a disk that hangs for one editor doesn't hold up another" with scenarios {
     expect ask("a", [definition(1, prod_uri, (0, 8))]) == ["1: {base_uri} 0:1-5"]
     scenarios.set_disk_fault(:ok)
     expect ask("b", []).size == 1
+  })
+}
+
+test "an open file replaces the one on disk for its connection alone, until it's closed"
+    with scenarios {
+  with_folder(() => {
+    expect start_in("a") == []
+    expect ask("a", [open(base_uri, "[root]\nport = 80\n")])
+      == ["{base_uri} v1: []", "{prod_uri} v0: [0:8-12 missing_section]"]
+    expect start_in("b") == []
+    expect ask("a", [editor.close(base_uri)]) == ["{prod_uri} v0: []"]
+  })
+}
+
+test "a closed file goes back to what's on disk by then, if anything" with scenarios {
+  with_folder(() => {
+    expect start_in("a") == []
+    _ = ask("a", [open(base_uri, base_text), open(prod_uri, prod_text)])
+    write("base.conf", "\n{base_text}?")
+    expect ask("a", [editor.close(base_uri), definition(1, prod_uri, (0, 8))])
+      == ["{base_uri} v0: [3:0-1 syntax]", "1: {base_uri} 1:1-5"]
+    scenarios.remove_file("/d/w/env/prod eu.conf")
+    expect ask("a", [editor.close(prod_uri), definition(1, prod_uri, (0, 8))])
+      == ["{prod_uri} v0: []", "1: error -32602"]
+
+    // No analysis comes between these two.
+    write("base.conf", base_text)
+    expect ask("a", [open(base_uri, ""), editor.close(base_uri)]) == ["{base_uri} v0: []"]
+    expect ask("a", [editor.close(base_uri), definition(1, base_uri, (0, 1))])
+      == ["1: {base_uri} 0:1-5"]
+  })
+}
+
+test "any other file counts only while it's open, and closing it reads nothing" with scenarios {
+  with_folder(() => {
+    for path in ["/out/a.conf", "/d/a.conf", "/d/w/.a.conf", "/d/w/a.txt"] {
+      scenarios.write_file(path, "?")
+    }
+
+    link("/out", "/d/w/out")
+    expect start_in("a") == []
+    for path in [
+      "../a.conf", "%2e%2e%2f..%2fout/a.conf", "out/a.conf", ".a.conf", "a.txt", "/base.conf",
+    ] {
+      uri = "{w}/{path}"
+      expect ask("a", [open(uri, "[x : base]\nport = 1")]) == ["{uri} v1: []"]
+      expect rename_port("a").has("{uri} 1 1:0-4")
+      expect ask("a", [editor.close(uri)]) == ["{uri} v0: []"]
+      expect rename_port("a") == three_edits()
+    }
+  })
+}
+
+test "a file is spelled as it was opened, until it's closed" with scenarios {
+  with_folder(() => {
+    expect start_in("a") == []
+    expect ask("a", [open("{w}/base%2econf", base_text)]) == ["{w}/base%2econf v1: []"]
+    expect ask("a", [definition(1, prod_uri, (0, 8))]) == ["1: {w}/base%2econf 0:1-5"]
+    expect ask("a", [editor.close(base_uri)]) == []
+    expect ask("a", [definition(1, "{w}/env/prod eu.conf", (0, 8))]) == ["1: {base_uri} 0:1-5"]
+  })
+}
+
+test "a file's spelling doesn't change its place in the order, and its mistakes follow it"
+    with scenarios {
+  with_folder(() => {
+    write("z.conf", "[base]")
+    mistake = "[0:1-5 duplicate_section]"
+    expect start_in("a") == ["{w}/z.conf v0: {mistake}"]
+    expect ask("a", [open("{w}/%7A.conf", "[base]")])
+      == ["{w}/z.conf v0: []", "{w}/%7A.conf v1: {mistake}"]
+    expect rename_port("a") == told_to_fix("{w}/%7A.conf:1")
+    expect ask("a", [editor.close("{w}/z.conf")])
+      == ["{w}/%7A.conf v0: []", "{w}/z.conf v0: {mistake}"]
+  })
+}
+
+test "a subfolder that can't be listed has one diagnostic, and stops a rename" with scenarios {
+  with_folder(() => {
+    set_mode("/d/w/env", 0)
+    expect start_in("a") == ["{w}/env v0: [0:0-0 unreadable]"]
+    expect ask("a", [open(prod_uri, prod_text)]) == ["{prod_uri} v1: []"]
+    expect ask("a", [editor.close(prod_uri), editor.close("{w}/env")]) == ["{prod_uri} v0: []"]
+    expect rename_port("a") == told_to_fix("{w}/env:1")
   })
 }

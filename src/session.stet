@@ -12,7 +12,7 @@ import ./lsp
 import ./question { Question }
 import ./rpc { Id, Refusal }
 import ./schedule { Lane, Schedule, lane_of }
-import ./workspace { BadEdit, Edit, Workspace }
+import ./workspace { BadEdit, Edit, Uri, Workspace }
 
 type Phase = starting | running | shut_down | exited | abandoned
 
@@ -20,7 +20,7 @@ type Phase = starting | running | shut_down | exited | abandoned
 type Progress = due | started | done(Frozen<Analysis>)
 
 // What's left to do once the disk has been read.
-type Awaited = initialize(Id, Folder)
+type Awaited = initialize(Id, Folder) | close(Uri, Folder, path: Text)
 
 // It doesn't give the cause, which could tell a stranger what's on the disk.
 const bad_root: Refusal = Refusal {
@@ -120,6 +120,7 @@ pub fn Session.wanted_reading(self) -> Request? {
 
   match try @awaited {
     :initialize(_, within) => Request { folder: within, scope: :all_but(Set()) }
+    :close(_, within, path) => Request { folder: within, scope: :only(path) }
   }
 }
 
@@ -133,6 +134,7 @@ pub fn Session.finish_reading(edit self, reading: Reading) uses nothing {
     :initialize(id, within) => @start_in(id, within, reading) catch refusal {
       @outbox.push(rpc.error_response(id, refusal))
     }
+    :close(uri, _, _) => @finish_close(uri, reading)
   }
 }
 
@@ -400,9 +402,7 @@ fn Session.start_in(edit self, id: Id, within: Folder, reading: Reading) {
   }
 
   @files.move_to(within, found) catch _ { fail too_much() }
-  @questions.overtake(@files.revision)
-  @schedule = Schedule()
-  @progress = :due
+  start_revision(edit @questions, edit @schedule, edit @progress, @files.revision)
   @start(id)
 }
 
@@ -424,19 +424,42 @@ fn Session.ask(edit self, id: Id, method: Str, params: json.Node) {
   @schedule.add(question.topic, ticket)
 }
 
-// After an edit is refused, the server's text isn't the editor's. A notification has no reply that
-// could say so, so the session ends, and the editor sends its files again when it reconnects.
 fn Session.handle_notification(edit self, method: Str, params: json.Node) {
   if method == "$/cancelRequest" {
     return @questions.cancel(rpc.read_id(params.at("id")) else return)
   }
 
   next = lsp.read_edit(method, params) catch e { return @abandon("An edit is malformed: {e}") }
-  @apply(next else return) catch e {
+  if next is some(:close(uri))
+      and @files.folder is some(within)
+      and within.path_of(uri) is some(path) {
+    @awaited = :close(uri, within, path)
+  } else {
+    @take_edit(next else return)
+  }
+}
+
+fn Session.finish_close(edit self, uri: Uri, reading: Reading) {
+  key = @files.key_of(uri)
+  found = reading.listing(key) else return @abandon(too_much().message)
+  @take_edit(match found.get(key) {
+    // That folder has the one diagnostic for all that's in it.
+    some(:unreadable) if @files.is_in_unreadable_folder(key) => :close(uri)
+    some(contents) => :revert(uri, contents)
+    none => :close(uri)
+  })
+}
+
+// After an edit is refused, the server's text isn't the editor's. A notification has no reply that
+// could say so, so the session ends, and the editor sends its files again when it reconnects.
+fn Session.take_edit(edit self, take next: Edit) {
+  @apply(next) catch e {
     reason = match e {
       BadEdit(:not_open) => "its file isn't open"
       BadEdit(:old_version) => "its version isn't later than the last"
-      BadEdit(:too_many_files) => "over {workspace.max_files} files would be open"
+      BadEdit(:too_many_files) if @files.folder is none =>
+        "over {workspace.max_files} files would be open"
+      BadEdit(:too_many_files) => "there would be over {workspace.max_files} files"
       BadChange(:backwards) => "its range ends before it starts"
       BadChange(:splits_character) => "its range splits a character"
       BadChange(:too_large) => {
@@ -449,13 +472,31 @@ fn Session.handle_notification(edit self, method: Str, params: json.Node) {
 }
 
 fn Session.apply(edit self, take next: Edit) {
-  uri = copy next.uri()
-  is_change = next is :change(_, _, _)
+  key = @files.key_of(next.uri())
+  uri: Text = if @files.files.get(key) is some(file) { file.uri } else { next.uri() }
+  is_open = next is :open(_, _, _)
   is_close = next is :close(_)
   @files.apply(next)
-  if not is_change { @published.swap_remove(uri) }
-  if is_close { @outbox.push(lsp.publish_diagnostics(uri, none, [])) }
-  @questions.overtake(@files.revision)
-  @schedule = Schedule()
-  @progress = :due
+
+  // The file is gone, or is now spelled another way.
+  has_left = @files.files.get(key)?.uri != uri
+  if is_open or has_left { @published.swap_remove(uri) }
+  if is_close or (has_left and @flagged.has(uri)) { clear(edit @flagged, edit @outbox, uri) }
+  start_revision(edit @questions, edit @schedule, edit @progress, @files.revision)
+}
+
+fn clear(edit flagged: Set<Text>, edit outbox: List<Text>, uri: Str) {
+  flagged.swap_remove(uri)
+  outbox.push(lsp.publish_diagnostics(uri, none, []))
+}
+
+fn start_revision(
+  edit questions: Ledger,
+  edit lanes: Schedule,
+  edit progress: Progress,
+  revision: Int,
+) {
+  questions.overtake(revision)
+  lanes = Schedule()
+  progress = :due
 }

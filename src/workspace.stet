@@ -74,6 +74,14 @@ pub fn Workspace.has_unopened(self, key: Str, contents: Contents) -> Bool {
   @files.get(key) is some(file) and file.origin is :disk(known) and known == contents
 }
 
+pub fn Workspace.is_in_unreadable_folder(self, key: Str) -> Bool {
+  for at, byte in key.bytes {
+    if byte == '/' and @has_unopened(key[..at], :unreadable) { return true }
+  }
+
+  false
+}
+
 // Whether the unopened files are just these, with these contents.
 pub fn Workspace.agrees_with(self, found: Listing) -> Bool {
   claim result == every key: Text {
