@@ -64,6 +64,10 @@ pub fn open(uri: Str, text: Str, version: Int = 1) -> Text {
 
 pub fn close(uri: Str) -> Text { notification("textDocument/didClose", file_params(uri, 0)) }
 
+pub fn files_changed() -> Text {
+  notification("workspace/didChangeWatchedFiles", json.object().raw("changes", "[]"))
+}
+
 // One of the changes in an edit. A position is a line and a character.
 pub fn splice(from: (Int, Int), to: (Int, Int), text: Str) -> Text {
   range = json.object().object("start", position(from)).object("end", position(to))

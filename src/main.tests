@@ -6,7 +6,9 @@ import sim
 import tasks
 import unix { FileControl, FileInfo }
 import server/scenarios { checkpoint, send_sigterm, wait, write_bytes }
-import ./editor { change, definition, notification, open, references, rename, request }
+import ./editor {
+  change, definition, files_changed, notification, open, references, rename, request,
+}
 
 fn with_server(scenario: fn()) {
   scenarios.run(main, settings: ["--listen", "127.0.0.1:8090"], scenario)
@@ -756,5 +758,64 @@ test "a subfolder that can't be listed has one diagnostic, and stops a rename" w
     expect ask("a", [open(prod_uri, prod_text)]) == ["{prod_uri} v1: []"]
     expect ask("a", [editor.close(prod_uri), editor.close("{w}/env")]) == ["{prod_uri} v0: []"]
     expect rename_port("a") == told_to_fix("{w}/env:1")
+  })
+}
+
+test "files come and go when the editor says that something has changed" with scenarios {
+  with_folder(() => {
+    expect start_in("a") == []
+    for _ in 0..2 {
+      write("web.conf", "[web]\nu = $\{base.port}$\{x}\n")
+      expect ask("a", [files_changed()]) == ["{w}/web.conf v0: [1:18-19 missing_setting]"]
+      expect rename_port("a") == three_edits() + ["{w}/web.conf null 1:11-15"]
+      scenarios.remove_file("/d/w/web.conf")
+      expect ask("a", [files_changed()]) == ["{w}/web.conf v0: []"]
+    }
+  })
+}
+
+test "a reading overtakes questions only if an unopened file has changed" with scenarios {
+  with_folder(() => {
+    expect start_in("a") == []
+    _ = ask("a", [open(base_uri, base_text)])
+    messages = [
+      references(1, base_uri, (1, 0)),
+      files_changed(),
+      references(2, base_uri, (1, 0)),
+      files_changed(),
+    ]
+    write("base.conf", "")
+    write("env/prod eu.conf", prod_text)
+    expect ask("a", messages).sorted() == ["1: [{prod_uri} 2:8-12]", "2: [{prod_uri} 2:8-12]"]
+    write("env/prod eu.conf", "\n{prod_text}")
+    expect ask("a", messages) == ["1: error -32801", "2: [{prod_uri} 3:8-12]"]
+
+    // A close isn't skipped along with the second reading.
+    expect ask("a", [files_changed(), editor.close(base_uri), files_changed()])
+      == ["{prod_uri} v0: [1:8-12 missing_section]"]
+  })
+}
+
+test "going over a limit after initialize ends the connection" with scenarios {
+  set_time_limit(120s)
+  text = each("\n".repeat(250_000), "#".repeat((8 << 20) + 1))
+  message = each(files_changed(), editor.close(prod_uri))
+  with_folder(() => {
+    expect start_in("a") == []
+    write("env/prod eu.conf", text)
+    replies = ask("a", [message, rename(1, base_uri, (1, 0), "p")])
+    expect replies[0].starts_with("shown: ") and replies[0].contains("8388608 bytes, 250000 lines")
+    expect replies[1..] == ["closed"]
+  })
+}
+
+test "a folder that can't be reached isn't taken to be empty" with scenarios {
+  with_folder(() => {
+    write("env/x.conf", "[base]")
+    expect start_in("a", "{w}/env") == []
+    set_mode("/d/w", 0)
+    expect ask("a", [files_changed()]) == ["{w}/env v0: [0:0-0 unreadable]"]
+    set_mode("/d/w", 0o700)
+    expect ask("a", [files_changed()]) == ["{w}/env v0: []"]
   })
 }

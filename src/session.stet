@@ -20,7 +20,7 @@ type Phase = starting | running | shut_down | exited | abandoned
 type Progress = due | started | done(Frozen<Analysis>)
 
 // What's left to do once the disk has been read.
-type Awaited = initialize(Id, Folder) | close(Uri, Folder, path: Text)
+type Awaited = initialize(Id, Folder) | close(Uri, Folder, path: Text) | refresh(Folder)
 
 // It doesn't give the cause, which could tell a stranger what's on the disk.
 const bad_root: Refusal = Refusal {
@@ -45,6 +45,8 @@ pub type Session {
 }
   // The ledger hears of every edit.
   claim @questions.revision == @files.revision
+
+  claim if @awaited is some(:refresh(within)) { @files.folder == within }
 
   // The analysis is never of an older revision.
   claim if @progress is :done(analyzed) { analyzed.revision == @files.revision }
@@ -121,6 +123,7 @@ pub fn Session.wanted_reading(self) -> Request? {
   match try @awaited {
     :initialize(_, within) => Request { folder: within, scope: :all_but(Set()) }
     :close(_, within, path) => Request { folder: within, scope: :only(path) }
+    :refresh(_) => @files.rest_of_folder()
   }
 }
 
@@ -135,7 +138,15 @@ pub fn Session.finish_reading(edit self, reading: Reading) uses nothing {
       @outbox.push(rpc.error_response(id, refusal))
     }
     :close(uri, _, _) => @finish_close(uri, reading)
+    :refresh(within) => @refresh(within, reading) catch refusal { @abandon(refusal.message) }
   }
+}
+
+pub fn Session.is_refreshing(self) -> Bool { @awaited is some(:refresh(_)) }
+
+// For when the folder has already been read since the message that asked for this arrived.
+pub fn Session.skip_refresh(edit self) {
+  if @is_refreshing() { @awaited = none }
 }
 
 pub fn Session.text_size(self) -> Int { @files.usage.bytes }
@@ -425,10 +436,14 @@ fn Session.ask(edit self, id: Id, method: Str, params: json.Node) {
 }
 
 fn Session.handle_notification(edit self, method: Str, params: json.Node) {
-  if method == "$/cancelRequest" {
-    return @questions.cancel(rpc.read_id(params.at("id")) else return)
+  match method {
+    "$/cancelRequest" => @questions.cancel(rpc.read_id(params.at("id")) else return)
+    "workspace/didChangeWatchedFiles" => @awaited = :refresh(@files.folder else return)
+    else => @handle_edit(method, params)
   }
+}
 
+fn Session.handle_edit(edit self, method: Str, params: json.Node) {
   next = lsp.read_edit(method, params) catch e { return @abandon("An edit is malformed: {e}") }
   if next is some(:close(uri))
       and @files.folder is some(within)
@@ -437,6 +452,23 @@ fn Session.handle_notification(edit self, method: Str, params: json.Node) {
   } else {
     @take_edit(next else return)
   }
+}
+
+fn Session.refresh(edit self, within: Folder, reading: Reading) {
+  // It counts as an edit just if an unopened file has changed, come or gone.
+  claim if succeeds and reading is :found(listing) {
+    (@files.revision == old @files.revision) == (old @files).agrees_with(listing)
+  }
+
+  found = reading.listing(within.uri) else fail too_much()
+  if @files.agrees_with(found) { return }
+  @files.load(found) catch _ { fail too_much() }
+  @published.retain((uri, _) => @files.has(uri))
+  for uri in @flagged.keys() {
+    if not @files.has(uri) { clear(edit @flagged, edit @outbox, uri) }
+  }
+
+  start_revision(edit @questions, edit @schedule, edit @progress, @files.revision)
 }
 
 fn Session.finish_close(edit self, uri: Uri, reading: Reading) {

@@ -7,7 +7,6 @@ import server/config
 import server/listener
 import ./board { Board, JobBoard }
 import ./disk { Root }
-import ./folder { Reading, Request }
 import ./frame
 import ./rpc
 import ./session { Session }
@@ -80,7 +79,7 @@ fn receive(edit connection: listener.Connection, edit session: Session, root: Ro
   proved require session.has_sent_its_answers()
 
   size_before = session.text_size()
-  var frames_left = max_frames_per_turn
+  var frames_left = max_frames_per_turn, has_refreshed = false
   loop {
     invariant session.has_sent_its_answers()
 
@@ -88,9 +87,11 @@ fn receive(edit connection: listener.Connection, edit session: Session, root: Ro
     consumed =
       serving.yielding(() => receive_frames(edit session, connection.buffered(), edit frames_left))
     connection.skip(consumed)
-    request = session.wanted_reading() else break
-    reading = read_disk(root, request)
-    serving.yielding(() => session.finish_reading(reading))
+    if not session.is_reading() { break }
+
+    // All of a turn's messages had arrived before it began, so one refresh does for them all.
+    if has_refreshed { session.skip_refresh() } else { has_refreshed = session.is_refreshing() }
+    read_disk(edit session, root)
   }
 
   if session.text_size() > size_before and not config.has_memory_for_growth() {
@@ -98,9 +99,11 @@ fn receive(edit connection: listener.Connection, edit session: Session, root: Ro
   }
 }
 
-fn read_disk(root: Root?, request: Request) -> Reading {
+fn read_disk(edit session: Session, root: Root?) {
+  request = session.wanted_reading() else return
   dir = root else panic("a session with no root wants to read")
-  dir.read(request) else fail listener.EndReason.aborted
+  reading = dir.read(request) else fail listener.EndReason.aborted
+  serving.yielding(() => session.finish_reading(reading))
 }
 
 // Takes in the jobs that have finished, starts those that are due, and sends what there is to send.

@@ -2,7 +2,7 @@
 // see later edits.
 import ./document { BadChange, Change, Document, Usage }
 import ./file_uri
-import ./folder { Contents, Folder, Listing }
+import ./folder { Contents, Folder, Listing, Request }
 
 pub const max_files = 10_000
 
@@ -81,6 +81,24 @@ pub fn Workspace.is_in_unreadable_folder(self, key: Str) -> Bool {
 
   false
 }
+
+// What to read to bring the unopened files up to date. Returns none if there's no folder.
+pub fn Workspace.rest_of_folder(self) -> Request? {
+  claim result?.folder == @folder
+  claim if result is some(request) {
+    request.scope is :all_but(skipped) and every key: Text { skipped.has(key) == @is_open(key) }
+  }
+
+  within = try @folder
+  var open = Set<Text>()
+  for key, file in @files {
+    if file.is_open() { open.add(key) }
+  }
+
+  Request { folder: within, scope: :all_but(open) }
+}
+
+pub fn Workspace.has(self, uri: Str) -> Bool { @files.has(@key_of(uri)) }
 
 // Whether the unopened files are just these, with these contents.
 pub fn Workspace.agrees_with(self, found: Listing) -> Bool {
