@@ -4,7 +4,7 @@ import ./diagnostics { Diagnostic }
 import ./document { Change, Position }
 import ./ledger { Reply }
 import ./question { NewName, Question, Topic }
-import ./rpc { Refusal }
+import ./rpc { Id, Refusal }
 import ./workspace { Edit, Uri }
 
 // A `change` of 2 asks for edits, in place of whole files.
@@ -30,6 +30,23 @@ RenameParams is Json { casing = :camel }
 pub fn takes_versions(params: json.Node) -> Bool {
   params.at("capabilities").at("workspace").at("workspaceEdit").at("documentChanges").as_bool()
     == true
+}
+
+// Whether an editor's `initialize` says that it can be asked to watch files.
+pub fn can_watch(params: json.Node) -> Bool {
+  watching = params.at("capabilities").at("workspace").at("didChangeWatchedFiles")
+  watching.at("dynamicRegistration").as_bool() == true
+}
+
+pub const watch_id: Id = `"watch"`
+
+pub fn watch_request() -> Text {
+  rpc.request(
+    watch_id,
+    "client/registerCapability",
+    `{"registrations":[{"id":"settings-files","method":"workspace/didChangeWatchedFiles",`
+      + `"registerOptions":{"watchers":[{"globPattern":"**/*.conf"}]}}]}`,
+  )
 }
 
 // Returns none if the method isn't an edit.

@@ -819,3 +819,30 @@ test "a folder that can't be reached isn't taken to be empty" with scenarios {
     expect ask("a", [files_changed()]) == ["{w}/env v0: []"]
   })
 }
+
+test "an editor that can watch is asked to once, and its reply changes nothing" with scenarios {
+  outcome = each(`"result":null`, `"error":{"code":-32601,"message":"no"}`)
+  with_folder(() => {
+    expect start_in("a", can_watch: true) == []
+    expect send("a", [notification("initialized"), notification("initialized")]) == [
+      `{"jsonrpc":"2.0","id":"watch","method":"client/registerCapability","params":{"registrations":`
+        + `[{"id":"settings-files","method":"workspace/didChangeWatchedFiles",`
+        + `"registerOptions":{"watchers":[{"globPattern":"**/*.conf"}]}}]}}`,
+    ]
+    reply = `{"jsonrpc":"2.0","id":"watch",` + outcome + "}"
+    expect ask("a", [references(1, base_uri, (1, 0)), reply]) == ["1: [{prod_uri} 2:8-12]"]
+    write("web.conf", "?")
+    expect ask("a", [files_changed()]) == ["{w}/web.conf v0: [0:0-1 syntax]"]
+    expect ask("a", [reply.replace("watch", "other")]).last() == "closed"
+  })
+}
+
+test "an editor isn't asked to watch unless it offers to, and has a folder" with scenarios {
+  with_folder(() => {
+    expect start_in("a") == []
+    _ = ask("b", [editor.initialize_in("null", can_watch: true)])
+    for connection in ["a", "b"] {
+      expect send(connection, [notification("initialized"), files_changed()]) == []
+    }
+  })
+}

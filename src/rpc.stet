@@ -32,6 +32,12 @@ pub fn read_envelope(message: json.Node) -> Envelope? {
   Envelope { id: try read_id(id), method }
 }
 
+pub fn is_response_to(message: json.Node, id: Id) -> Bool {
+  message.at("jsonrpc").as_text() == "2.0"
+    and message.get("method") is none
+    and read_id(message.at("id")) == id
+}
+
 pub fn read_id(id: json.Node) -> Id? {
   written = match id.value() {
     :number(digits) => copy digits
@@ -40,6 +46,16 @@ pub fn read_id(id: json.Node) -> Id? {
   }
 
   if written.size <= max_id_size { written } else { none }
+}
+
+// `params` is JSON text.
+pub fn request(id: Id, method: Str, params: Str) -> Text {
+  json.object()
+    .text("jsonrpc", "2.0")
+    .raw("id", id)
+    .text("method", method)
+    .raw("params", params)
+    .finish()
 }
 
 // `result` is JSON text.

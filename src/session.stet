@@ -19,6 +19,9 @@ type Phase = starting | running | shut_down | exited | abandoned
 // How far the analysis of the current revision has got.
 type Progress = due | started | done(Frozen<Analysis>)
 
+// Whether the editor can be asked to watch its folder, and whether it has been.
+type Watching = unable | offered | asked
+
 // What's left to do once the disk has been read.
 type Awaited = initialize(Id, Folder) | close(Uri, Folder, path: Text) | refresh(Folder)
 
@@ -33,6 +36,7 @@ pub type Session {
   awaited: Awaited? = none,
   phase: Phase = :starting,
   takes_versions: Bool = false,
+  watching: Watching = :unable,
   files: Workspace = Workspace(),
   progress: Progress = :done(Frozen.of(Analysis.of(Workspace()))),
   published: Map<Text, Frozen<Notice>> = Map(),  // each file's last diagnostics, by its URI
@@ -329,6 +333,7 @@ pub fn Session.receive(edit self, body: [u8]) uses nothing {
     return @reject(Refusal { code: :parse_error, message: "A message isn't JSON: {e}" })
   }
 
+  if @watching is :asked and rpc.is_response_to(message.root(), lsp.watch_id) { return }
   envelope = rpc.read_envelope(message.root()) else return @reject(Refusal {
     code: :invalid_request,
     message: "A message isn't JSON-RPC 2.0.",
@@ -380,6 +385,7 @@ fn Session.handle_request(edit self, id: Id, method: Str, params: json.Node) {
   match (@phase, method) {
     (:starting, "initialize") => {
       @takes_versions = lsp.takes_versions(params)
+      @watching = if lsp.can_watch(params) { :offered } else { :unable }
       if not @can_read { return @start(id) }
       root_uri = params.at("rootUri").opt_text() catch _ { fail bad_root }
       within = Folder.of(root_uri else return @start(id)) else fail bad_root
@@ -438,6 +444,10 @@ fn Session.ask(edit self, id: Id, method: Str, params: json.Node) {
 fn Session.handle_notification(edit self, method: Str, params: json.Node) {
   match method {
     "$/cancelRequest" => @questions.cancel(rpc.read_id(params.at("id")) else return)
+    "initialized" => if @watching is :offered and @files.folder is not none {
+      @watching = :asked
+      @outbox.push(lsp.watch_request())
+    }
     "workspace/didChangeWatchedFiles" => @awaited = :refresh(@files.folder else return)
     else => @handle_edit(method, params)
   }
