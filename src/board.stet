@@ -1,7 +1,9 @@
 // Where one connection's task leaves jobs for its workers, and picks up their outcomes.
 import cores
 import tasks
+import ./disk { Root }
 import ./jobs { Job, JobId, Outcome }
+import ./workspace { Workspace }
 
 const job_limits = tasks.Limits { cpu: :total(30s), memory: 1 << 30 }
 
@@ -59,13 +61,13 @@ pub fn JobBoard.take_outcomes(edit self) -> List<Frozen<Outcome>> {
 
 // Runs each job as soon as it's posted, until this task is canceled. The session limits how many
 // there are at once.
-pub fn work(changed: tasks.Notify, limits: tasks.Limits = job_limits) {
+pub fn work(changed: tasks.Notify, root: Root?, limits: tasks.Limits = job_limits) {
   tasks.workers(
     () => changed.wait_for_item(() => Board.next()),
     job => {
       id = job.id()
       outcome = tasks.cancel_when(
-        () => run(job, limits),
+        () => run(job, root, limits),
         () => { _ = changed.wait_until(() => not Board.is_wanted(id)) },
       )
       if Board.is_wanted(id) { Board.report(outcome else Frozen.of(Outcome.stopped(id))) }
@@ -74,12 +76,46 @@ pub fn work(changed: tasks.Notify, limits: tasks.Limits = job_limits) {
 }
 
 // Returns none if the job is canceled or stopped.
-fn run(job: Frozen<Job>, limits: tasks.Limits) -> Frozen<Outcome>? {
-  tasks.isolated(
-    limits,
-    () => cores.compute(() => Frozen.of(job.run())),
-  ) catch tasks.StopReport(stop) {
+fn run(job: Frozen<Job>, root: Root?, limits: tasks.Limits) -> Frozen<Outcome>? {
+  tasks.isolated(limits, () => run_and_check(job, root)) catch tasks.StopReport(stop) {
     if stop.reason is not :canceled { Log.line("a job was stopped: {stop}") }
     none
   }
+}
+
+// Edits for an old text would corrupt a file, and not every editor says when one changes.
+fn run_and_check(job: Frozen<Job>, root: Root?) -> Frozen<Outcome>? {
+  claim if result is some(outcome) { job.may_end_with(outcome.value) }
+
+  // A rename's edits only come out if the files that they're for were found on disk during its job.
+  claim if job is :answer(_, asked, analyzed) and asked.topic is :rename(_, _) {
+    if result?.value is some(:answered(_, :answered(_, :result(_)))) {
+      any is_up_to_date(files, _) returned true { identical(files, analyzed.source) }
+    }
+  }
+
+  outcome = try cores.compute(() => Frozen.of(job.run()))
+  :answer(ticket, asked, analyzed) = job.value else return outcome
+  goes_ahead = asked.topic is :rename(_, _) and outcome is :answered(_, :answered(_, :result(_)))
+  if goes_ahead and not is_up_to_date(analyzed.source, root) {
+    Frozen.of(Outcome.stale(ticket))
+  } else {
+    outcome
+  }
+}
+
+// It compares whole texts, since a change can keep a file's size and time.
+fn is_up_to_date(files: Workspace, root: Root?) -> Bool {
+  claim if result and files.folder is some(within) {
+    any Root.read(_, request) returned some(reading) {
+      files.is_completed_by(request)
+        and reading.listing(within.uri) is some(found)
+        and files.agrees_with(found)
+    }
+  }
+
+  request = files.rest_of_folder() else return true
+  dir = root else panic("there's a folder, but no root")
+  found = dir.read(request)?.listing(request.folder.uri) else return false
+  files.agrees_with(found)
 }

@@ -14,7 +14,7 @@ fn outcomes_of_analysis(limits: tasks.Limits) -> List<Frozen<Outcome>> {
         _ = tasks.limit_waits(1m, () => changed.wait_until(() => Board.has_outcomes()))
         Board.take_outcomes()
       },
-      () => work(changed, limits),
+      () => work(changed, none, limits),
     )
   }
 }

@@ -17,6 +17,7 @@ pub data Notice { text: Text, has_mistakes: Bool }
 pub type Outcome =
   | analyzed(Frozen<Analysis>, notices: List<Frozen<Notice>>)  // with each file's diagnostics
   | answered(Ticket, Verdict)
+  | stale(Ticket)   // a rename that would have gone ahead, but the disk has changed
   | stopped(JobId)  // by a panic or a limit
 
 pub fn Job.id(self) -> JobId {
@@ -29,7 +30,7 @@ pub fn Job.id(self) -> JobId {
 pub spec fn Outcome.job_id(self) -> JobId {
   match self {
     :analyzed(analyzed, _) => :analysis(analyzed.revision)
-    :answered(ticket, _) => :question(ticket)
+    :answered(ticket, _) | :stale(ticket) => :question(ticket)
     :stopped(id) => id
   }
 }
@@ -58,7 +59,7 @@ pub spec fn Job.may_end_with(self, outcome: Outcome) -> Bool {
     :answered(_, verdict) => {
       self is :answer(_, asked, analyzed) and is_verdict_on(verdict, asked, analyzed.value)
     }
-    :stopped(_) => true
+    :stale(_) | :stopped(_) => true
   }
 }
 
@@ -69,7 +70,7 @@ pub spec fn is_verdict_on(verdict: Verdict, asked: Question, analyzed: Analysis)
 }
 
 pub fn Job.run(self) -> Outcome {
-  claim @may_end_with(result) and result is not :stopped(_)
+  claim @may_end_with(result) and result is not :stale(_) | :stopped(_)
 
   match self {
     :analyze(files) => {

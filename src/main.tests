@@ -1,6 +1,7 @@
 // These tests run the real main on a simulated network and clock, so a wait takes no time and a
 // race can be repeated.
 import file_details
+import io
 import json
 import sim
 import tasks
@@ -845,4 +846,122 @@ test "an editor isn't asked to watch unless it offers to, and has a folder" with
       expect send(connection, [notification("initialized"), files_changed()]) == []
     }
   })
+}
+
+const swapped_prod = "[prod : base]\nurl = $\{port}\nport = 443\n"
+
+// Writes prod, and keeps its time of modification.
+fn write_prod_unseen(text: Str) {
+  path: Path = "/d/w/env/prod eu.conf"
+  scenarios.main_host().edit_disk(fake => {
+    with Fs, Disk, FileInfo, FileControl = edit fake {
+      {
+        before = io.stat(path) else panic("prod is missing")
+        Fs.files["/d/w/env/prod eu.conf"] = copy text.bytes
+        file_details.set_times(path, before.modified, before.modified)
+        expect io.stat(path) == before
+      } catch e {
+        panic("{e}")
+      }
+    }
+  })
+}
+
+test "a rename is out of date if a file has changed on disk, though nobody said so" with scenarios {
+  with_folder(() => {
+    expect start_in("a") == []
+    write_prod_unseen(swapped_prod)
+    expect ask("a", [rename(1, base_uri, (1, 0), "url")]) == ["1: error -32803"]
+    expect ask("a", [rename(1, base_uri, (1, 0), "p")]) == ["1: error -32801"]
+    expect rename_port("a")
+      == ["{base_uri} null 1:0-4", "{prod_uri} null 1:8-12", "{prod_uri} null 2:0-4"]
+  })
+}
+
+test "a rename takes in a file that has come or gone, and ignores the disk's copy of an open one"
+    with scenarios {
+  with_folder(() => {
+    expect start_in("a") == []
+    renames = List.filled_by(3, id => rename(id, base_uri, (1, 0), "p"))
+    overtaken = List.filled_by(3, id => "{id}: error -32801")
+    write("bad.conf", [0xff])
+    expect ask("a", renames).sorted() == overtaken + ["{w}/bad.conf v0: [0:0-0 unreadable]"]
+    _ = ask("a", [open("{w}/bad.conf", "")])
+    write("bad.conf", "[other]")
+    expect rename_port("a") == three_edits()
+    scenarios.remove_file("/d/w/env/prod eu.conf")
+    expect ask("a", renames).sorted() == overtaken
+    expect rename_port("a") == ["{base_uri} null 1:0-4"]
+  })
+}
+
+test "a rename that finds the folder over a limit ends the connection" with scenarios {
+  with_folder(() => {
+    expect start_in("a") == []
+    write("long.conf", "\n".repeat(250_000))
+    expect ask("a", [rename(1, base_uri, (1, 0), "p")]) == [
+      "shown: The folder and the open files have over 10000 files, 8388608 bytes, 250000 lines or 500000 names.",
+      "1: error -32801",
+      "closed",
+    ]
+  })
+}
+
+test "opening an unreadable subfolder as a file doesn't let a rename miss what's in it"
+    with scenarios {
+  with_folder(() => {
+    set_mode("/d/w/env", 0)
+    _ = start_in("a")
+    _ = ask("a", [open("{w}/env", "")])
+    expect ask("a", [rename(1, base_uri, (1, 0), "p")]) == ["1: error -32801"]
+  })
+}
+
+test "a rename that waits for the disk holds up nothing, and can be canceled or overtaken"
+    with scenarios {
+  with_folder(() => {
+    expect start_in("a") == []
+    scenarios.set_disk_fault(:stalled("/d/w/env"))
+    expect ask("a", [rename(1, base_uri, (1, 0), "p"), rename(2, base_uri, (1, 0), "p")]) == []
+    expect ask("a", [definition(3, prod_uri, (0, 8)), references(4, base_uri, (1, 0))])
+      == ["3: {base_uri} 0:1-5", "4: [{prod_uri} 2:8-12]"]
+    expect ask("a", [editor.cancel(1)]) == ["1: error -32800"]
+    expect ask("a", [open("other", "")]) == ["2: error -32801", "other v1: []"]
+    scenarios.set_disk_fault(:ok)
+    expect rename_port("a") == three_edits()
+  })
+}
+
+// Each write moves prod down a line, so a rename's edits show which text they're for.
+test "editors that rename while the disk changes get edits for a text that's no older than the request"
+    with scenarios {
+  set_time_limit(120s)
+  with_folder(() => {
+    for n in 1..3 { expect start_in("editor-{n}") == [] }
+    simulate(only: [], () => tasks.each_index(3, n => {
+      for round in 1..=4 {
+        if n == 0 {
+          _ = tasks.sleep(100ms * Sim.below(3))
+          write("env/prod eu.conf", "\n".repeat(round) + prod_text)
+          continue
+        }
+
+        earliest = lines_above_prod()
+        places = rename_port("editor-{n}")
+        if places == ["-32801 Out of date: the files have changed."] { continue }
+        expect List.filled_by(lines_above_prod() + 1, lines => lines)[earliest..].any(lines => {
+          places[1..] == ["{prod_uri} null {lines + 1}:0-4", "{prod_uri} null {lines + 2}:8-12"]
+        })
+      }
+    }))
+
+    for n in 1..3 {
+      _ = rename_port("editor-{n}")
+      expect rename_port("editor-{n}").last() == "{prod_uri} null 6:8-12"
+    }
+  })
+}
+
+fn lines_above_prod() -> Int {
+  scenarios.read_file("/d/w/env/prod eu.conf")?.find('[') else panic("prod is missing")
 }

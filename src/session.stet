@@ -258,9 +258,11 @@ pub fn Session.wanted_jobs(self) -> List<JobId> {
 pub fn Session.finish_job(edit self, outcome: Outcome) uses nothing {
   // However a question's job ends, the question gets its reply, which frees its place.
   claim if @phase is not :abandoned
-      and outcome is :answered(ticket, _) | :stopped(:question(ticket)) {
+      and outcome is :answered(ticket, _) | :stale(ticket) | :stopped(:question(ticket)) {
     not @questions.open.has(ticket)
   }
+
+  claim if outcome is :stale(_) and (old self).has_sent_its_answers() { @has_sent_its_answers() }
 
   // However the analysis ends, the session stops waiting for it.
   claim if outcome.job_id() == :analysis(@files.revision) {
@@ -288,6 +290,12 @@ pub fn Session.finish_job(edit self, outcome: Outcome) uses nothing {
       @progress = :done(analyzed)
     }
     :answered(ticket, verdict) => @questions.settle(ticket, verdict)
+
+    // The folder is read again, since the job's reading may be older than one that's been taken in.
+    :stale(ticket) => if @questions.open.has(ticket) {
+      @questions.settle(ticket, :out_of_date)
+      @awaited = :refresh(@files.folder else return)
+    }
     :stopped(:question(ticket)) => @questions.settle(ticket, :failed)
     :stopped(:analysis(revision)) => if revision == @files.revision {
       @abandon("The settings server couldn't analyze these files.")

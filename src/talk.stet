@@ -35,7 +35,10 @@ pub fn handle_connection(edit connection: listener.Connection, root: Root?) {
 
   changed = tasks.Notify.new()
   with Board = JobBoard(changed) {
-    tasks.cancel_when(() => converse(edit connection, changed, root), () => board.work(changed))
+    tasks.cancel_when(
+      () => converse(edit connection, changed, root),
+      () => board.work(changed, root),
+    )
   }
 }
 
@@ -64,13 +67,13 @@ fn converse(edit connection: listener.Connection, changed: tasks.Notify, root: R
       :timed_out => fail listener.EndReason.idle
     }
 
-    advance(edit connection, edit session)
+    advance(edit connection, edit session, root)
   }
 
   // An editor that has said `exit`, or closed its sending side, still gets what it's owed.
   while session.is_busy() {
     if not changed.wait_until(() => Board.has_outcomes()) { fail listener.EndReason.aborted }
-    advance(edit connection, edit session)
+    advance(edit connection, edit session, root)
   }
 }
 
@@ -94,23 +97,43 @@ fn receive(edit connection: listener.Connection, edit session: Session, root: Ro
     read_disk(edit session, root)
   }
 
+  check_growth(session, size_before)
+}
+
+fn check_growth(session: Session, size_before: Int) {
   if session.text_size() > size_before and not config.has_memory_for_growth() {
     fail listener.EndReason.full
   }
 }
 
 fn read_disk(edit session: Session, root: Root?) {
+  proved require session.has_sent_its_answers()
+  claim session.has_sent_its_answers()
+
   request = session.wanted_reading() else return
   dir = root else panic("a session with no root wants to read")
   reading = dir.read(request) else fail listener.EndReason.aborted
+  size_before = session.text_size()
   serving.yielding(() => session.finish_reading(reading))
+  check_growth(session, size_before)
 }
 
 // Takes in the jobs that have finished, starts those that are due, and sends what there is to send.
-fn advance(edit connection: listener.Connection, edit session: Session) {
+fn advance(edit connection: listener.Connection, edit session: Session, root: Root?) {
+  proved require session.has_sent_its_answers()
   claim if succeeds { session.has_sent_its_answers() }
 
-  for outcome in Board.take_outcomes() { session.finish_job(outcome.value) }
+  // A change on disk is an edit, so it comes first, and overtakes the other outcomes.
+  outcomes = Board.take_outcomes()
+  for outcome in outcomes {
+    if outcome is :stale(_) { session.finish_job(outcome.value) }
+  }
+
+  read_disk(edit session, root)
+  for outcome in outcomes {
+    if outcome is not :stale(_) { session.finish_job(outcome.value) }
+  }
+
   started = session.start_jobs().map(job => Frozen.of(job))
   Board.post(started, session.wanted_jobs())
   send(edit connection, session.take_output())

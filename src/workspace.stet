@@ -82,12 +82,16 @@ pub fn Workspace.is_in_unreadable_folder(self, key: Str) -> Bool {
   false
 }
 
+// Whether a request is for all of the folder's files, apart from the open ones.
+pub spec fn Workspace.is_completed_by(self, request: Request) -> Bool {
+  request.folder == @folder
+    and request.scope is :all_but(skipped)
+    and every key: Text { skipped.has(key) == @is_open(key) }
+}
+
 // What to read to bring the unopened files up to date. Returns none if there's no folder.
 pub fn Workspace.rest_of_folder(self) -> Request? {
-  claim result?.folder == @folder
-  claim if result is some(request) {
-    request.scope is :all_but(skipped) and every key: Text { skipped.has(key) == @is_open(key) }
-  }
+  claim if result is some(request) { @is_completed_by(request) } else { @folder is none }
 
   within = try @folder
   var open = Set<Text>()
