@@ -1,12 +1,14 @@
 // Compares all that a session says about some files with model.tests, from the editor's messages to
 // the server's.
 import json
+import system { FakeDisk }
+import ./disk { Root }
 import ./editor
 import ./model { Draft, Model, Span, Word }
-import ./samples { exchange }
+import ./samples { catch_up, exchange }
 import ./session { Session }
 
-const version = 1
+type Versions = Map<Text, Int?>  // An unopened file has none.
 
 fn span_of(uri: Str, range: json.Node) -> Text {
   (start, end) = (range.at("start"), range.at("end"))
@@ -24,32 +26,39 @@ fn ask(edit session: Session, message: Str) -> Text {
   reply
 }
 
-// Opens the files last first, and checks what the editor then shows for each.
-fn check_mistakes(edit session: Session, model: Model) {
-  var shown = Map<Text, List<Text>>()
+// Opens the files that have a version, last first, and checks what the editor then shows for each.
+fn check_mistakes(edit session: Session, model: Model, versions: Versions) {
+  var sent = catch_up(edit session), shown = Map<Text, List<Text>>()
   for uri in reverse model.texts.keys() {
-    for text in exchange(edit session, editor.open(uri, model.texts[uri])) {
-      message = json.parse(text)
-      params = message.at("params")
-      about = params.at("uri").text()
-      shown[about] = params.at("diagnostics").items().map(item => {
-        "{span_of(about, item.at("range"))} {item.at("code").text()}: {item.at("message").text()}"
-      })
+    if versions[uri] is some(version) {
+      sent.append(exchange(edit session, editor.open(uri, model.texts[uri], version)))
+    } else {
+      shown[uri] = []
     }
+  }
+
+  for text in sent {
+    message = json.parse(text)
+    params = message.at("params")
+    about = params.at("uri").text()
+    shown[about] = params.at("diagnostics").items().map(item => {
+      "{span_of(about, item.at("range"))} {item.at("code").text()}: {item.at("message").text()}"
+    })
   }
 
   for uri, _ in model.texts { expect shown.get(uri) == model.mistakes(uri) }
 }
 
 // Each edit of a rename, with its new text.
-fn edits_in(reply: Str, with_versions: Bool) -> List<Text> {
+fn edits_in(reply: Str, versions: Versions?) -> List<Text> {
   message = json.parse(reply)
   result = message.at("result")
   var found = List<Text>()
-  if with_versions {
+  if versions is some(expected) {
     for file in result.at("documentChanges").items() {
-      expect file.at("textDocument").at("version").int() == version
-      found.append(describe(file.at("textDocument").at("uri").text(), file.at("edits")))
+      uri = file.at("textDocument").at("uri").text()
+      expect file.at("textDocument").at("version").opt_int() == expected[uri]
+      found.append(describe(uri, file.at("edits")))
     }
   } else {
     for file in result.at("changes").entries() { found.append(describe(file.name, file.value)) }
@@ -62,7 +71,8 @@ fn describe(uri: Str, edits: json.Node) -> List<Text> {
   edits.items().map(item => "{span_of(uri, item.at("range"))} {item.at("newText").text()}")
 }
 
-fn check_token(edit session: Session, model: Model, at: Int, new_name: Str, with_versions: Bool) {
+// `versions` is none unless the editor takes them with a rename.
+fn check_token(edit session: Session, model: Model, at: Int, new_name: Str, versions: Versions?) {
   span = model.tokens[at].span
   uri = span.uri
   first = (span.line, span.start)
@@ -91,7 +101,7 @@ fn check_token(edit session: Session, model: Model, at: Int, new_name: Str, with
   } else if model.changes_meaning(at, new_name) {
     expect editor.summary(renamed) == "4: error -32803"
   } else {
-    expect edits_in(renamed, with_versions) == same.map(token => "{token.span.text()} {new_name}")
+    expect edits_in(renamed, versions) == same.map(token => "{token.span.text()} {new_name}")
   }
 }
 
@@ -107,12 +117,42 @@ test "mistakes, definitions, uses and renames are those of the model" (
 
   // Most files that are drawn stop every rename, so they're also tried once they've been mended.
   files: List<(Text, Draft)> = [("one", first), ("two", second)]
+  versions: Versions = Map.of(files, ((uri, _)) => (uri, some(1)))
   for expected in [Model.of(files), Model.of_mended(files)] {
     var session = Session()
     _ = ask(edit session, editor.initialize(with_versions))
-    check_mistakes(edit session, expected)
+    check_mistakes(edit session, expected, versions)
     for at in 0..expected.tokens.size {
-      check_token(edit session, expected, at, new_name.name, with_versions)
+      check_token(
+        edit session,
+        expected,
+        at,
+        new_name.name,
+        if with_versions { versions } else { none },
+      )
+    }
+  }
+}
+
+test "they're still those of the model when either file, or both, is only on disk" (
+  first: (Draft, Int?),
+  second: (Draft, Int?),
+  new_name: NewName,
+) with Fs, Disk, FileInfo, FileControl = FakeDisk.new() {
+  set_time_limit(120s)
+  (one, two) = ("file:///d/one.conf", "file:///d/sub/two.conf")
+  files: List<(Text, Draft)> = [(one, first.0), (two, second.0)]
+  versions: Versions = Map.of_pairs([(one, first.1), (two, second.1)])
+  for expected in [Model.of(files), Model.of_mended(files)] {
+    for uri, text in expected.texts { Fs.files[uri.trim_prefix("file://")] = copy text.bytes }
+    var session = Session(can_read: true)
+    session.receive(editor.initialize_in(`"file:///d"`))
+    request = session.wanted_reading() else panic("it doesn't read the folder")
+    session.finish_reading(Root { path: "/d", given: "/d" }.read(request) else panic("canceled"))
+    expect session.take_output().size == 1
+    check_mistakes(edit session, expected, versions)
+    for at in 0..expected.tokens.size {
+      check_token(edit session, expected, at, new_name.name, versions)
     }
   }
 }

@@ -28,6 +28,10 @@ pub fn file(lines: Str) -> Text { lines.replace("; ", "\n") }
 // Gives a session one message, runs its jobs to the end, and returns what it sends.
 pub fn exchange(edit session: Session, message: Str) -> List<Text> {
   session.receive(message)
+  catch_up(edit session)
+}
+
+pub fn catch_up(edit session: Session) -> List<Text> {
   while session.is_busy() {
     for job in session.start_jobs() { session.finish_job(job.run()) }
   }
