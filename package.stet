@@ -5,3 +5,7 @@ limits src/main.stet
   may listen on $--listen
   may read $--root
   only src/disk may use files
+
+// This script writes the folders that it has the server read.
+limits test/run.stet
+  only test/run may use files

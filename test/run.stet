@@ -1,8 +1,9 @@
-// Checks the built server, for what a simulation can't show: real sockets, real threads, and the
-// largest files that the quota allows.
+// Checks the built server, for what a simulation can't show: real sockets, real threads, a real
+// disk, and the largest files that the quota allows.
 //
 // This runs in an empty folder, with the program's path in PROGRAM and a free port in PORT.
 import exec
+import io
 import json
 import net
 import settings
@@ -17,10 +18,10 @@ const max_uri_size = 4096
 
 type Editor { socket: net.Conn, input: List<u8> = [] }
 
-fn Editor.connect(port: net.Port) -> Editor {
+fn Editor.connect(port: net.Port, root_uri: Text? = none, reply: Str = "capabilities") -> Editor {
   var editor = Editor { socket: net.connect("127.0.0.1", port) }
-  editor.send(message("initialize", json.object(), 0))
-  editor.await("capabilities")
+  editor.send(message("initialize", json.object().opt_text("rootUri", root_uri), 0))
+  editor.await(reply)
   editor
 }
 
@@ -80,11 +81,11 @@ fn insertion(line: Int, character: Int, text: Str) -> Text {
   json.object().object("range", range).text("text", text).finish()
 }
 
-// Asks about the file "f", by default at its first setting. A rename is to "y".
-fn question(id: Int, method: Str, at: (Int, Int) = (1, 0)) -> Text {
+// By default, it asks about the first setting of the file "f". A rename is to "y".
+fn question(id: Int, method: Str, at: (Int, Int) = (1, 0), uri: Str = "f") -> Text {
   message(
     "textDocument/{method}",
-    about("f").object("position", position(at.0, at.1)).text("newName", "y"),
+    about(uri).object("position", position(at.0, at.1)).text("newName", "y"),
     id,
   )
 }
@@ -213,10 +214,63 @@ fn check_many_editors(port: net.Port) {
   })
 }
 
+fn write(path: Path, text: Str) { io.save(path, text, durable: false) }
+
+fn uri_of(folder: Path) -> Text {
+  "file://{io.real_path(folder).split('/').map(name => name.percent_encode()).join("/")}"
+}
+
+fn files_changed() -> Text {
+  message("workspace/didChangeWatchedFiles", json.object().raw("changes", "[]"))
+}
+
+fn check_most_files_on_disk(port: net.Port) {
+  io.make_folders("root/w/env", durable: false)
+  write("root/w/base.conf", "[base]\nport = 80\n")
+  write("root/w/env/prod eu.conf", "[prod : base]\nport = 443\nurl = $\{port}\n")
+  for n in 2..max_files { write("root/w/s{n}.conf", "[s{n} : base]\nu = $\{port}\n") }
+  w = uri_of("root/w")
+  rename = question(1, "rename", uri: "{w}/base.conf")
+  var editor = Editor.connect(port, w)
+  editor.send(open("{w}/s2.conf", "[s2 : base]\nu = $\{port}\n"))
+  editor.await(`"diagnostics":[]`)
+  editor.send(files_changed().repeat(1000) + rename)
+  editor.await("newText", 10_001)
+
+  write("root/w/more.conf", "[more : base]\nu = $\{port}\n")
+  _ = Editor.connect(port, w, "-32803")
+  editor.send(files_changed())
+  editor.await("The folder and the open files have over")
+}
+
+// The files have the most lines, and close to 8 MiB. One changes, and nobody says so.
+fn check_largest_folder(port: net.Port) {
+  (files, lines) = (100, max_lines / 100)
+  keys = List.filled_by(lines - 2, n => "\nk{n} = $\{x}".pad_end(33, '.')).join("")
+  io.make_folders("root/large", durable: false)
+  write("root/large/s0.conf", "[s0]\nx = 1{keys}")
+  for n in 1..files { write("root/large/s{n}.conf", "[s{n} : s0]\nx = 1{keys}") }
+  large = uri_of("root/large")
+  rename = question(1, "rename", uri: "{large}/s0.conf")
+  var editor = Editor.connect(port, large)
+  editor.send(rename)
+  editor.await("newText", files * (lines - 1))
+
+  write("root/large/s1.conf", "[s1 : s0]\nz = 1{keys}")
+  editor.send(rename)
+  editor.await("-32801")
+  editor.send(rename)
+  editor.await("newText", files * (lines - 1) - 1)
+
+  write("root/large/more.conf", "")
+  _ = Editor.connect(port, large, "-32803")
+}
+
 fn main() {
   program = Env.get("PROGRAM") else panic("PROGRAM isn't set")
   port = settings.port("PORT") else panic("PORT isn't set")
-  command = exec.any_program(program, ["--listen", "127.0.0.1:{port}"])
+  io.make_folders("root")
+  command = exec.any_program(program, ["--listen", "127.0.0.1:{port}", "--root", "root"])
   :started(server) = exec.start(command, exec.Start { output: :pipe, error: :inherit })
     else panic("the server didn't start")
   if Exec.stream(server, :output)?.next() is none { panic("the server didn't start") }
@@ -228,6 +282,8 @@ fn main() {
   check_last_mistake_stops_rename(port)
   check_largest_replies(port)
   check_many_editors(port)
+  check_most_files_on_disk(port)
+  check_largest_folder(port)
 
   // On Windows, :term is a kill.
   stopped = exec.stop(server, :term, 10s)
