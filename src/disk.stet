@@ -90,7 +90,11 @@ fn list_all(opened: io.Folder, within: Folder, open: Set<Text>) -> Listing {
 
 // What `list_all` would have for one path.
 fn list_one(opened: io.Folder, within: Folder, path: Str) -> Listing {
-  seen = look_at(opened, path) catch io.Error(e) { after_failure(e.reason) }
+  seen = look_at(opened, path) catch io.Error(e) {
+    // The path is the editor's, so it may have a name that no file could.
+    if e.reason is :invalid { none } else { after_failure(e.reason) }
+  }
+
   Map.of_pairs([(within.uri_of(path), seen else return Listing())])
 }
 

@@ -50,6 +50,12 @@ test "a folder's files are its regular .conf files, at any depth, apart from hid
   }
 }
 
+test "a name that's too long for any file isn't an unreadable one" {
+  write("/d/w/a.conf", "x")
+  long = "x".repeat(300)
+  expect read_in(w, :only(each("{long}.conf", "{long}/a.conf"))) == []
+}
+
 test "a folder has to be in the root, through no link below it" {
   for path in ["/d/w/sub/a.conf", "/d2/a.conf"] { write(path, "x") }
   file_details.make_symlink("/d2", "/d/out")
