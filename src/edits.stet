@@ -68,6 +68,12 @@ pub fn group(analysis: Analysis, mentions: [Size], new_name: Str) -> List<FileEd
         and current.text_document.version == analysis.files[last.file].version()
     }
 
+    invariant every listed in files {
+      any earlier in 0..=analysis.sites[mentions[i - 1]].file {
+        listed.text_document.uri == analysis.files[earlier].uri
+      }
+    }
+
     site = analysis.sites[at]
     spec before = files
     if i == 0 or analysis.sites[mentions[i - 1]].file != site.file {

@@ -371,6 +371,8 @@ fn Session.reject(edit self, refusal: Refusal) {
 }
 
 fn Session.take_request(edit self, id: Id, method: Str, params: json.Node) {
+  proved require not @is_reading()
+
   // A request gets one reply at once, or becomes an open question, or waits for the disk, and only
   // one of those.
   claim if @questions.open.get(old @questions.next_ticket) is some(asked) {
@@ -420,6 +422,8 @@ fn Session.start(edit self, id: Id) {
 }
 
 fn Session.start_in(edit self, id: Id, within: Folder, reading: Reading) {
+  proved require not @is_reading()
+
   found = match reading {
     :found(listing) => listing
     :no_folder | :unreachable => fail bad_root

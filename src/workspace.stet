@@ -27,6 +27,13 @@ pub fn File.is_open(self) -> Bool { @origin is :editor(_) }
 
 pub fn File.is_unreadable(self) -> Bool { @origin is :disk(:unreadable) }
 
+// An unopened file has the text that was read, and the server's spelling.
+spec fn File.is_true_to_origin(self) -> Bool {
+  if @origin is :disk(contents) {
+    @uri == @key and document.text_of(@document.lines.items()) == contents.counted_text().bytes
+  }
+}
+
 pub type Edit =
   | open(uri: Uri, version: Int, text: Text)
   | change(uri: Uri, version: Int, changes: List<Change>)
@@ -49,15 +56,7 @@ pub type Workspace {
   pub readonly revision: Int = 0,
 }
   claim every key, file in @files { file.key == key and key_in(@folder, file.uri) == key }
-
-  // An unopened file has the text that was read, and the server's spelling.
-  claim every key, file in @files {
-    if file.origin is :disk(contents) {
-      file.uri == key
-        and document.text_of(file.document.lines.items()) == contents.counted_text().bytes
-    }
-  }
-
+  claim every _, file in @files { file.is_true_to_origin() }
   claim every method except [move_to] { @folder == old @folder }
 
 fn key_in(known: Folder?, uri: Str) -> Text {
@@ -271,10 +270,28 @@ pub fn Workspace.load(edit self, found: Listing) {
   // Starting from nothing means that only the end result has to be within the limits.
   var loaded = Workspace { folder: @folder, revision: @revision + 1 }
   for _, file in @files {
+    invariant every other: Text {
+      if @is_open(other) and not _rest.has(other) {
+        identical(loaded.files.get(other), @files.get(other))
+      } else {
+        not loaded.files.has(other)
+      }
+    }
+
     if file.is_open() { loaded.put(file) }
   }
 
   for key, contents in found {
+    invariant every other: Text {
+      if @is_open(other) {
+        identical(loaded.files.get(other), @files.get(other))
+      } else if found.get(other) is some(taken) and not _rest.has(other) {
+        loaded.has_unopened(other, taken)
+      } else {
+        not loaded.files.has(other)
+      }
+    }
+
     if @is_open(key) { continue }
     loaded.check_room_for(key)
     is_same = @has_unopened(key, contents)
@@ -303,6 +320,7 @@ fn Workspace.check_room_for(self, key: Str) {
 
 fn Workspace.put(edit self, take file: Frozen<File>) {
   require @key_of(file.uri) == file.key
+  proved require file.is_true_to_origin()
 
   usage = @usage.exchange(@files.get(file.key)?.document.usage else Usage {}, file.document.usage)
   if not usage.is_within_quota() { fail BadChange.too_large }
