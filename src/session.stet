@@ -482,6 +482,11 @@ fn Session.refresh(edit self, within: Folder, reading: Reading) {
     (@files.revision == old @files.revision) == (old @files).agrees_with(listing)
   }
 
+  // Afterward, they're just what was read. A reading leaves out the open files.
+  claim if succeeds and reading.listing(within.uri) is some(listing) {
+    if (every key, _ in listing { not (old @files).is_open(key) }) { @files.agrees_with(listing) }
+  }
+
   found = reading.listing(within.uri) else fail too_much()
   if @files.agrees_with(found) { return }
   @files.load(found) catch _ { fail too_much() }
