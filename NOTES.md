@@ -1,10 +1,8 @@
 # Notes
 
 ## Open questions about the spec
-- Should a rename that's refused for a mistake be checked against the disk too? Only one that would
-  go ahead is. So if an unopened file is mended and nobody says so, the refusal names the old mistake
-  until that file is opened or the folder is read again. In rules 6 and 9, "my files" is taken to mean
-  the unopened ones as they were last read.
+- Should `${env.NAME}` still count as two of the 500,000 names that a connection may have? It does, as
+  it did before it meant a variable.
 
 ## Rules that must always hold
 1. A rename changes every reference to my setting, and nothing else, even if another setting has
@@ -14,7 +12,8 @@
    it's out of date, and never get the old answer.
 4. Each of my questions gets exactly one reply, and a slow one doesn't hold up the quick ones.
 5. However I typed my way to a text, I see the same mistakes as if I had just opened it.
-6. Every missing reference and every circle of inheritance is reported, and nothing sound is.
+6. Every missing reference and every circle of inheritance is reported, and nothing sound is. That's
+   in the unopened files as they were last read.
 7. Nothing that another editor sends changes my files or my answers.
 8. Adding a byte-order mark to the front of a file that had none doesn't change what it means.
 9. No rename goes ahead while my files have a syntax mistake, a duplicate section or a missing
@@ -24,6 +23,8 @@
 11. A rename that goes ahead is right for my unopened files as they were on disk at some time after I
     asked, even if nobody reported a change.
 12. The server writes no file, and nothing that an editor sends makes it read outside `--root`.
+13. An environment variable is never reported as missing, and is never a use of anything in my files.
+14. A mistake that a rename tells me to fix in an unopened file was on disk at some time after I asked.
 
 ## Other rules that a user would notice
 - Each connection has its own files: those that it has open, and the rest of its folder's. Without a
@@ -41,8 +42,14 @@
   aren't ASCII. The names before it still count, and so do a setting's later references.
 - A rename is refused if the new name would collide with, override or be overridden by another, if
   it would give a missing reference a meaning, or if the files would go over their size limit.
-- A rename's refusal for a mistake in the files comes before those. It comes after the refusals of
-  a new name that isn't allowed, and of a place with nothing to rename, as in an unknown file.
+- A section can't be renamed to `env` while a `${section.name}` uses it, since that would become an
+  environment variable (rule 2). It's refused as a name that's in use. Any other section can be.
+- A rename to a name that isn't allowed is never checked against the disk, wherever it's asked. On
+  `${env.NAME}` it gets -32602, as on any other name. Nor is a rename checked if it's turned away
+  because too many questions are waiting.
+- A rename's refusal for a mistake in the files comes before those for a name in use or for size. It
+  comes after the refusals of a new name that isn't allowed, and of a place with nothing to rename, as
+  in an unknown file.
 - A name that refers to nothing has no definition and no uses, and can't be renamed.
 - An open file's diagnostics are sent after it's edited, or when they change. Edits that come faster
   than the analysis get just one report, for the last. Closing a file clears its diagnostics, unless
