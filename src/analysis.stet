@@ -92,7 +92,7 @@ pub fn Analysis.is_duplicate(self, mention: Size) -> Bool {
   claim result == match each.role {
     :section => resolve.first_header(mentions, each.name) != mention
     :key => resolve.first_key(mentions, each.section, each.name) != mention
-    :parent | :reference | :qualifier | :member => false
+    :parent | :reference | :qualifier | :member | :variable => false
   }
 
   // A header or a key always has a binding.

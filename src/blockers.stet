@@ -51,7 +51,7 @@ fn first_bad_header(analysis: Analysis) -> Blocker? {
     is_bad = match analysis.outline.mentions[at].role {
       :section => analysis.is_duplicate(at)
       :parent => analysis.resolution.bindings[at] is none
-      :key | :reference | :qualifier | :member => false
+      :key | :reference | :qualifier | :member | :variable => false
     }
 
     if is_bad { return Blocker { file: site.file, line: site.line } }
@@ -112,7 +112,7 @@ spec fn has_sound_headers(mentions: [Mention]) -> Bool {
     match mention.role {
       :section => not has_header(mentions[..at], mention.name)
       :parent => has_header(mentions, mention.name)
-      :key | :reference | :qualifier | :member => true
+      :key | :reference | :qualifier | :member | :variable => true
     }
   }
 }

@@ -36,9 +36,10 @@ pub fn find(analysis: Analysis) -> List<List<Diagnostic>> {
   claim result.size == analysis.files.size
   claim every file, found in result { reports_all(found, analysis, file) }
 
-  // No name silently refers to nothing. For `${a.b}`, it's enough to report that `a` is missing.
+  // No name silently refers to nothing, unless it's an environment variable's. For `${a.b}`, it's
+  // enough to report that `a` is missing.
   claim every at, site in analysis.sites {
-    if resolve.is_missing(mentions, at) {
+    if resolve.is_missing(mentions, at) and mentions[at].role is not :variable {
       is_reported(result, site, :missing_section)
         or is_reported(result, site, :missing_setting)
         or (mentions[at].role is :member and resolve.is_missing(mentions, at - 1))
@@ -158,6 +159,6 @@ fn mistake_at(analysis: Analysis, at: Size) -> (Mistake, Text)? {
     :member if is_missing and analysis.resolution.bindings[at - 1] is not none => {
       (:missing_setting, "Section '{analysis.name_of(at - 1)}' has no setting named '{name}'.")
     }
-    :section | :parent | :key | :reference | :qualifier | :member => none
+    :section | :parent | :key | :reference | :qualifier | :member | :variable => none
   }
 }

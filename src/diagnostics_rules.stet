@@ -56,7 +56,7 @@ pub spec fn mistake_of(analysis: Analysis, at: Int) -> Mistake? {
     :key if resolve.first_key(mentions, section, name) != at => :duplicate_setting
     :reference if is_missing => :missing_setting
     :member if is_missing and not resolve.is_missing(mentions, at - 1) => :missing_setting
-    :section | :parent | :key | :reference | :qualifier | :member => none
+    :section | :parent | :key | :reference | :qualifier | :member | :variable => none
   }
 }
 

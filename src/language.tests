@@ -105,7 +105,7 @@ fn check_token(edit session: Session, model: Model, at: Int, new_name: Str, vers
   }
 }
 
-type NewName = a | bb | ccc | unused
+type NewName = a | bb | ccc | env | unused
 
 test "mistakes, definitions, uses and renames are those of the model" (
   first: Draft,

@@ -1,7 +1,7 @@
 // Writes settings files, and works out from the rules in README.md what the server has to say of
 // them. It knows where each name is because it put it there, and shares no code with the server.
 
-pub type Word = a | b | c
+pub type Word = a | bb | ccc | env
 
 // None of these is a reference, or a name.
 const fillers: List<Text> = ["a", "😀", "é ", "$$", `$${a}`, "$5", " # ", "[a]", "a.b=", "\{a}"]
@@ -26,7 +26,7 @@ pub data Row { statement: Statement, gap: Gap, ending: Ending }
 pub type Rows = List<Row> where it.size <= 6
 pub data Draft { has_byte_order_mark: Bool, rows: Rows }
 
-pub type Use = header | parent | key | reference | qualifier | member
+pub type Use = header | parent | key | reference | qualifier | member | variable
 
 pub data Span { uri: Text, line: Int, start: Int, end: Int }
 
@@ -87,6 +87,10 @@ fn Writer.write(edit self, statement: Statement, gap: Str) {
         match part {
           :filler(filler) => @text.add(fillers[filler])
           :reference(name) => @name(`${`, :reference, name, "}")
+          :qualified(:env, name) => {
+            @name(`${`, :variable, :env, ".")
+            @name("", :variable, name, "}")
+          }
           :qualified(section, name) => {
             @name(`${`, :qualifier, section, ".")
             @name("", :member, name, "}")
@@ -119,7 +123,7 @@ fn Writer.add(edit self, text: Str) -> Span {
 
 fn Writer.name(edit self, before: Str, use: Use, name: Word, after: Str) {
   @text.add(before)
-  word = name.name.repeat(Int(name) + 1)
+  word = name.name
   span = @add(word)
   @model.tokens.push(Token {
     use,
@@ -162,6 +166,7 @@ fn Model.ancestors(self, section: Int) -> List<Int> {
 // The headers or keys that a token could mean, nearest first.
 pub fn Model.definitions(self, at: Int) -> List<Int> {
   Token { use, word, section, .. } = @tokens[at]
+  if use is :variable { return [] }
   if use is :header | :parent | :qualifier {
     return @find_all(token => token.use is :header and token.word == word)
   }
@@ -183,6 +188,7 @@ pub fn Model.same_as(self, at: Int) -> List<Int> {
 pub fn Model.changes_meaning(self, at: Int, new_name: Str) -> Bool {
   var renamed = copy self
   for other in @same_as(at) { renamed.tokens[other].word = new_name }
+  if renamed.tokens.any(token => token.use is :qualifier and token.word == "env") { return true }
   @find_all(_ => true).any(other => renamed.definitions(other) != @definitions(other))
 }
 

@@ -18,10 +18,15 @@ pub spec fn lists_same_thing(listed: [Size], mentions: [Mention], mention: Int) 
 // Whether the language's rules give every name the meaning that it has now, after these are
 // renamed.
 pub spec fn keeps_meaning(analysis: Analysis, listed: [Size], new_name: Str) -> Bool {
-  any after: Outline {
+  not makes_a_variable(analysis.outline.mentions, listed, new_name) and any after: Outline {
     is_rewritten(after, analysis, listed, new_name)
       and resolve.is_resolution_of(analysis.resolution, after)
   }
+}
+
+// Whether a `${a.b}` would become `${env.b}`, so that its names no longer had the same roles.
+spec fn makes_a_variable(mentions: [Mention], listed: [Size], new_name: Str) -> Bool {
+  new_name == "env" and any at in listed { mentions.get(at)?.role == :qualifier }
 }
 
 // A name that the files don't have yet gets the next number.
@@ -85,6 +90,12 @@ pub fn plan(analysis: Analysis, mention: Size, new_name: Str) -> List<Size> {
   growth = mentions.size * (new_name.size - analysis.name_of(mention).size)
   if analysis.files.sum(file => file.document.usage.bytes) + growth > quota.bytes {
     fail Obstacle.over_quota
+  }
+
+  // `${a.b}` would be read as an environment variable.
+  if new_name == syntax.environment
+      and mentions.any(at => analysis.outline.mentions[at].role is :qualifier) {
+    fail Obstacle.changes_meaning
   }
 
   // The new name might collide with another, override one, be overridden, or capture a reference

@@ -56,6 +56,12 @@ test renamed {
   `[a] | [b]`, 0, "b"                         => "changes_meaning"
   `[a] | [c]; x = ${b.x}`, 0, "b"             => "changes_meaning"
   `[a] | [c : b]`, 0, "b"                     => "blocked at 1:0"
+  `[a] | [c : a]; x = ${env.x}`, 0, "env"     => `[env] | [c : env]; x = ${env.x}`
+  `[a]; x = 1 | [c]; y = ${a.x}`, 0, "env"    => "changes_meaning"
+  `[a]; x = ${a.gone}`, 0, "env"              => "changes_meaning"
+  `[a]; x = ${x}${a.x}`, 1, "env"             => `[a]; env = ${env}${a.env}`
+  `[env]; x = ${env.x}`, 0, "a"               => `[a]; x = ${env.x}`
+  `[env]; x = ${env.x}`, 0, "env"             => `[env]; x = ${env.x}`
 }
 
 test "a rename that the quota has no room for is refused" {
@@ -63,7 +69,8 @@ test "a rename that the quota has no room for is refused" {
   expect renamed("[a; x = " + `${x}`.repeat(9000), 1, "n".repeat(1000)) == "blocked at 0:0"
 }
 
-type Word = a | b | c
+// They're all of one length, so that a rename moves no mistake.
+type Word = aaa | bbb | ccc | env
 type Line = header(Word, Word?) | set(Word) | refer(Word, Word) | qualify(Word, Word, Word)
 
 fn Line.text(self) -> Text {
@@ -99,7 +106,7 @@ test "renamed files mean the same, and an unused name is never refused" (
   new: Word?,
 ) {
   texts = unblocked_texts([first, second].map(lines => copy lines.first_items(8)))
-  new_name = new?.name else "z"
+  new_name = new?.name else "zzz"
   before = samples.analyze(texts)
   for mention, binding in before.resolution.bindings {
     mentions = plan(before, mention, new_name) catch obstacle {

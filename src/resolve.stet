@@ -5,6 +5,7 @@
 // - A setting's name is looked up in its section, then in that one's parent, and so on. In a circle
 //   of inheritance the search goes round once, so the circle is the only mistake that's reported.
 // - A key that overrides an inherited one is the same setting.
+// - An environment variable refers to nothing here.
 part resolve_rules, resolve_proofs, binding_proofs
 
 import ./syntax { Role }
@@ -64,7 +65,7 @@ fn bind_sections(outline: Outline) -> List<Binding?> {
 
   outline.mentions.map(mention => match mention.role {
     :section | :parent | :qualifier => headers[mention.name]
-    :key | :reference | :member => none
+    :key | :reference | :member | :variable => none
   })
 }
 
@@ -90,7 +91,7 @@ fn gather_sections(outline: Outline, bindings: [Binding?]) -> List<Section> {
     invariant has_names(sections, mentions, at)
 
     match mention.role {
-      :section | :qualifier => {}
+      :section | :qualifier | :variable => {}
       :parent => sections[mention.section].parent = section_of(outline, bindings[at])
       :key => {
         sections[mention.section].keys.push(at)

@@ -75,7 +75,7 @@ pub spec fn search_start(mentions: [Mention], at: Int) -> Int? {
       qualifier = try mentions.get(at - 1)
       if names_a_section(qualifier.role) { section_named(mentions, qualifier.name) } else { none }
     }
-    :section | :parent | :qualifier => none
+    :section | :parent | :qualifier | :variable => none
   }
 }
 

@@ -8,6 +8,9 @@ const byte_order_mark = "\u{feff}"
 const blanks = ascii_set(" \t")
 const name_bytes = ascii_set_where(c => c is 'a'..='z' | 'A'..='Z' | '0'..='9' | '_' | '-')
 
+// Between `${` and a dot, this isn't the name of a section.
+pub const environment = "env"
+
 // What a name does on its line.
 pub type Role =
   | section    // `a` in `[a : b]`. Its text is empty if the header has no name.
@@ -16,6 +19,7 @@ pub type Role =
   | reference  // `a` in `${a}`
   | qualifier  // `a` in `${a.b}`
   | member     // `b` in `${a.b}`, which always comes just after its qualifier
+  | variable   // `env` or `b` in `${env.b}`, which refer to nothing in the files
 
 // Columns count UTF-16 code units, as the protocol does.
 pub data Columns { start: Size, end: Size }
@@ -130,12 +134,13 @@ fn Scanner.read_setting(edit self) {
 }
 
 fn Scanner.read_reference(edit self) {
-  is_qualified = @rest.get(@name_size()) == '.'
-  if not @read_name(if is_qualified { :qualifier } else { :reference }) {
-    return @report(:setting_name)
-  }
-
-  if @accept(".") and not @read_name(:member) { return @report(:setting_name) }
+  size = @name_size()
+  is_qualified = @rest.get(size) == '.'
+  is_variable = is_qualified and @rest[..size] == environment
+  first: Role = if is_variable { :variable } else if is_qualified { :qualifier } else { :reference }
+  second: Role = if is_variable { :variable } else { :member }
+  if not @read_name(first) { return @report(:setting_name) }
+  if @accept(".") and not @read_name(second) { return @report(:setting_name) }
   if not @accept("}") { @report(:brace) }
 }
 

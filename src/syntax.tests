@@ -32,9 +32,29 @@ test describe {
   `a = ${.b}`                    => "key a@0, no setting_name@6-7"
   `a = ${b.}`                    => "key a@0, qualifier b@6, no setting_name@8-9"
   `a = ${b.c.d}`                 => "key a@0, qualifier b@6, member c@8, no brace@9-10"
+  `a = ${env.B}${c.env}`         => "key a@0, variable env@6, variable B@10, qualifier c@14, member env@16"
+  `env = ${env}${envs.b}`        => "key env@0, reference env@8, qualifier envs@14, member b@19"
+  `a = ${env.${b}}`              => "key a@0, variable env@6, reference b@12, no setting_name@10-11"
+  `a = ${env .b}`                => "key a@0, reference env@6, no brace@9-10"
 }
 
-const pieces: List<Text> = ["[", "]", ":", " ", "=", "$", `${`, "}", ".", "a", "bc", "#", "é", "😀"]
+const pieces: List<Text> = [
+  "[",
+  "]",
+  ":",
+  " ",
+  "=",
+  "$",
+  `${`,
+  "}",
+  ".",
+  "a",
+  "bc",
+  "env",
+  "#",
+  "é",
+  "😀",
+]
 
 type Piece = Int where 0 <= it < pieces.size
 
