@@ -3,6 +3,7 @@ import cores
 import tasks
 import ./disk { Root }
 import ./jobs { Job, JobId, Outcome }
+import ./syntax
 import ./workspace { Workspace }
 
 const job_limits = tasks.Limits { cpu: :total(30s), memory: 1 << 30 }
@@ -83,7 +84,8 @@ fn run(job: Frozen<Job>, root: Root?, limits: tasks.Limits) -> Frozen<Outcome>? 
   }
 }
 
-// Edits for an old text would corrupt a file, and not every editor says when one changes.
+// Not every editor says when a file changes. Edits for an old text would corrupt it, and a refusal
+// could name a mistake that's been mended. Only a new name that isn't allowed needs no check.
 fn run_and_check(job: Frozen<Job>, root: Root?) -> Frozen<Outcome>? {
   claim if result is some(outcome) { job.may_end_with(outcome.value) }
 
@@ -94,10 +96,17 @@ fn run_and_check(job: Frozen<Job>, root: Root?) -> Frozen<Outcome>? {
     }
   }
 
+  // Nor does a refusal, unless the new name isn't allowed.
+  claim if job is :answer(_, asked, analyzed) and asked.topic is :rename(new_name, _) {
+    if syntax.is_name(new_name) and result?.value is some(:answered(_, _)) {
+      any is_up_to_date(files, _) returned true { identical(files, analyzed.source) }
+    }
+  }
+
   outcome = try cores.compute(() => Frozen.of(job.run()))
   :answer(ticket, asked, analyzed) = job.value else return outcome
-  goes_ahead = asked.topic is :rename(_, _) and outcome is :answered(_, :answered(_, :result(_)))
-  if goes_ahead and not is_up_to_date(analyzed.source, root) {
+  needs_check = asked.topic is :rename(new_name, _) and syntax.is_name(new_name)
+  if needs_check and not is_up_to_date(analyzed.source, root) {
     Frozen.of(Outcome.stale(ticket))
   } else {
     outcome

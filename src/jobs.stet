@@ -17,7 +17,7 @@ pub data Notice { text: Text, has_mistakes: Bool }
 pub type Outcome =
   | analyzed(Frozen<Analysis>, notices: List<Frozen<Notice>>)  // with each file's diagnostics
   | answered(Ticket, Verdict)
-  | stale(Ticket)   // a rename that would have gone ahead, but the disk has changed
+  | stale(Ticket)   // a rename whose files have changed on disk
   | stopped(JobId)  // by a panic or a limit
 
 pub fn Job.id(self) -> JobId {

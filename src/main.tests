@@ -916,8 +916,8 @@ test "a rename is out of date if a file has changed on disk, though nobody said 
   with_folder(() => {
     expect start_in("a") == []
     write_prod_unseen(swapped_prod)
+    expect ask("a", [rename(1, base_uri, (1, 0), each("p", "url"))]) == ["1: error -32801"]
     expect ask("a", [rename(1, base_uri, (1, 0), "url")]) == ["1: error -32803"]
-    expect ask("a", [rename(1, base_uri, (1, 0), "p")]) == ["1: error -32801"]
     expect rename_port("a")
       == ["{base_uri} null 1:0-4", "{prod_uri} null 1:8-12", "{prod_uri} null 2:0-4"]
   })
@@ -940,11 +940,75 @@ test "a rename takes in a file that has come or gone, and ignores the disk's cop
   })
 }
 
+// Starts with just base.conf and x.conf, and returns what's sent after the reply to `initialize`.
+fn start_with_x(connection: Str, text: Str) -> List<Text> {
+  scenarios.remove_file("/d/w/env/prod eu.conf")
+  write("x.conf", text)
+  start_in(connection)
+}
+
+test "a rename isn't refused for a mistake that has been mended on disk" with scenarios {
+  with_folder(() => {
+    expect start_with_x("a", "[x\n") == ["{w}/x.conf v0: [0:2-2 syntax]"]
+    expect rename_port("a") == told_to_fix("{w}/x.conf:1")
+    write("x.conf", "[x]\nu = $\{base.port}$\{env.port}\n")
+    expect ask("a", [rename(1, base_uri, (1, 0), "no good")]) == ["1: error -32602"]
+    expect ask("a", [rename(1, base_uri, (1, 0), "p")]).sorted()
+      == ["1: error -32801", "{w}/x.conf v0: []"]
+    expect rename_port("a") == ["{base_uri} null 1:0-4", "{w}/x.conf null 1:11-15"]
+  })
+}
+
+test "a rename isn't refused for a name in a file that has gone" with scenarios {
+  with_folder(() => {
+    expect start_with_x("a", "[x : base]\np = 1\n") == []
+    expect rename_port("a")
+      == ["-32803 That name is already in use here, so the files would mean something else."]
+    scenarios.remove_file("/d/w/x.conf")
+    expect ask("a", [rename(1, base_uri, (1, 0), "p")]) == ["1: error -32801"]
+    expect rename_port("a") == ["{base_uri} null 1:0-4"]
+  })
+}
+
+test "renames carry on after the editor has written a section's new name to disk" with scenarios {
+  with_folder(() => {
+    expect start_in("a") == []
+    write("env/prod eu.conf", prod_text.replace("base", "root"))
+    expect ask("a", [open(base_uri, base_text.replace("base", "root"))])
+      == ["{base_uri} v1: []", "{prod_uri} v0: [0:8-12 missing_section]"]
+    expect ask("a", [rename(1, base_uri, (1, 0), "p")]) == ["1: error -32801", "{prod_uri} v0: []"]
+    expect rename_port("a")
+      == ["{base_uri} 1 1:0-4", "{prod_uri} null 1:0-4", "{prod_uri} null 2:8-12"]
+  })
+}
+
+test "a rename looks for an unknown file or name on disk, and no other question does"
+    with scenarios {
+  (name, refused) = each(("new.conf", "error -32602"), ("x.conf", "error -32803"))
+  uri = "{w}/{name}"
+  with_folder(() => {
+    expect start_with_x("a", "") == []
+    expect ask("a", [rename(1, uri, (0, 1), "p")]) == ["1: {refused}"]
+    write(name, "[x]")
+    unseen = if name == "x.conf" { "null" } else { refused }
+    questions = [
+      definition(1, uri, (0, 1)),
+      references(2, uri, (0, 1)),
+      editor.prepare_rename(3, uri, (0, 1)),
+      rename(4, uri, (0, 1), "no good"),
+    ]
+    expect ask("a", questions).sorted()
+      == ["1: {unseen}", "2: {unseen}", "3: {unseen}", "4: {refused}"]
+    expect ask("a", [rename(1, uri, (0, 1), "p")]) == ["1: error -32801"]
+    expect ask("a", [rename(1, uri, (0, 1), "p")])[0].count("newText") == 1
+  })
+}
+
 test "a rename that finds the folder over a limit ends the connection" with scenarios {
   with_folder(() => {
     expect start_in("a") == []
     write("long.conf", "\n".repeat(250_000))
-    expect ask("a", [rename(1, base_uri, (1, 0), "p")]) == [
+    expect ask("a", [rename(1, base_uri, (1, 0), each("p", "url"))]) == [
       "shown: The folder and the open files have over 10000 files, 8388608 bytes, 250000 lines or 500000 names.",
       "1: error -32801",
       "closed",
@@ -967,7 +1031,10 @@ test "a rename that waits for the disk holds up nothing, and can be canceled or 
   with_folder(() => {
     expect start_in("a") == []
     scenarios.set_disk_fault(:stalled("/d/w/env"))
-    expect ask("a", [rename(1, base_uri, (1, 0), "p"), rename(2, base_uri, (1, 0), "p")]) == []
+    expect ask("a", [
+      rename(1, base_uri, (1, 0), "p"),
+      rename(2, base_uri, (1, 0), each("p", "url")),
+    ]) == []
     expect ask("a", [definition(3, prod_uri, (0, 8)), references(4, base_uri, (1, 0))])
       == ["3: {base_uri} 0:1-5", "4: [{prod_uri} 2:8-12]"]
     expect ask("a", [editor.cancel(1)]) == ["1: error -32800"]
@@ -1003,6 +1070,40 @@ test "editors that rename while the disk changes get edits for a text that's no 
     for n in 1..3 {
       _ = rename_port("editor-{n}")
       expect rename_port("editor-{n}").last() == "{prod_uri} null 6:8-12"
+    }
+  })
+}
+
+// Each write moves the mistake down a line, so a refusal shows which text it's for.
+test "editors that rename while the disk changes are told of a mistake that's no older than the request"
+    with scenarios {
+  set_time_limit(120s)
+  with_folder(() => {
+    write("env/prod eu.conf", "[prod")
+    for n in 1..3 {
+      expect start_in("editor-{n}") == ["{prod_uri} v0: [0:5-5 syntax]"]
+    }
+
+    simulate(only: [], () => tasks.each_index(3, n => {
+      for round in 1..=4 {
+        if n == 0 {
+          _ = tasks.sleep(100ms * Sim.below(3))
+          write("env/prod eu.conf", "\n".repeat(round) + "[prod")
+          continue
+        }
+
+        earliest = lines_above_prod()
+        replies = send("editor-{n}", [rename(1, base_uri, (1, 0), "p")])
+        if editor.summary(replies[0]) == "1: error -32801" { continue }
+        expect List.filled_by(lines_above_prod() + 1, lines => lines)[earliest..].any(lines => {
+          replies[0].contains("Fix the mistake at {prod_uri}:{lines + 1} before")
+        })
+      }
+    }))
+
+    for n in 1..3 {
+      _ = ask("editor-{n}", [rename(1, base_uri, (1, 0), "p")])
+      expect rename_port("editor-{n}") == told_to_fix("{prod_uri}:5")
     }
   })
 }
