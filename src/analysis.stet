@@ -25,7 +25,7 @@ pub type Analysis {
 
   // A mention's site covers just its name, in the text of its line, and no two overlap.
   claim every site in @sites {
-    site.file < @files.size and site.columns.start <= site.columns.end
+    site.file < @files.size and site.columns.start < site.columns.end
   }
   claim every j in 0..@sites.size {
     every i in 0..j { @sites[i].is_before(@sites[j]) }

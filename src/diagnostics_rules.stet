@@ -40,6 +40,17 @@ spec fn are_same_reports(a: [List<Diagnostic>], b: [List<Diagnostic>]) -> Bool {
   }
 }
 
+// An environment variable is never reported as missing.
+pub proof fn variable_is_never_missing(analysis: Analysis, found: List<Diagnostic>, at: Size) {
+  require at < analysis.sites.size, analysis.outline.mentions[at].role is :variable
+  require reports_all(found, analysis, analysis.sites[at].file)
+
+  claim not has_report(found, analysis.sites[at].range(), :missing_section)
+  claim not has_report(found, analysis.sites[at].range(), :missing_setting)
+
+  prove mistake_of(analysis, at) is none
+}
+
 // The mistake that a name is, if any.
 pub spec fn mistake_of(analysis: Analysis, at: Int) -> Mistake? {
   opaque

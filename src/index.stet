@@ -134,7 +134,7 @@ spec fn headers_in(lines: [Frozen<Line>]) -> Int {
 
 spec fn headers_among(names: [Name]) -> Int { names.count(name => name.role is :section) }
 
-// Each of the names is on its line, and they're in order and don't overlap.
+// Each of the names is on its line, and they're in order, aren't empty and don't overlap.
 pub proof fn names_are_placed(files: [[Frozen<Line>]]) {
   decreases files.size
   claim are_in_order(written_in(files))
@@ -178,7 +178,7 @@ pub spec fn is_in(lines: [Frozen<Line>], written: Written) -> Bool {
 
 pub spec fn are_in_order(written: [Written]) -> Bool {
   every j, later in written {
-    every earlier in written[..j] {
+    later.name.columns.start < later.name.columns.end and every earlier in written[..j] {
       (earlier.file, earlier.line, earlier.name.columns.end)
         <= (later.file, later.line, later.name.columns.start)
     }

@@ -41,6 +41,9 @@ pub fn definition(analysis: Analysis, mention: Size) -> Size? {
   claim (result is none) == resolve.is_missing(mentions, mention)
   claim if result is some(found) { resolve.is_nearest(mentions, mention, found) }
 
+  // An environment variable isn't defined in the files.
+  claim if mentions[mention].role is :variable { result is none }
+
   analysis.resolution.bindings[mention]?.definition
 }
 
@@ -81,6 +84,12 @@ pub fn uses(analysis: Analysis, mention: Size, with_definitions: Bool) -> List<S
   spec mentions = analysis.outline.mentions
   claim (result is none) == resolve.is_missing(mentions, mention)
   claim if result is some(found) { lists_uses(found, mentions, mention, with_definitions) }
+
+  // An environment variable has no uses, and isn't a use of anything.
+  claim if result is some(found) {
+    mentions[mention].role is not :variable
+      and every at in found { mentions[at].role is not :variable }
+  }
 
   binding = try analysis.resolution.bindings[mention]
   mentions_of(analysis, binding.symbol)

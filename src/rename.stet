@@ -71,6 +71,11 @@ pub fn plan(analysis: Analysis, mention: Size, new_name: Str) -> List<Size> {
     }
   }
 
+  // It never changes an environment variable.
+  claim if succeeds {
+    every at in result { written[at].role is not :variable }
+  }
+
   // It never goes ahead on a guess at what the files mean.
   claim if succeeds { blockers.are_absent(analysis) }
 

@@ -74,6 +74,9 @@ pub fn parse(line: Str, is_first: Bool) -> Statement {
   claim are_in_order(result.names)
   claim every name in result.names { is_at_columns(name, utf16_of_utf8(content(line))) }
 
+  // `${env.a}` is never taken to name a section.
+  claim every name in result.names { not (name.role is :qualifier and name.text == "env") }
+
   var scanner = Scanner { rest: content(line), units: proof_only(utf16_of_utf8(content(line))) }
   if is_first { _ = scanner.accept(byte_order_mark) }
   scanner.skip_blanks()
@@ -98,6 +101,8 @@ type Scanner {
   claim every name in @statement.names {
     name.columns.end <= @column and is_at_columns(name, @units)
   }
+
+  claim every name in @statement.names { not (name.role is :qualifier and name.text == "env") }
 
   claim every method { @units == old @units and @rest.size <= old @rest.size }
 
@@ -145,6 +150,8 @@ fn Scanner.read_reference(edit self) {
 }
 
 fn Scanner.read_name(edit self, role: Role) -> Bool {
+  proved require role is not :qualifier or @rest[..@name_size()] != environment
+
   text = @rest[..@name_size()]
   if text.is_empty() { return false }
   columns = @columns_of(text)
