@@ -151,6 +151,17 @@ fn check_most_mistakes(port: net.Port) {
   editor.await("An edit was refused")
 }
 
+// Each variable has two names, and the rest of the file has four.
+fn check_most_variables(port: net.Port) {
+  var editor = Editor.connect(port)
+  editor.send(open("f", "[env]\nx = " + `${env.x}`.repeat((max_names - 4) / 2) + "\nz = $\{x}"))
+  editor.await(`"diagnostics":[]`)
+  editor.send(question(1, "references"))
+  editor.await(`"uri"`, 2)
+  editor.send(question(2, "rename"))
+  editor.await("newText", 2)
+}
+
 fn check_most_files(port: net.Port) {
   var editor = Editor.connect(port)
   padding = "#".repeat(800)  // This brings the files close to 8 MiB.
@@ -237,6 +248,20 @@ fn check_most_files_on_disk(port: net.Port) {
   editor.send(files_changed().repeat(1000) + rename)
   editor.await("newText", 10_001)
 
+  // A mistake comes and goes, and nobody says so.
+  write("root/w/s9999.conf", "[s9999")
+  editor.send(rename)
+  editor.await("-32801")
+  editor.await(`"syntax"`)
+  editor.send(rename)
+  editor.await("Fix the mistake at {w}/s9999.conf:1 before renaming.")
+  write("root/w/s9999.conf", "[s9999]")
+  editor.send(rename)
+  editor.await("-32801")
+  editor.await(`"diagnostics":[]`)
+  editor.send(rename)
+  editor.await("newText", 10_000)
+
   write("root/w/more.conf", "[more : base]\nu = $\{port}\n")
   _ = Editor.connect(port, w, "-32803")
   editor.send(files_changed())
@@ -262,6 +287,16 @@ fn check_largest_folder(port: net.Port) {
   editor.send(rename)
   editor.await("newText", files * (lines - 1) - 1)
 
+  // A refusal is checked too.
+  write("root/large/s1.conf", "[s1 : s0]\ny = 1{keys}")
+  editor.send(rename)
+  editor.await("-32801")
+  editor.send(rename)
+  editor.await("already in use")
+  write("root/large/s1.conf", "[s1 : s0]\nz = 1{keys}")
+  editor.send(rename)
+  editor.await("-32801")
+
   write("root/large/more.conf", "")
   _ = Editor.connect(port, large, "-32803")
 }
@@ -278,6 +313,7 @@ fn main() {
   check_deepest_inheritance(port)
   check_many_small_edits(port)
   check_most_mistakes(port)
+  check_most_variables(port)
   check_most_files(port)
   check_last_mistake_stops_rename(port)
   check_largest_replies(port)
