@@ -83,4 +83,5 @@
   it's `unreadable`, as a subfolder is.
 - An unreadable file or subfolder counts toward the limits as an empty file. A file of over 8 MiB is
   `unreadable` if its first 8 MiB aren't UTF-8, and otherwise it's over the limit.
-- While an editor has the URI of an unreadable subfolder open as a file, a rename gets -32801.
+- While an editor has the URI of an unreadable subfolder open as a file, a rename gets -32801,
+  even one that would be refused, unless its new name isn't allowed.
