@@ -61,3 +61,61 @@ Each is as README.md or NOTES.md says, and I saw each happen.
 - **A rename can be given that the server can't take back in.** Sending 40,001 edits on one line as one
   `didChange` resets the connection after 60 s, with no message.
 - **A stop leaves questions with no reply:** 30 of 40 waiting renames. The editor is told of the stop.
+
+## 2027-01-07, of 1ef4471, looking where the review above didn't
+I drove the built server over TCP in the same way, and didn't repeat that review's cases.
+
+- Files and folders that the server may not read, list or enter, before and after opening and closing
+  the files in them. A `--root` that's replaced while in use. Names that aren't UTF-8, or resemble escapes.
+- About 50,000 renames while a file was being saved, touched or moved, a subfolder swapped, or a build
+  folder made and removed.
+- 9,000 waiting renames, `exit` with 2,500 waiting, 40 editors renaming in 9,991 files at once, and typing
+  at three speeds in files of about 250,000 lines. Messages that are cut in two by a long reply, or come
+  after a burst of about 256 others. A file on disk at the limits of bytes and lines, and one over.
+- 3,000 rounds of changes and renames in one session, in which neither memory nor open files grew.
+  `STET_MEMORY=1G`. A limit of 1,024 open files, which leaves room for 45 editors.
+- Not tried: a real editor, or a network disk.
+
+### Bugs
+**3. Once `--root` leads somewhere else, every rename silently misses the unopened files (rules 1, 11
+and 14).** The folder has `base.conf`, which is `[base]\nport = 80\n`, and `prod.conf`, which is
+`[prod : base]\nport = 443\n`. Start the server in that folder with `--root .`. Initialize with W, and open
+`base.conf`. Replace the folder with a copy of itself, as a fresh clone would, by either removing the old
+one or moving it aside. Ask for the rename at `base.conf` 1:0, to `p`, and after -32801 ask again.
+- Right: edits to both files, which is what an absolute `--root` gives. If the server may no longer read
+  W, then a refusal, as when it has no permission to. NOTES.md says that a folder's files are gone if it's
+  removed or replaced by a link, but W is a real folder, with both files in it.
+- Seen, 6 times of 6: the rename goes ahead, and edits only `base.conf`, as does the one after it. There's
+  no diagnostic, message or log line. If the editor has reported the change, there's no -32801 either.
+- With `prod.conf` open instead, the rename at its 1:0 gets `Fix the mistake at W/prod.conf:1 before
+  renaming.` That parent isn't missing.
+- It also happens with the folder untouched, 5 times of 5. Let `--root` be a link, `current`, to that
+  folder, and let W be the folder's real path, as NOTES.md allows. Then point the link at another folder.
+
+It needs no luck with timing. A new connection with W gets -32602, so only those already there are misled.
+
+**More on bug 1: the file needn't be new, or leave its subfolder.** The folder has that `base.conf`, and
+that `prod.conf` in `sub`, from before `initialize`. Ask for the same rename over and over, for 6 s.
+- Right: edits to both files, or -32801. Prod's file is in the folder at every moment.
+- Seen while a loop moved `sub/prod.conf` to `sub/a.conf` and back: 1,082 of 6,505 edited only `base.conf`.
+- Seen while a loop swapped `sub` for a copy in one step (`RENAME_EXCHANGE`), and removed the old one: 10
+  of 6,744 edited only `base.conf`, and one got `Fix the mistake at W/sub:1 before renaming.`
+
+That's far busier than a real disk, but it may be of use in testing a fix. Saving the file by renaming a
+temporary one over it never gave a wrong answer.
+
+### For the owner to decide
+Each is as README.md or NOTES.md says, and I saw each happen.
+
+- **One subfolder that the server may not list stops every rename,** even with no settings in it, as
+  `lost+found` would. The refusal is `Fix the mistake at W/docs:1`, and there's no way to leave it out.
+- **A rename's reach depends on what the editor has open, with no warning.** With only the subfolder
+  `common` opened, it misses `prod.conf` beside that, though both are under `--root`. It misses a hidden
+  `.local.conf`. It does edit an open file from another project, if that has `${base.port}`.
+- **A shell's forms of a variable stop every rename.** `${env.PORT:-80}` is a syntax mistake.
+  `${env.${n}}` is too, and also gets `missing_setting` for `n`, though the ticket gives a broken variable
+  no other mistake. Is the inner one a reference of its own?
+- **Moving a large file can end the connection.** If a 5 MiB file is moved, and opened under its new name
+  before that's reported, it counts twice toward the 8 MiB.
+- **Other files slow every rename and every reported save.** With one settings file beside a
+  `node_modules` of 210,000 files, each takes 1.3 s, and a definition asked after the save waits for it.
