@@ -576,6 +576,10 @@ fn set_mode(path: Path, mode: Int) {
   })
 }
 
+fn move(from: Path, to: Path) {
+  scenarios.main_host().run_function(() => io.rename(from, to) catch e { panic("{e}") })
+}
+
 // Returns what's sent after the reply to `initialize`.
 fn start_in(connection: Str, root_uri: Str = w, can_watch: Bool = false) -> List<Text> {
   replies = ask(connection, [editor.initialize_in(json.quote(root_uri), can_watch)])
@@ -1110,4 +1114,27 @@ test "editors that rename while the disk changes are told of a mistake that's no
 
 fn lines_above_prod() -> Int {
   scenarios.read_file("/d/w/env/prod eu.conf")?.find('[') else panic("prod is missing")
+}
+
+test "a folder that --root no longer leads to is unreadable, until it does again" with scenarios {
+  scenarios.run(main, autostart: false, () => {
+    write("base.conf", base_text)
+    write("env/prod eu.conf", prod_text)
+    scenarios.write_file("/other/notes.txt", "")
+    link("/d/w", "/current")
+    scenarios.start(["--listen", "127.0.0.1:8090", "--root", "/current"])
+    expect start_in("a") == []
+    expect ask("a", [open(base_uri, base_text)]) == ["{base_uri} v1: []"]
+
+    move("/current", "/previous")
+    link("/other", "/current")
+    expect ask("a", [rename(1, base_uri, (1, 0), "p")])
+      == ["1: error -32801", "{w} v0: [0:0-0 unreadable]"]
+    expect rename_port("a") == told_to_fix("{w}:1")
+    expect ask("b", [editor.initialize_in(json.quote(w))]) == ["0: error -32602"]
+
+    move("/previous", "/current")
+    expect ask("a", [files_changed()]) == ["{w} v0: []"]
+    expect rename_port("a") == ["{base_uri} 1 1:0-4"] + three_edits()[1..]
+  })
 }

@@ -301,29 +301,62 @@ fn check_largest_folder(port: net.Port) {
   _ = Editor.connect(port, large, "-32803")
 }
 
-fn main() {
+const base_text = "[base]\nport = 80\n"
+const prod_text = "[prod : base]\nport = 443\n"
+
+fn write_clone(folder: Path) {
+  io.make_folders(folder, durable: false)
+  write("{folder}/base.conf", base_text)
+  write("{folder}/prod.conf", prod_text)
+}
+
+// The server's working folder is moved aside for a fresh clone, and the second time it's removed.
+fn check_fresh_clones(port: net.Port) {
+  w = uri_of("clone")
+  for (name, text) in [("base.conf", base_text), ("prod.conf", prod_text)] {
+    var editor = Editor.connect(port, w)
+    editor.send(open("{w}/{name}", text))
+    editor.await(`"diagnostics":[]`)
+    if io.exists("aside") { io.remove_tree("aside") }
+    io.rename("clone", "aside", durable: false)
+    write_clone("clone")
+    editor.send(question(1, "rename", uri: "{w}/{name}"))
+    editor.await("newText", 2)
+  }
+}
+
+fn with_server<E>(folder: Path, root: Str, checks: fn(net.Port) fails E) {
   program = Env.get("PROGRAM") else panic("PROGRAM isn't set")
   port = settings.port("PORT") else panic("PORT isn't set")
-  io.make_folders("root")
-  command = exec.any_program(program, ["--listen", "127.0.0.1:{port}", "--root", "root"])
-  :started(server) = exec.start(command, exec.Start { output: :pipe, error: :inherit })
+  command = exec.any_program(program, ["--listen", "127.0.0.1:{port}", "--root", root])
+  :started(server) = exec.start(command, exec.Start { output: :pipe, error: :inherit, folder })
     else panic("the server didn't start")
   if Exec.stream(server, :output)?.next() is none { panic("the server didn't start") }
 
-  check_deepest_inheritance(port)
-  check_many_small_edits(port)
-  check_most_mistakes(port)
-  check_most_variables(port)
-  check_most_files(port)
-  check_last_mistake_stops_rename(port)
-  check_largest_replies(port)
-  check_many_editors(port)
-  check_most_files_on_disk(port)
-  check_largest_folder(port)
+  checks(port)
 
   // On Windows, :term is a kill.
   stopped = exec.stop(server, :term, 10s)
   if stopped is not :exited(0) and Process.system() is not :windows {
     panic("the server didn't stop cleanly")
   }
+}
+
+fn main() {
+  write_clone("clone")
+  with_server("clone", ".", check_fresh_clones)
+
+  io.make_folders("root")
+  with_server(".", "root", port => {
+    check_deepest_inheritance(port)
+    check_many_small_edits(port)
+    check_most_mistakes(port)
+    check_most_variables(port)
+    check_most_files(port)
+    check_last_mistake_stops_rename(port)
+    check_largest_replies(port)
+    check_many_editors(port)
+    check_most_files_on_disk(port)
+    check_largest_folder(port)
+  })
 }
