@@ -108,3 +108,50 @@ test "a link or a pipe that's swapped in during a reading isn't read" {
   _ = read_in(w, each(Scope.all_but(Set()), Scope.only("sub/b.conf")))
   if turn is 0 | 59 { expect Fs.was_swapped() == (turn == 0) }
 }
+
+const places: List<Path> = ["/d", "/d/w", "/e", "/link"]
+const roots: List<Path> = ["/d", "/d/w", "/link", "/link/w", "/here/../d"]
+
+type PlaceIndex = Int where 0 <= it < places.size
+type RootIndex = Int where 0 <= it < roots.size
+
+type Upheaval =
+  | remove(PlaceIndex)
+  | move(PlaceIndex, to: PlaceIndex)
+  | link(PlaceIndex, to: PlaceIndex)
+  | clone
+
+type Upheavals = List<Upheaval> where it.size <= 4
+
+fn Upheaval.happen(self) {
+  match self {
+    :remove(at) => io.remove_tree(places[at])
+    :move(from, to) => io.rename(places[from], places[to])
+    :link(at, to) => {
+      io.remove_tree(places[at])
+      file_details.make_symlink(places[to], places[at])
+    }
+    :clone => {
+      io.make_folders("/d/w")
+      io.save("/d/w/a.conf", "new")
+    }
+  }
+}
+
+test "wherever the root comes to lead, a folder that's still there is read, or is unreachable" (
+  root_at: RootIndex,
+  upheavals: Upheavals,
+) {
+  write("/d/w/a.conf", "x")
+  write("/e/w/b.conf", "y")
+  file_details.make_symlink("/d", "/link")
+  root = Root { path: roots[root_at], given: roots[root_at].display() }
+  expect read_in(w, root: root) == ["w/a.conf x"]
+  for upheaval in upheavals {
+    upheaval.happen() catch _ { continue }  // The disk doesn't allow all of them.
+    is_there = (io.real_path("/d/w") == "/d/w") catch _ { false }
+    if not is_there { continue }
+    truth = read_in(w, root: Root { path: "/", given: "/" })
+    expect [truth, ["unreachable"]].has(read_in(w, root: root))
+  }
+}
