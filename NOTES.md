@@ -76,11 +76,14 @@
   about 25,000 on one line. Such a rename isn't refused.
 - A byte-order mark's three bytes count toward the files' size limit.
 - A `rootUri` may spell `--root` as its real path, or as it was given if that's absolute.
+- A `--root` of only dots, such as `.` or `..`, stands for its real path when the server starts. Any
+  other is followed afresh for each reading, and from the working folder if it's relative.
 - With a folder, a `%` that doesn't begin an escape stands for itself, and `%2F` is a slash.
 - Closing a file reads only that file. An editor's later messages wait until it has been read, as they
   do for the whole folder. They don't wait for a rename's check, unless that finds a change.
 - If a connection's folder is removed or replaced by a link, its files are gone. If it can't be listed,
-  it's `unreadable`, as a subfolder is.
+  it's `unreadable`, as a subfolder is. So it is while `--root` doesn't lead to it, whether or not it's
+  still there, since the server may not look (rule 12).
 - An unreadable file or subfolder counts toward the limits as an empty file. A file of over 8 MiB is
   `unreadable` if its first 8 MiB aren't UTF-8, and otherwise it's over the limit.
 - While an editor has the URI of an unreadable subfolder open as a file, a rename gets -32801,

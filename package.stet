@@ -4,7 +4,7 @@ stet 55 sha384:26ddffcae810c9e652173bd82c143449b901fbec22662ef3d37be99e9c436ea6b
 limits src/main.stet
   may listen on $--listen
   may read $--root
-  only src/disk may use files
+  only src/disk may use files, system.any_path
 
 // This script writes the folders that it has the server read.
 limits test/run.stet

@@ -13,10 +13,20 @@ import ./workspace { max_files }
 pub data Root { path: Path, given: Text }
 
 data NoFolder {}
+data OutsideRoot {}
 data TooLarge {}
 
-pub fn Root.is_folder(self) -> Bool {
-  (io.stat(@path)?.kind == :folder) catch _ { false }
+// Returns none unless it's a folder. A path such as `.` would stay with the working folder when
+// that's replaced, so it stands for its real path.
+pub fn Root.of(path: Path, given: Str) -> Root? {
+  {
+    if io.stat(path)?.kind != :folder { return none }
+    if given.split('/').any(part => part is not "" | "." | "..") { return Root { path, given } }
+    real = io.real_path(path)
+    Root { path: system.any_path(real), given: real }
+  } catch _ {
+    none
+  }
 }
 
 // Other tasks carry on meanwhile, even if the disk has hung. Returns none if this one is canceled.
@@ -25,6 +35,7 @@ pub fn Root.read(self, request: Request) -> Reading? {
     match e {
       cores.Interrupted(_) => none
       NoFolder(_) => :no_folder
+      OutsideRoot(_) => :unreachable
       TooLarge(_) => :too_large
       io.Error(failure) => if is_gone(failure.reason) { :no_folder } else { :unreachable }
     }
@@ -46,11 +57,12 @@ fn Root.find(self, request: Request) -> Listing {
   }
 }
 
-// Opens the root, and says where a folder is below it.
+// Opens the root, and says where a folder is below it. If the root no longer leads there, the
+// folder may well still exist.
 fn Root.locate(self, wanted: Folder) -> (io.Folder, Text) {
   path = path_below(@given, wanted)
-    else path_below(io.real_path(@path), wanted)
-    else fail NoFolder {}
+    else path_below(io.real_path(@path) catch _ { fail OutsideRoot {} }, wanted)
+    else fail OutsideRoot {}
   top = io.Folder.open_to_read(@path)
   if top.stat(path)?.kind != :folder { fail NoFolder {} }
   (top, path)

@@ -60,8 +60,10 @@ test "a folder has to be in the root, through no link below it" {
   for path in ["/d/w/sub/a.conf", "/d2/a.conf"] { write(path, "x") }
   file_details.make_symlink("/d2", "/d/out")
   file_details.make_symlink("/d/w", "/d/near")
-  path = each("", "d2", "d/out", "d/near", "d/near/sub", "d/none", "d/w/sub/a.conf")
-  expect read_in("file:///{path}") == ["no folder"]
+  for path in ["", "d2"] { expect read_in("file:///{path}") == ["unreachable"] }
+  for path in ["out", "near", "near/sub", "none", "w/sub/a.conf"] {
+    expect read_in("file:///d/{path}") == ["no folder"]
+  }
 }
 
 test "a root that's a link goes by either name" {

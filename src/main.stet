@@ -20,8 +20,8 @@ Options is cli.Cli { root as "--root DIR" }
 // The exit code is 2 for a bad option, and 1 for any other failure.
 fn main() {
   Options { listen: address, root: given } = cli.read<Options>("settings-server")
-  root = given.map(dir => Root { path: dir.path(), given: dir.text() })
-  if root is some(dir) and not dir.is_folder() {
+  root = if given is some(dir) { Root.of(dir.path(), dir.text()) } else { none }
+  if given is not none and root is none {
     fail cli.invalid("settings-server", "--root isn't a folder")
   }
 
