@@ -588,8 +588,10 @@ fn start_in(connection: Str, root_uri: Str = w, can_watch: Bool = false) -> List
 }
 
 // Renames base's port, and returns each edit's file, version and range, or else the whole error.
-fn rename_port(connection: Str) -> List<Text> {
-  [text] = send(connection, [rename(1, base_uri, (1, 0), "p")]) else panic("not one reply")
+fn rename_port(connection: Str) -> List<Text> { rename_at(connection, base_uri, (1, 0), "p") }
+
+fn rename_at(connection: Str, uri: Str, at: (Int, Int), new_name: Str) -> List<Text> {
+  [text] = send(connection, [rename(1, uri, at, new_name)]) else panic("not one reply")
   reply = json.parse(text)
   error = reply.at("error")
   if error.has_value() {
@@ -1136,5 +1138,41 @@ test "a folder that --root no longer leads to is unreadable, until it does again
     move("/previous", "/current")
     expect ask("a", [files_changed()]) == ["{w} v0: []"]
     expect rename_port("a") == ["{base_uri} 1 1:0-4"] + three_edits()[1..]
+  })
+}
+
+const mark = "\u{feff}"
+
+fn told_to_open(uri: Str) -> List<Text> { ["-32803 Open {uri} before renaming."] }
+
+test "a rename leaves the first line of an unopened file with a byte-order mark alone"
+    with scenarios {
+  with_folder(() => {
+    write("base.conf", mark + base_text)
+    expect start_in("a") == []
+    expect rename_at("a", prod_uri, (0, 8), "root") == told_to_open(base_uri)
+    expect rename_at("a", prod_uri, (0, 8), "prod")
+      == ["-32803 That name is already in use here, so the files would mean something else."]
+    expect rename_at("a", prod_uri, (1, 0), "p") == three_edits()
+    expect ask("a", [definition(1, prod_uri, (0, 8))]) == ["1: {base_uri} 0:2-6"]
+
+    // The refusal is checked against the disk.
+    write("base.conf", base_text)
+    expect ask("a", [rename(1, prod_uri, (0, 8), "root")]) == ["1: error -32801"]
+    expect rename_at("a", prod_uri, (0, 8), "root")
+      == ["{base_uri} null 0:1-5", "{prod_uri} null 0:8-12"]
+  })
+}
+
+test "it names each such file in turn, until it's opened, with or without its mark" with scenarios {
+  with_folder(() => {
+    write("base.conf", mark + base_text)
+    write("env/prod eu.conf", mark + prod_text)
+    expect start_in("a") == []
+    expect rename_at("a", base_uri, (0, 3), "root") == told_to_open(base_uri)
+    _ = ask("a", [open(base_uri, mark + base_text)])
+    expect rename_at("a", base_uri, (0, 3), "root") == told_to_open(prod_uri)
+    _ = ask("a", [open(prod_uri, prod_text)])
+    expect rename_at("a", base_uri, (0, 3), "root") == ["{base_uri} 1 0:2-6", "{prod_uri} 1 0:8-12"]
   })
 }
