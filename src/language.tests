@@ -71,6 +71,11 @@ fn describe(uri: Str, edits: json.Node) -> List<Text> {
   edits.items().map(item => "{span_of(uri, item.at("range"))} {item.at("newText").text()}")
 }
 
+fn is_after_unseen_mark(span: Span, model: Model, versions: Versions?) -> Bool {
+  is_unopened = versions is some(known) and known[span.uri] is none
+  is_unopened and span.line == 0 and model.texts[span.uri].starts_with("\u{feff}")
+}
+
 // `versions` is none unless the editor takes them with a rename.
 fn check_token(edit session: Session, model: Model, at: Int, new_name: Str, versions: Versions?) {
   span = model.tokens[at].span
@@ -100,6 +105,12 @@ fn check_token(edit session: Session, model: Model, at: Int, new_name: Str, vers
       == "Fix the mistake at {first_mistake.uri}:{first_mistake.line + 1} before renaming."
   } else if model.changes_meaning(at, new_name) {
     expect editor.summary(renamed) == "4: error -32803"
+    expect renamed.contains("That name is already in use")
+  } else if same.first_where(token => is_after_unseen_mark(token.span, model, versions))
+      is some(marked) {
+    expect editor.summary(renamed) == "4: error -32803"
+    expect json.parse(renamed).at("error").at("message").text()
+      == "Open {marked.span.uri} before renaming."
   } else {
     expect edits_in(renamed, versions) == same.map(token => "{token.span.text()} {new_name}")
   }

@@ -38,6 +38,14 @@ spec fn is_rewritten(after: Outline, analysis: Analysis, listed: [Size], new_nam
     }
 }
 
+// Whether a mention is on the first line of an unopened file that begins with a byte-order mark.
+pub spec fn is_in_doubt(analysis: Analysis, mention: Int) -> Bool {
+  analysis.sites.get(mention) is some(site)
+    and site.line == 0
+    and analysis.files[site.file].origin is :disk(:text(on_disk))
+    and on_disk.starts_with("\u{feff}")
+}
+
 // Returns the mentions to rewrite, in order.
 pub fn plan(analysis: Analysis, mention: Size, new_name: Str) -> List<Size> {
   spec bindings = analysis.resolution.bindings
@@ -76,8 +84,11 @@ pub fn plan(analysis: Analysis, mention: Size, new_name: Str) -> List<Size> {
     every at in result { written[at].role is not :variable }
   }
 
-  // It never goes ahead on a guess at what the files mean.
+  // It never goes ahead on a guess at what the files mean, or at how an editor will load one.
   claim if succeeds { blockers.are_absent(analysis) }
+  claim if succeeds {
+    every at in result { not is_in_doubt(analysis, at) }
+  }
 
   // It points to the first mistake that's really there, unless the request itself is at fault.
   claim if fails :blocked(blocker) { blockers.is_first(blocker, analysis) }
