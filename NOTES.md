@@ -19,12 +19,13 @@
 9. No rename goes ahead while my files have a syntax mistake, a duplicate section or a missing
    parent, and I'm never told to fix one that isn't there.
 10. I get the same mistakes, definitions, uses and renames whether a file is only on disk or is open
-    with the same text.
+    with the same text. The one exception is rule 15.
 11. A rename that goes ahead is right for my unopened files as they were on disk at some time after I
     asked, even if nobody reported a change.
 12. The server writes no file, and nothing that an editor sends makes it read outside `--root`.
 13. An environment variable is never reported as missing, and is never a use of anything in my files.
 14. A mistake that a rename tells me to fix in an unopened file was on disk at some time after I asked.
+15. No rename edits the first line of an unopened file that begins with a byte-order mark.
 
 ## Other rules that a user would notice
 - Each connection has its own files: those that it has open, and the rest of its folder's. Without a

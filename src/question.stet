@@ -97,6 +97,7 @@ fn refusal_for(obstacle: rename.Obstacle, analysis: Analysis) -> Refusal {
       "Fix the mistake at {analysis.files[at.file].uri}:{at.line + 1} before renaming."
     :changes_meaning => "That name is already in use here, so the files would mean something else."
     :over_quota => "The files would be too large."
+    :unopened(file) => "Open {analysis.files[file].uri} before renaming."
   }
 
   Refusal { code: if obstacle is :not_a_name { :invalid_params } else { :request_failed }, message }

@@ -6,7 +6,13 @@ import ./lookup
 import ./resolve { Mention, Outline }
 import ./syntax
 
-pub type Obstacle = not_a_name | refers_to_nothing | blocked(Blocker) | changes_meaning | over_quota
+pub type Obstacle =
+  | not_a_name
+  | refers_to_nothing
+  | blocked(Blocker)
+  | changes_meaning
+  | over_quota
+  | unopened(file: Size)  // an index in the analysis's files
 
 // Whether these are all the mentions of the same section or setting as this one, in order.
 pub spec fn lists_same_thing(listed: [Size], mentions: [Mention], mention: Int) -> Bool {
@@ -120,7 +126,19 @@ pub fn plan(analysis: Analysis, mention: Size, new_name: Str) -> List<Size> {
     fail Obstacle.changes_meaning
   }
 
+  if mentions.first_where(at => has_unsure_columns(analysis, at)) is some(unsure) {
+    fail Obstacle.unopened(analysis.sites[unsure].file)
+  }
+
   mentions
+}
+
+// Some editors drop a byte-order mark as they load a file, which moves the rest of its first line.
+fn has_unsure_columns(analysis: Analysis, mention: Size) -> Bool {
+  site = analysis.sites[mention]
+  site.line == 0
+    and analysis.files[site.file].origin is :disk(contents)
+    and contents.counted_text().starts_with(syntax.byte_order_mark)
 }
 
 // The outline that the files would have after a rename.

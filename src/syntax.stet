@@ -4,7 +4,7 @@
 // A line with a mistake still gives the names that can be made out in it. That way one slip is
 // reported once, and a search doesn't miss a reference that's half typed.
 
-const byte_order_mark = "\u{feff}"
+pub const byte_order_mark = "\u{feff}"
 const blanks = ascii_set(" \t")
 const name_bytes = ascii_set_where(c => c is 'a'..='z' | 'A'..='Z' | '0'..='9' | '_' | '-')
 
