@@ -1176,3 +1176,18 @@ test "it names each such file in turn, until it's opened, with or without its ma
     expect rename_at("a", base_uri, (0, 3), "root") == ["{base_uri} 1 0:2-6", "{prod_uri} 1 0:8-12"]
   })
 }
+
+test "a rename doesn't miss a new file that's moved while the disk is checked" with scenarios {
+  with_folder(() => {
+    for name in ["a/notes.txt", "m/s.conf"] { write(name, "") }
+    _ = start_with_x("a", each("", "[x : prod]\n"))
+    write("z/prod.conf", prod_text)
+    scenarios.set_disk_fault(:stalled("/d/w/m/s.conf"))
+    expect ask("a", [rename(1, base_uri, (1, 0), "p")]) == []
+    move("/d/w/z/prod.conf", "/d/w/a/prod.conf")
+    scenarios.set_disk_fault(:ok)
+    expect ask("a", [])[0] == "1: error -32801"
+    expect rename_port("a")
+      == ["{w}/a/prod.conf null 1:0-4", "{w}/a/prod.conf null 2:8-12", "{base_uri} null 1:0-4"]
+  })
+}
