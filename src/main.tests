@@ -1191,3 +1191,41 @@ test "a rename doesn't miss a new file that's moved while the disk is checked" w
       == ["{w}/a/prod.conf null 1:0-4", "{w}/a/prod.conf null 2:8-12", "{base_uri} null 1:0-4"]
   })
 }
+
+// Prod's file moves between places that a walk comes to before, between and after the stops.
+test "no one move of a file or a subfolder misleads a rename, whenever it's made" with scenarios {
+  set_time_limit(120s)
+  stops = ["/d/w/c.conf", "/d/w/x.conf"]
+  (from, to) = (each("a", "m", "y"), each("b", "n", "z"))
+  (moved, rest) = each(("prod.conf", ""), ("sub", "/prod.conf"))
+  is_known = each(false, true)
+  last_stop = each(0..4)
+  with_folder(() => {
+    write("c.conf", "")
+    for name in ["a", "b", "m", "n", "y", "z"] { write("{name}/notes.txt", "") }
+    (before, after) = ("{from}/{moved}{rest}", "{to}/{moved}{rest}")
+    if is_known { write(before, prod_text) }
+    _ = start_with_x("a", "")
+    write(before, prod_text)
+
+    var replies = List<Text>()
+    for stop in 0..=last_stop {
+      scenarios.set_disk_fault(:stalled(stops[stop % 2]), optional: true)
+      replies.append(send("a", if stop == 0 { [rename(1, base_uri, (1, 0), "p")] } else { [] }))
+    }
+
+    move("/d/w/{from}/{moved}", "/d/w/{to}/{moved}")
+    scenarios.set_disk_fault(:ok)
+    replies.append(send("a", []))
+    [reply] = replies.filter(text => text.contains(`"id":1`)) else panic("not one reply")
+    if editor.summary(reply) != "1: error -32801" {
+      expect reply.count("newText") == 3
+      expect reply.count("{w}/{before}") + reply.count("{w}/{after}") == 1
+    }
+
+    // Once the disk is still, it takes at most one more try.
+    _ = ask("a", [rename(1, base_uri, (1, 0), "p")])
+    expect rename_port("a").sorted()
+      == ["{base_uri} null 1:0-4", "{w}/{after} null 1:0-4", "{w}/{after} null 2:8-12"].sorted()
+  })
+}
