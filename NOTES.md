@@ -21,7 +21,8 @@
 10. I get the same mistakes, definitions, uses and renames whether a file is only on disk or is open
     with the same text. The one exception is rule 15.
 11. A rename that goes ahead is right for my unopened files as they were on disk at some time after I
-    asked, even if nobody reported a change.
+    asked, even if nobody reported a change. It misses none of them, even after one move of a file or
+    a subfolder, or a replaced folder. README.md gives the limit, for a disk that keeps changing.
 12. The server writes no file, and nothing that an editor sends makes it read outside `--root`.
 13. An environment variable is never reported as missing, and is never a use of anything in my files.
 14. A mistake that a rename tells me to fix in an unopened file was on disk at some time after I asked.

@@ -2,6 +2,7 @@
 import cores
 import tasks
 import ./disk { Root }
+import ./folder { Request }
 import ./jobs { Job, JobId, Outcome }
 import ./syntax
 import ./workspace { Workspace }
@@ -113,7 +114,8 @@ fn run_and_check(job: Frozen<Job>, root: Root?) -> Frozen<Outcome>? {
   }
 }
 
-// It compares whole texts, since a change can keep a file's size and time.
+// A reading takes a while, and can miss a file that's moved meanwhile. One move can't disturb two.
+// They compare whole texts, since a change can keep a file's size and time.
 fn is_up_to_date(files: Workspace, root: Root?) -> Bool {
   claim if result and files.folder is some(within) {
     any Root.read(_, request) returned some(reading) {
@@ -125,6 +127,9 @@ fn is_up_to_date(files: Workspace, root: Root?) -> Bool {
 
   request = files.rest_of_folder() else return true
   dir = root else panic("there's a folder, but no root")
-  found = dir.read(request)?.listing(request.folder.uri) else return false
-  files.agrees_with(found)
+  reads_as(files, dir, request) and reads_as(files, dir, request)
+}
+
+fn reads_as(files: Workspace, dir: Root, request: Request) -> Bool {
+  dir.read(request)?.listing(request.folder.uri) is some(found) and files.agrees_with(found)
 }
