@@ -16,6 +16,9 @@ const max_files = 10_000
 const max_questions = 10_000
 const max_uri_size = 4096
 
+const base_text = "[base]\nport = 80\n"
+const prod_text = "[prod : base]\nport = 443\n"
+
 type Editor { socket: net.Conn, input: List<u8> = [] }
 
 fn Editor.connect(port: net.Port, root_uri: Text? = none, reply: Str = "capabilities") -> Editor {
@@ -43,8 +46,16 @@ fn Editor.next(edit self) -> Text {
 }
 
 // Reads the next message, which has to have `part` in it `count` times.
-fn Editor.await(edit self, part: Str, count: Int = 1) {
-  body = @next()
+fn Editor.await(edit self, part: Str, count: Int = 1) { expect_count(@next(), part, count) }
+
+// The same, for the next message that isn't a file's diagnostics.
+fn Editor.await_reply(edit self, part: Str, count: Int = 1) {
+  var body = @next()
+  while body.contains("publishDiagnostics") { body = @next() }
+  expect_count(body, part, count)
+}
+
+fn expect_count(body: Str, part: Str, count: Int) {
   if body.count(part) != count {
     panic("expected {count} of {part} in {body.first_bytes(300)}")
   }
@@ -65,8 +76,8 @@ fn about(uri: Str, version: Int = 1, text: Text? = none) -> json.Writer {
 
 fn open(uri: Str, text: Str) -> Text { message("textDocument/didOpen", about(uri, 1, text)) }
 
-fn change(version: Int, changes: [Text]) -> Text {
-  message("textDocument/didChange", about("f", version).raw_list("contentChanges", changes))
+fn change(version: Int, changes: [Text], uri: Str = "f") -> Text {
+  message("textDocument/didChange", about(uri, version).raw_list("contentChanges", changes))
 }
 
 fn position(line: Int, character: Int) -> json.Writer {
@@ -301,13 +312,42 @@ fn check_largest_folder(port: net.Port) {
   _ = Editor.connect(port, large, "-32803")
 }
 
-const base_text = "[base]\nport = 80\n"
-const prod_text = "[prod : base]\nport = 443\n"
-
 fn write_clone(folder: Path) {
   io.make_folders(folder, durable: false)
   write("{folder}/base.conf", base_text)
   write("{folder}/prod.conf", prod_text)
+}
+
+// An editor applies a rename a file at a time, and reports each. The last report has news.
+fn check_burst_of_reports(port: net.Port) {
+  files = 9990
+  for n in 0..100 { io.make_folders("root/burst/d{n}", durable: false) }
+  write("root/burst/base.conf", base_text)
+  w = uri_of("root/burst")
+  var messages = List<Text>()
+  for n in 0..files {
+    (uri, text) = ("{w}/d{n % 100}/s{n}.conf", "[s{n} : base]\nu = $\{port}\n")
+    write("root/burst/d{n % 100}/s{n}.conf", text)
+    messages.push(open(uri, text) + change(2, [json.object().text("text", text).finish()], uri))
+    messages.push(files_changed() + message("textDocument/didClose", about(uri)))
+  }
+
+  last = messages.pop() else panic("there are no messages")
+  var editor = Editor.connect(port, w)
+  expect_within(30s, "a burst of reports", () => {
+    editor.send(messages.join(""))
+    write("root/burst/new.conf", "[n]\nu = $\{base.port}\n")
+    editor.send(last + question(1, "references", uri: "{w}/base.conf"))
+    Net.shutdown(editor.socket)
+    editor.await_reply(`"uri"`, files + 2)
+  })
+}
+
+fn expect_within<E>(limit: Duration, what: Str, work: fn() fails E) {
+  start = Clock.monotonic()
+  work()
+  taken = Clock.monotonic() - start
+  if taken > limit { panic("{what} took {taken}") }
 }
 
 // The server's working folder is moved aside for a fresh clone, and the second time it's removed.
@@ -358,5 +398,6 @@ fn main() {
     check_many_editors(port)
     check_most_files_on_disk(port)
     check_largest_folder(port)
+    check_burst_of_reports(port)
   })
 }
