@@ -1229,3 +1229,51 @@ test "no one move of a file or a subfolder misleads a rename, whenever it's made
       == ["{base_uri} null 1:0-4", "{w}/{after} null 1:0-4", "{w}/{after} null 2:8-12"].sorted()
   })
 }
+
+type Chore = report | open | close | ask
+type Chores = List<Chore> where it.size <= 4
+
+// Sends messages, and lets the server go round the folder until it has replied to the id 0. Returns
+// how many rounds that took, and what it sent.
+fn count_readings(messages: [Text]) -> (Int, List<Text>) {
+  var readings = 0, replies = List<Text>()
+  scenarios.set_disk_fault(:stalled("/d/w/first.conf"))
+  replies.append(ask("a", messages))
+  while not replies.any(reply => reply.starts_with("0: ")) {
+    for name in ["last.conf", "first.conf"] {
+      scenarios.set_disk_fault(:stalled("/d/w/{name}"), optional: true)
+      replies.append(ask("a", []))
+    }
+
+    readings += 1
+  }
+
+  scenarios.set_disk_fault(:ok)
+  (readings, replies)
+}
+
+test "one reading does for all the reports that have arrived, whatever comes between them" (
+  chores: Chores,
+) with scenarios {
+  set_time_limit(120s)
+  between = chores.map(chore => match chore {
+    :report => files_changed()
+    :open => open(base_uri, base_text)
+    :close => editor.close(base_uri)
+    :ask => definition(1, prod_uri, (0, 8))
+  })
+
+  burst = ([files_changed()] + between).repeat(300 / (between.size + 1))
+  with_folder(() => {
+    for name in ["first.conf", "last.conf"] { write(name, "") }
+    expect start_in("a") == []
+
+    // The second burst needs a reading of its own.
+    for line in 1..=2 {
+      write("env/prod eu.conf", "\n".repeat(line) + prod_text)
+      (readings, replies) = count_readings(burst + [references(0, base_uri, (1, 0))])
+      expect readings == 1
+      expect replies.has("0: [{prod_uri} {line + 2}:8-12]")
+    }
+  })
+}
