@@ -1277,3 +1277,18 @@ test "one reading does for all the reports that have arrived, whatever comes bet
     }
   })
 }
+
+test "messages that are behind a report are answered, wherever a turn ends, however slow the disk"
+    with scenarios {
+  earlier = List.filled(each(0, 254, 255, 256), notification("hello"))
+  with_folder(() => {
+    expect start_in("a") == []
+    scenarios.set_disk_fault(:stalled("/d/w/env"))
+    expect ask("a", earlier + [files_changed(), definition(1, prod_uri, (0, 8))]) == []
+    wait(5m, jumps: 5)
+    scenarios.set_disk_fault(:ok)
+    expect ask("a", []) == ["1: {base_uri} 0:1-5"]
+    wait(5m, jumps: 5)
+    expect rename_port("a") == three_edits()
+  })
+}

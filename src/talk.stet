@@ -44,6 +44,7 @@ pub fn handle_connection(edit connection: listener.Connection, root: Root?) {
 
 fn converse(edit connection: listener.Connection, changed: tasks.Notify, root: Root?) {
   var session = Session(can_read: root is not none)
+  var covered: Size = 0  // how much of the waiting input had arrived before the last refresh began
   while not session.has_ended() {
     // Each turn ends by sending, so no answer is held over to the next turn's input.
     invariant session.has_sent_its_answers()
@@ -62,7 +63,7 @@ fn converse(edit connection: listener.Connection, changed: tasks.Notify, root: R
 
     // Input comes first, so that an edit overtakes any outcome that hasn't been sent yet.
     match event {
-      :input => receive(edit connection, edit session, root)
+      :input => receive(edit connection, edit session, edit covered, root)
       :condition_met => {}
       :timed_out => fail listener.EndReason.idle
     }
@@ -77,27 +78,53 @@ fn converse(edit connection: listener.Connection, changed: tasks.Notify, root: R
   }
 }
 
-fn receive(edit connection: listener.Connection, edit session: Session, root: Root?) {
+fn receive(
+  edit connection: listener.Connection,
+  edit session: Session,
+  edit covered: Size,
+  root: Root?,
+) {
   // The input may have an edit, which would make an answer that's still here out of date.
   proved require session.has_sent_its_answers()
 
   size_before = session.text_size()
-  var frames_left = max_frames_per_turn, has_refreshed = false
+  var frames_left = max_frames_per_turn
   loop {
     invariant session.has_sent_its_answers()
 
     // A large message takes a while, so other editors get their turns during it.
     consumed =
       serving.yielding(() => receive_frames(edit session, connection.buffered(), edit frames_left))
-    connection.skip(consumed)
-    if not session.is_reading() { break }
+    is_waiting = session.is_reading()
 
-    // All of a turn's messages had arrived before it began, so one refresh does for them all.
-    if has_refreshed { session.skip_refresh() } else { has_refreshed = session.is_refreshing() }
+    // One refresh does for all the reports that have arrived before it begins.
+    if consumed <= covered {
+      session.skip_refresh()
+    } else if session.is_refreshing() {
+      read_ahead(edit connection)
+      covered = connection.buffered_size()
+    }
+
+    connection.skip(consumed)
+    covered = max(covered - consumed, 0)
+    if not is_waiting { break }
     read_disk(edit session, root)
   }
 
   check_growth(session, size_before)
+}
+
+// Buffers the input that has arrived, without waiting for more. A `skip` has to follow, or the next
+// turn would take all of it for part of a frame.
+fn read_ahead(edit connection: listener.Connection) {
+  unused = tasks.Notify.new()
+  while connection.buffered_size() < frame.max_body_size {
+    event = connection.wait_for_more_input_or(unused, 0s, () => false) catch :closed | :draining {
+      return  // A later turn meets that again, once the buffered messages have been dealt with.
+    }
+
+    if event is not :input { return }
+  }
 }
 
 fn check_growth(session: Session, size_before: Int) {
