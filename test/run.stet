@@ -92,11 +92,28 @@ fn insertion(line: Int, character: Int, text: Str) -> Text {
   json.object().object("range", range).text("text", text).finish()
 }
 
-// By default, it asks about the first setting of the file "f". A rename is to "y".
-fn question(id: Int, method: Str, at: (Int, Int) = (1, 0), uri: Str = "f") -> Text {
+// The changes that a rename makes to the file "f".
+fn changes_for(reply: Str) -> List<Text> {
+  json.parse(reply).at("result").at("changes").at("f").items().map(item => {
+    json.object()
+      .raw("range", item.at("range").json())
+      .put("rangeLength", 1)
+      .text("text", item.at("newText").text())
+      .finish()
+  })
+}
+
+// By default, it asks about the first setting of the file "f".
+fn question(
+  id: Int,
+  method: Str,
+  at: (Int, Int) = (1, 0),
+  uri: Str = "f",
+  new_name: Str = "y",
+) -> Text {
   message(
     "textDocument/{method}",
-    about(uri).object("position", position(at.0, at.1)).text("newName", "y"),
+    about(uri).object("position", position(at.0, at.1)).text("newName", new_name),
     id,
   )
 }
@@ -113,13 +130,7 @@ fn check_deepest_inheritance(port: net.Port) {
 
   // The editor applies the rename, and sends it back as one change.
   editor.send(question(2, "rename"))
-  edits = json.parse(editor.next()).at("result").at("changes").at("f").items().map(item => {
-    json.object()
-      .raw("range", item.at("range").json())
-      .text("text", item.at("newText").text())
-      .finish()
-  })
-
+  edits = changes_for(editor.next())
   if edits.size != sections { panic("the rename has {edits.size} edits") }
   editor.send(change(2, edits))
   editor.await(`"version":2,"diagnostics":[]`)
@@ -152,6 +163,38 @@ fn check_many_small_edits(port: net.Port) {
   }) catch e {
     panic("{edits} small edits weren't taken in 30 s: {e}")
   }
+}
+
+// A file that sets x, and then has these values.
+fn file_with(values: [Text]) -> Text {
+  "[s]\nx = 1" + List.filled_by(values.size, n => "\nk{n} = {values[n]}").join("")
+}
+
+fn uses(count: Int) -> Text { `${x}`.repeat(count) }
+
+// Renames x, and sends the edits back as one change, last first. Returns how many there were, which
+// is 0 if the rename is refused.
+fn rename_and_apply(port: net.Port, text: Str) -> Int {
+  var editor = Editor.connect(port)
+  editor.send(open("f", text))
+  editor.await(`"diagnostics":[]`)
+  editor.send(question(1, "rename"))
+  reply = editor.next()
+  if reply.contains(`"code":-32803`) { return 0 }
+  edits = changes_for(reply).reversed()
+  expect_within(30s, "applying {edits.size} edits", () => {
+    editor.send(change(2, edits) + question(2, "references"))
+    editor.await(`"version":2,"diagnostics":[]`)
+    editor.await(`"uri"`, edits.size)
+  })
+
+  edits.size
+}
+
+fn check_renames_come_back(port: net.Port) {
+  _ = rename_and_apply(port, file_with([uses(40_000)]))
+  _ = rename_and_apply(port, file_with(List.filled(396, uses(1000))))
+  if rename_and_apply(port, file_with([uses(1000)])) != 1001 { panic("1,000 edits were refused") }
 }
 
 fn check_most_mistakes(port: net.Port) {
@@ -390,6 +433,7 @@ fn main() {
   with_server(".", "root", port => {
     check_deepest_inheritance(port)
     check_many_small_edits(port)
+    check_renames_come_back(port)
     check_most_mistakes(port)
     check_most_variables(port)
     check_most_files(port)
