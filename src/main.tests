@@ -1292,3 +1292,23 @@ test "messages that are behind a report are answered, wherever a turn ends, howe
     expect rename_port("a") == three_edits()
   })
 }
+
+test "a rename never edits a file whose URI is too long for an editor to open it" with scenarios {
+  folders = "{"d".repeat(199)}/".repeat(10) + "{"é".repeat(100)}/".repeat(3)
+  size = each(4096, 4097)
+  stem = "{w}/{folders.replace("é", "%C3%A9")}"
+  name = "x".repeat(size - stem.size - 105) + "/" + "x".repeat(99) + ".conf"
+  with_folder(() => {
+    write(folders + name, "[x : base]\nport = 1\n")
+    expect start_in("a") == []
+    if size == 4096 {
+      expect rename_port("a").has("{stem}{name} null 1:0-4")
+      expect ask("a", [open(stem + name, "")]) == ["{stem}{name} v1: []"]
+    } else {
+      expect rename_port("a")
+        == ["-32803 The rename would edit a file whose URI is over 4096 bytes."]
+      expect rename_at("a", prod_uri, (2, 0), "u") == ["{prod_uri} null 2:0-3"]
+      expect ask("a", [open(stem + name, "")]).last() == "closed"
+    }
+  })
+}

@@ -10,11 +10,13 @@ import settings
 import tasks
 import unix
 
+const max_bytes = 8 << 20
 const max_lines = 250_000
 const max_names = 500_000
 const max_files = 10_000
 const max_questions = 10_000
 const max_uri_size = 4096
+const max_name_size = 1024
 
 const base_text = "[base]\nport = 80\n"
 const prod_text = "[prod : base]\nport = 443\n"
@@ -174,11 +176,11 @@ fn uses(count: Int) -> Text { `${x}`.repeat(count) }
 
 // Renames x, and sends the edits back as one change, last first. Returns how many there were, which
 // is 0 if the rename is refused.
-fn rename_and_apply(port: net.Port, text: Str) -> Int {
+fn rename_and_apply(port: net.Port, text: Str, new_name: Str = "y") -> Int {
   var editor = Editor.connect(port)
   editor.send(open("f", text))
   editor.await(`"diagnostics":[]`)
-  editor.send(question(1, "rename"))
+  editor.send(question(1, "rename", new_name: new_name))
   reply = editor.next()
   if reply.contains(`"code":-32803`) { return 0 }
   edits = changes_for(reply).reversed()
@@ -195,6 +197,27 @@ fn check_renames_come_back(port: net.Port) {
   _ = rename_and_apply(port, file_with([uses(40_000)]))
   _ = rename_and_apply(port, file_with(List.filled(396, uses(1000))))
   if rename_and_apply(port, file_with([uses(1000)])) != 1001 { panic("1,000 edits were refused") }
+}
+
+// Whatever its shape, a rename is refused or can be applied, and a modest one isn't refused. The
+// rest of the quota goes on the longest new name, or else on the lines that are slowest to edit.
+fn check_costliest_renames(port: net.Port) {
+  for (lines, per_line) in [(1, 1000), (100, 1000), (149_999, 1), (240_000, 1), (1, 150_000)] {
+    edits = 1 + lines * per_line
+    plain = file_with(List.filled(lines, uses(per_line)))
+    spare_bytes = max_bytes - plain.size
+    names = `${k0}`.repeat((max_names - 1 - lines - edits) / lines)
+    padding = names + "é".repeat((spare_bytes / lines - names.size) / 2)
+    for applied in [
+      rename_and_apply(port, plain, "y".repeat(min(1 + spare_bytes / edits, max_name_size))),
+      rename_and_apply(port, file_with(List.filled(lines, padding + uses(per_line)))),
+    ] {
+      may_be_refused = per_line > 1000 or lines * per_line > 100_000
+      if applied != edits and not (applied == 0 and may_be_refused) {
+        panic("{applied} of {edits} edits were applied")
+      }
+    }
+  }
 }
 
 fn check_most_mistakes(port: net.Port) {
@@ -433,6 +456,7 @@ fn main() {
   with_server(".", "root", port => {
     check_deepest_inheritance(port)
     check_many_small_edits(port)
+    check_costliest_renames(port)
     check_renames_come_back(port)
     check_most_mistakes(port)
     check_most_variables(port)
