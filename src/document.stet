@@ -69,6 +69,64 @@ pub fn Document.of(text: Str) -> Document {
   document
 }
 
+// A rename can have many changes for one long line, so a run of them has it parsed only once.
+pub fn Document.apply_all(edit self, changes: [Change]) {
+  claim if succeeds {
+    text_of(@lines.items()) == changed_in_order(text_of(old @lines.items()), changes)
+  }
+
+  var done: Size = 0
+  while changes.get(done) is some(first) {
+    invariant done <= changes.size
+    invariant text_of(@lines.items())
+      == changed_in_order(text_of(old @lines.items()), changes[..done])
+
+    if first.range?.start.line is some(line) and line < @lines.size and first.is_inside(line) {
+      var text = copy @lines.at(line).text
+      while changes.get(done) is some(change) and change.is_inside(line) {
+        invariant done <= changes.size and fits(@lines.items(), line, text)
+        invariant with_line(@lines.items(), line, text)
+          == changed_in_order(text_of(old @lines.items()), changes[..done])
+
+        @change_line(line, edit text, change)
+        done += 1
+      }
+
+      @replace_lines(line, line + 1, text)
+    } else {
+      @apply(first)
+      done += 1
+    }
+  }
+}
+
+// Whether it's all on this line, and can't split it or join it to another.
+fn Change.is_inside(self, line: Size) -> Bool {
+  @range is some(range)
+    and range.start.line == line
+    and range.end.line == line
+    and range.start.character > 0
+    and not (@text.has('\n') or @text.has('\r'))
+}
+
+// Changes a text that's going to replace a line.
+fn Document.change_line(self, line: Size, edit text: Text, change: Change) {
+  proved require change.is_inside(line) and fits(@lines.items(), line, text)
+  claim if succeeds { fits(@lines.items(), line, text) }
+  claim if succeeds {
+    with_line(@lines.items(), line, text)
+      == changed(with_line(@lines.items(), line, old text), change)
+  }
+
+  range = change.range else panic("the change is to the whole file")
+  proof offset_with_line(@lines.items(), line, text, range.start.character)
+  proof offset_with_line(@lines.items(), line, text, range.end.character)
+  start = offset_in(syntax.content(text), range.start.character)
+  end = offset_in(syntax.content(text), range.end.character)
+  if end < start { fail BadChange.backwards }
+  text.replace_range(start, end, change.text)
+}
+
 pub fn Document.apply(edit self, change: Change) {
   // The result is what the same change makes of the plain text.
   claim if succeeds {
@@ -193,20 +251,38 @@ fn Document.locate(self, position: Position) -> Place {
     return Place { line: last, offset: @lines.at(last).text.size }
   }
 
-  line = @lines.at(position.line)
+  content = syntax.content(@lines.at(position.line).text)
+  Place { line: position.line, offset: offset_in(content, position.character) }
+}
+
+// How many bytes of a line come before a column.
+fn offset_in(content: Str, character: Size) -> Size {
+  claim if succeeds { result == size_of_units(content, character) }
+
   var offset = 0, column = 0
-  for char in syntax.content(line.text).chars {
-    spec content = syntax.content(line.text).bytes
 
+  // No character has more code units than bytes, so these strides never go too far.
+  loop {
+    invariant 0 <= offset <= content.size and content.is_boundary(offset) and column <= character
+    invariant offset + size_of_units(content.bytes[offset..], character - column)
+      == size_of_units(content, character)
+
+    stride = content[offset..].first_bytes(character - column)
+    if stride.is_empty() { break }
+    proof stride_over(stride, content.bytes[offset + stride.size..], character - column)
+    offset += stride.size
+    column += stride.utf16_size()
+  }
+
+  for char in content[offset..].chars {
     invariant offset + _rest.size == content.size
-    invariant offset + size_of_units(_rest, position.character - column)
-      == size_of_units(content, position.character)
+    invariant offset + size_of_units(_rest, character - column) == size_of_units(content, character)
 
-    if column >= position.character { break }
+    if column >= character { break }
     offset += char.utf8_size()
     column += if Int(char) > 0xffff { 2 } else { 1 }
   }
 
-  if column > position.character { fail BadChange.splits_character }
-  Place { line: position.line, offset }
+  if column > character { fail BadChange.splits_character }
+  offset
 }

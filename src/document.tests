@@ -76,6 +76,35 @@ test "edits give the editor's text, and the same document as opening it" (steps:
   }
 }
 
+// Most of these stay on the line before, so that there are runs of them.
+data Splice { new_line: Small?, start: Small, end: Small, inserted: Piece? }
+
+test "changes that are applied together do just what they would one at a time" (
+  chosen: List<Piece>,
+  splices: List<Splice>,
+) {
+  var apart = Document.of(chosen.map(piece => pieces[piece]).join(""))
+  opened = copy apart
+  var changes = List<Change>(), line: Size = 0
+  for splice in splices {
+    line = splice.new_line else line
+    next = change(
+      (line, splice.start),
+      (line, splice.end),
+      splice.inserted.map(piece => pieces[piece]) else "",
+    )
+    var together = copy opened
+    apart.apply(next) catch refusal {
+      expect together.apply_all(changes + [next]) fails found and found == refusal
+      continue
+    }
+
+    changes.push(next)
+    together.apply_all(changes)
+    expect together.lines.list() == apart.lines.list() and together.usage == apart.usage
+  }
+}
+
 // The names and syntax mistakes in a text. The first line's columns are counted from `margin`.
 fn meaning(text: Str, margin: Int = 0) -> List<Text> {
   var found = List<Text>()

@@ -22,6 +22,12 @@ pub spec fn changed(text: [u8], change: Change) -> [u8] {
   text[..start] + change.text.bytes + text[end..]
 }
 
+// What some changes make of a plain text, one after another.
+pub spec fn changed_in_order(text: [u8], changes: [Change]) -> [u8] {
+  last = changes.last() else return text
+  changed(changed_in_order(text, changes[..changes.size - 1]), last)
+}
+
 spec fn is_backwards(text: [u8], change: Change) -> Bool {
   change.range is some(range)
     and offset_of(text, range.end.line, range.end.character)
@@ -83,6 +89,18 @@ spec fn is_cut_into_lines(lines: [Frozen<Line>]) -> Bool {
     and every i in 1..lines.size { not is_split_ending(lines[i - 1].text, lines[i].text) }
 }
 
+// Whether a text could replace a line, and leave the others as they are.
+spec fn fits(lines: [Frozen<Line>], at: Int, text: [u8]) -> Bool {
+  0 <= at < lines.size
+    and is_line(text, at == lines.size - 1)
+    and (at == 0 or not is_split_ending(lines[at - 1].text, text))
+    and (at == lines.size - 1 or not is_split_ending(text, lines[at + 1].text))
+}
+
+spec fn with_line(lines: [Frozen<Line>], at: Int, text: [u8]) -> [u8] {
+  text_of(lines[..at]) + text + text_of(lines[at + 1..])
+}
+
 proof fn one_way_to_cut(a: [Frozen<Line>], b: [Frozen<Line>]) {
   require is_cut_into_lines(a), is_cut_into_lines(b), text_of(a) == text_of(b)
   claim a.size == b.size and every i in 0..a.size { a[i].text == b[i].text }
@@ -115,6 +133,49 @@ proof fn offset_by_lines(lines: [Frozen<Line>], line: Int, character: Int) {
   content = syntax.content(lines[0].text).bytes
   prove first_ending(text) == content.size
   if line > 0 and lines.size > 1 { offset_by_lines(lines[1..], line - 1, character) }
+}
+
+// The same holds once a line has been replaced.
+proof fn offset_with_line(lines: [Frozen<Line>], at: Int, text: Str, character: Int) {
+  require is_cut_into_lines(lines), fits(lines, at, text)
+  claim offset_of(with_line(lines, at, text), at, character)
+    == text_of(lines[..at]).size + size_of_units(syntax.content(text), character)
+
+  whole = with_line(lines, at, text)
+  if at == 0 {
+    content = syntax.content(text).bytes
+    prove whole == text.bytes + text_of(lines[1..])
+    prove first_ending(whole) == content.size
+    prove whole[..content.size] == content
+  } else {
+    first = lines[0].text.bytes
+    rest = with_line(lines[1..], at - 1, text)
+    prove text_of(lines[..at]) == first + text_of(lines[1..][..at - 1])
+    prove whole == first + rest
+    prove not is_split_ending(first, rest) by {
+      if at > 1 {
+        prove text_of(lines[1..at]) == lines[1].text.bytes + text_of(lines[2..at])
+      }
+    }
+
+    prove first_ending(whole) == syntax.content(lines[0].text).size
+    prove offset_of(whole, at, character) == first.size + offset_of(rest, at - 1, character)
+    offset_with_line(lines[1..], at - 1, text, character)
+  }
+}
+
+// A start that has no more code units than are wanted is taken whole.
+proof fn stride_over(start: [u8], rest: [u8], units: Int) {
+  require is_utf8(start), utf16_of_utf8(start).size <= units
+  decreases start.size
+  claim size_of_units(start + rest, units)
+    == start.size + size_of_units(rest, units - utf16_of_utf8(start).size)
+
+  if not start.is_empty() {
+    utf8_rest(start)
+    size = utf8_width(start[0])
+    stride_over(start[size..], rest, units - if size == 4 { 2 } else { 1 })
+  }
 }
 
 proof fn cut_at(lines: [Frozen<Line>], place: Place) {

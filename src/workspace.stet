@@ -118,12 +118,6 @@ pub spec fn Workspace.text(self, key: Text) -> [u8]? {
   document.text_of((try @files.get(key)).document.lines.items())
 }
 
-// What some changes make of a plain text, one after another.
-spec fn changed_in_order(text: [u8], changes: [Change]) -> [u8] {
-  last = changes.last() else return text
-  document.changed(changed_in_order(text, changes[..changes.size - 1]), last)
-}
-
 pub fn Workspace.new(take known: Folder? = none) -> Workspace { Workspace { folder: known } }
 
 pub spec fn are_in_order(files: [Frozen<File>]) -> Bool {
@@ -201,7 +195,7 @@ pub fn Workspace.apply(edit self, take next: Edit) {
         @files.get(own)?.uri == (old @files).get(own)?.uri
           and @files.get(own)?.origin == :editor(version)
           and (old self).text(own) is some(before)
-          and @text(own) == changed_in_order(before, changes)
+          and @text(own) == document.changed_in_order(before, changes)
       }
       :close(_) => not @files.has(own)
       :revert(_, on_disk) => @has_unopened(own, on_disk)
@@ -228,13 +222,7 @@ pub fn Workspace.apply(edit self, take next: Edit) {
       last = file.version() else fail BadEdit.not_open
       if version <= last { fail BadEdit.old_version }
       var edited = file.document
-      for at, change in changes {
-        invariant document.text_of(edited.lines.items())
-          == changed_in_order(document.text_of(file.document.lines.items()), changes[..at])
-
-        edited.apply(change)
-      }
-
+      edited.apply_all(changes)
       @put(Frozen.of(File { key, uri: file.uri, origin: :editor(version), document: edited }))
     }
     :close(_) => if @files.swap_remove(key) is some(file) {
