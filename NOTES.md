@@ -27,6 +27,7 @@
 13. An environment variable is never reported as missing, and is never a use of anything in my files.
 14. A mistake that a rename tells me to fix in an unopened file was on disk at some time after I asked.
 15. No rename edits the first line of an unopened file that begins with a byte-order mark.
+16. I can apply any rename that I'm given, and go on working.
 
 ## Other rules that a user would notice
 - Each connection has its own files: those that it has open, and the rest of its folder's. Without a
@@ -73,9 +74,8 @@
 - An initialized editor may be silent for any time. Any other connection has 60 s.
 - A message may be 32 MiB, a URI 4,096 bytes, a new name 1,024 and a request's id 256. A list of
   uses is refused at about 128 MiB. A connection is dropped if it takes 60 s of processor time
-  without a pause for the editor, as a message with thousands of changes to one huge line can.
-- So an editor that sends a rename back as one edit is dropped if that has about 350,000 changes, or
-  about 25,000 on one line. Such a rename isn't refused.
+  without a pause for the editor, as thousands of changes that each have a huge line parsed again can.
+- A rename's refusal for being too much to send back comes after those for a name in use or for size.
 - A byte-order mark's three bytes count toward the files' size limit.
 - A `rootUri` may spell `--root` as its real path, or as it was given if that's absolute.
 - A `--root` of only dots, such as `.` or `..`, stands for its real path when the server starts. Any

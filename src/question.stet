@@ -10,7 +10,7 @@ import ./lookup
 import ./rename
 import ./resolve
 import ./rpc { Refusal }
-import ./workspace { Uri }
+import ./workspace { Uri, max_uri_size }
 
 const max_answer_size = 128 << 20
 const range_overhead = 128  // at least the JSON around one item of an answer
@@ -97,6 +97,11 @@ fn refusal_for(obstacle: rename.Obstacle, analysis: Analysis) -> Refusal {
       "Fix the mistake at {analysis.files[at.file].uri}:{at.line + 1} before renaming."
     :changes_meaning => "That name is already in use here, so the files would mean something else."
     :over_quota => "The files would be too large."
+    :too_many_on_a_line =>
+      "The rename would make over {rename.max_edits_per_line} edits on one line."
+    :too_many_in_a_file =>
+      "The rename would make over {rename.max_edits_per_file} edits in one file."
+    :long_uri => "The rename would edit a file whose URI is over {max_uri_size} bytes."
     :unopened(file) => "Open {analysis.files[file].uri} before renaming."
   }
 

@@ -5,6 +5,13 @@ import ./document { quota }
 import ./lookup
 import ./resolve { Mention, Outline }
 import ./syntax
+import ./workspace { max_uri_size }
+
+// An editor has to be able to send a rename back. It may send each edit by itself, which has its
+// line parsed again, or all of a file's in one message, at up to 150 bytes each besides their new
+// text.
+pub const max_edits_per_line = 1000
+pub const max_edits_per_file = 150_000
 
 pub type Obstacle =
   | not_a_name
@@ -12,6 +19,9 @@ pub type Obstacle =
   | blocked(Blocker)
   | changes_meaning
   | over_quota
+  | too_many_on_a_line
+  | too_many_in_a_file
+  | long_uri
   | unopened(file: Size)  // an index in the analysis's files
 
 // Whether these are all the mentions of the same section or setting as this one, in order.
@@ -126,11 +136,30 @@ pub fn plan(analysis: Analysis, mention: Size, new_name: Str) -> List<Size> {
     fail Obstacle.changes_meaning
   }
 
+  check_can_be_applied(analysis, mentions)
   if mentions.first_where(at => has_unsure_columns(analysis, at)) is some(unsure) {
     fail Obstacle.unopened(analysis.sites[unsure].file)
   }
 
   mentions
+}
+
+// The mentions are in order, so those of one line or one file are next to each other.
+fn check_can_be_applied(analysis: Analysis, mentions: [Size]) {
+  for i, at in mentions {
+    site = analysis.sites[at]
+    if analysis.files[site.file].key.size > max_uri_size { fail Obstacle.long_uri }
+    if mentions.get(i + max_edits_per_file) is some(later)
+        and analysis.sites[later].file == site.file {
+      fail Obstacle.too_many_in_a_file
+    }
+
+    if mentions.get(i + max_edits_per_line) is some(later)
+        and analysis.sites[later].file == site.file
+        and analysis.sites[later].line == site.line {
+      fail Obstacle.too_many_on_a_line
+    }
+  }
 }
 
 // Some editors drop a byte-order mark as they load a file, which moves the rest of its first line.

@@ -69,6 +69,18 @@ test "a rename that the quota has no room for is refused" {
   expect renamed("[a; x = " + `${x}`.repeat(9000), 1, "n".repeat(1000)) == "blocked at 0:0"
 }
 
+test "a rename may have 1,000 edits on each line, and no more" {
+  uses = `${x}`.repeat(999)
+  expect renamed("[a]; x = {uses}; y = $\{x}{uses} | [b : a]; ; x = {uses}", 1, "z").count("z")
+    == 3000
+  expect renamed("[a]; x = $\{x}{uses}", 1, "z") == "too_many_on_a_line"
+  expect renamed("[a]; x = $\{x}{uses}; y = 1", 1, "y") == "changes_meaning"
+
+  // Opening the file wouldn't help.
+  marked = samples.analyze_unopened(["\u{feff}x = $\{x}{uses}"])
+  expect plan(marked, 0, "z") fails :too_many_on_a_line
+}
+
 // They're all of one length, so that a rename moves no mistake.
 type Word = aaa | bbb | ccc | env
 type Line = header(Word, Word?) | set(Word) | refer(Word, Word) | qualify(Word, Word, Word)

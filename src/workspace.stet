@@ -5,8 +5,9 @@ import ./file_uri
 import ./folder { Contents, Folder, Listing, Request }
 
 pub const max_files = 10_000
+pub const max_uri_size = 4096
 
-pub type Uri = Text where it.size <= 4096
+pub type Uri = Text where it.size <= max_uri_size
 
 // `version` is the editor's own number for an open file's text.
 pub type Origin = editor(version: Int) | disk(Contents)

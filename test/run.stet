@@ -194,9 +194,15 @@ fn rename_and_apply(port: net.Port, text: Str, new_name: Str = "y") -> Int {
 }
 
 fn check_renames_come_back(port: net.Port) {
-  _ = rename_and_apply(port, file_with([uses(40_000)]))
-  _ = rename_and_apply(port, file_with(List.filled(396, uses(1000))))
-  if rename_and_apply(port, file_with([uses(1000)])) != 1001 { panic("1,000 edits were refused") }
+  full_lines = List.filled(149, uses(1000))
+  applied = [
+    file_with([uses(1000)]),
+    file_with([uses(40_000)]),
+    file_with(full_lines + [uses(999)]),
+    file_with(full_lines + [uses(1000)]),
+    file_with(List.filled(396, uses(1000))),
+  ].map(text => rename_and_apply(port, text))
+  if applied != [1001, 0, 150_000, 0, 0] { panic("{applied} edits were applied") }
 }
 
 // Whatever its shape, a rename is refused or can be applied, and a modest one isn't refused. The
@@ -456,8 +462,8 @@ fn main() {
   with_server(".", "root", port => {
     check_deepest_inheritance(port)
     check_many_small_edits(port)
-    check_costliest_renames(port)
     check_renames_come_back(port)
+    check_costliest_renames(port)
     check_most_mistakes(port)
     check_most_variables(port)
     check_most_files(port)
