@@ -82,13 +82,14 @@ pub fn Document.apply_all(edit self, changes: [Change]) {
       == changed_in_order(text_of(old @lines.items()), changes[..done])
 
     if first.range?.start.line is some(line) and line < @lines.size and first.is_inside(line) {
-      var text = copy @lines.at(line).text
+      var text = copy @lines.at(line).text, cursor = Cursor {}
       while changes.get(done) is some(change) and change.is_inside(line) {
         invariant done <= changes.size and fits(@lines.items(), line, text)
+        invariant cursor.is_in(syntax.content(text))
         invariant with_line(@lines.items(), line, text)
           == changed_in_order(text_of(old @lines.items()), changes[..done])
 
-        @change_line(line, edit text, change)
+        @change_line(line, edit text, edit cursor, change)
         done += 1
       }
 
@@ -109,10 +110,14 @@ fn Change.is_inside(self, line: Size) -> Bool {
     and not (@text.has('\n') or @text.has('\r'))
 }
 
-// Changes a text that's going to replace a line.
-fn Document.change_line(self, line: Size, edit text: Text, change: Change) {
+// Changes a text that's going to replace a line, and leaves the cursor where the change begins.
+fn Document.change_line(self, line: Size, edit text: Text, edit cursor: Cursor, change: Change) {
   proved require change.is_inside(line) and fits(@lines.items(), line, text)
-  claim if succeeds { fits(@lines.items(), line, text) }
+  proved require cursor.is_in(syntax.content(text))
+  claim if succeeds {
+    fits(@lines.items(), line, text) and cursor.is_in(syntax.content(text))
+  }
+
   claim if succeeds {
     with_line(@lines.items(), line, text)
       == changed(with_line(@lines.items(), line, old text), change)
@@ -121,10 +126,13 @@ fn Document.change_line(self, line: Size, edit text: Text, change: Change) {
   range = change.range else panic("the change is to the whole file")
   proof offset_with_line(@lines.items(), line, text, range.start.character)
   proof offset_with_line(@lines.items(), line, text, range.end.character)
-  start = offset_in(syntax.content(text), range.start.character)
-  end = offset_in(syntax.content(text), range.end.character)
-  if end < start { fail BadChange.backwards }
-  text.replace_range(start, end, change.text)
+  cursor.move_to(syntax.content(text), range.end.character)
+  end = cursor.offset
+  cursor.move_to(syntax.content(text), range.start.character)
+  if end < cursor.offset { fail BadChange.backwards }
+  prove text.is_boundary(end)
+  text.replace_range(cursor.offset, end, change.text)
+  prove text.is_boundary(cursor.offset)
 }
 
 pub fn Document.apply(edit self, change: Change) {
@@ -251,38 +259,43 @@ fn Document.locate(self, position: Position) -> Place {
     return Place { line: last, offset: @lines.at(last).text.size }
   }
 
-  content = syntax.content(@lines.at(position.line).text)
-  Place { line: position.line, offset: offset_in(content, position.character) }
+  var cursor = Cursor {}
+  cursor.move_to(syntax.content(@lines.at(position.line).text), position.character)
+  Place { line: position.line, offset: cursor.offset }
 }
 
-// How many bytes of a line come before a column.
-fn offset_in(content: Str, character: Size) -> Size {
-  claim if succeeds { result == size_of_units(content, character) }
+// A place on a line, in bytes and in UTF-16 code units.
+data Cursor { offset: Size = 0, column: Size = 0 }
 
-  var offset = 0, column = 0
-
-  // No character has more code units than bytes, so these strides never go too far.
-  loop {
-    invariant 0 <= offset <= content.size and content.is_boundary(offset) and column <= character
-    invariant offset + size_of_units(content.bytes[offset..], character - column)
-      == size_of_units(content, character)
-
-    stride = content[offset..].first_bytes(character - column)
-    if stride.is_empty() { break }
-    proof stride_over(stride, content.bytes[offset + stride.size..], character - column)
-    offset += stride.size
-    column += stride.utf16_size()
+// It takes time only for the text that it passes.
+fn Cursor.move_to(edit self, content: Str, character: Size) {
+  proved require @is_in(content)
+  claim if succeeds {
+    @is_in(content) and @offset == size_of_units(content, character)
   }
 
-  for char in content[offset..].chars {
-    invariant offset + _rest.size == content.size
-    invariant offset + size_of_units(_rest, character - column) == size_of_units(content, character)
+  while @column > character {
+    invariant @is_in(content)
 
-    if column >= character { break }
-    offset += char.utf8_size()
-    column += if Int(char) > 0xffff { 2 } else { 1 }
+    // It has to pass at least one whole character.
+    stride = content[..@offset].last_bytes(@column - character + 3)
+    proof utf16_join(content[..@offset - stride.size], stride)
+    @offset -= stride.size
+    @column -= stride.utf16_size()
   }
 
-  if column > character { fail BadChange.splits_character }
-  offset
+  while @column < character and @offset < content.size {
+    invariant @is_in(content)
+
+    // No character has more code units than bytes, so only a step of one character can go too far.
+    rest = content[@offset..]
+    safe = rest.first_bytes(character - @column)
+    stride = if safe.is_empty() { rest.first_chars(1) } else { safe }
+    proof utf16_join(content[..@offset], stride)
+    @offset += stride.size
+    @column += stride.utf16_size()
+  }
+
+  if @column > character { fail BadChange.splits_character }
+  proof stride_over(content[..@offset], content[@offset..], character)
 }

@@ -60,6 +60,12 @@ spec fn size_of_units(text: [u8], units: Int) -> Int {
   size + size_of_units(text[size..], units - if size == 4 { 2 } else { 1 })
 }
 
+spec fn Cursor.is_in(self, content: Str) -> Bool {
+  @offset <= content.size
+    and content.is_boundary(@offset)
+    and @column == utf16_of_utf8(content.bytes[..@offset]).size
+}
+
 spec fn text_before(lines: [Frozen<Line>], place: Place) -> [u8] {
   text_of(lines[..place.line]) + lines[place.line].text.bytes[..place.offset]
 }
