@@ -1,8 +1,7 @@
 # Notes
 
 ## Open questions about the spec
-- Should `${env.NAME}` still count as two of the 500,000 names that a connection may have? It does, as
-  it did before it meant a variable.
+None.
 
 ## Rules that must always hold
 1. A rename changes every reference to my setting, and nothing else, even if another setting has
@@ -43,6 +42,8 @@
   or both inherit that setting.
 - A line has at most one syntax mistake, which covers one character, or a whole run of those that
   aren't ASCII. The names before it still count, and so do a setting's later references.
+- `${env.NAME}` counts as two of the 500,000 names. In `${env.${n}}`, the inner `${n}` is a reference of
+  its own.
 - A rename is refused if the new name would collide with, override or be overridden by another, if
   it would give a missing reference a meaning, or if the files would go over their size limit.
 - A section can't be renamed to `env` while a `${section.name}` uses it, since that would become an
