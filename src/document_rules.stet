@@ -150,13 +150,10 @@ proof fn offset_with_line(lines: [Frozen<Line>], at: Int, text: Str, character: 
   whole = with_line(lines, at, text)
   if at == 0 {
     content = syntax.content(text).bytes
-    prove whole == text.bytes + text_of(lines[1..])
     prove first_ending(whole) == content.size
-    prove whole[..content.size] == content
   } else {
     first = lines[0].text.bytes
     rest = with_line(lines[1..], at - 1, text)
-    prove text_of(lines[..at]) == first + text_of(lines[1..][..at - 1])
     prove whole == first + rest
     prove not is_split_ending(first, rest) by {
       if at > 1 {
@@ -165,7 +162,6 @@ proof fn offset_with_line(lines: [Frozen<Line>], at: Int, text: Str, character: 
     }
 
     prove first_ending(whole) == syntax.content(lines[0].text).size
-    prove offset_of(whole, at, character) == first.size + offset_of(rest, at - 1, character)
     offset_with_line(lines[1..], at - 1, text, character)
   }
 }
@@ -178,7 +174,6 @@ proof fn stride_over(start: [u8], rest: [u8], units: Int) {
     == start.size + size_of_units(rest, units - utf16_of_utf8(start).size)
 
   if not start.is_empty() {
-    utf8_rest(start)
     size = utf8_width(start[0])
     stride_over(start[size..], rest, units - if size == 4 { 2 } else { 1 })
   }
