@@ -1,7 +1,9 @@
 # Notes
 
 ## Open questions about the spec
-None.
+- Should a rename be refused if an unopened file that it edits is too large to open? That takes about
+  5 MiB of control characters, which JSON makes six times as long, so that a `didOpen` is over 32 MiB and
+  ends the connection (rule 16). Such a rename is given, since an editor can still apply it on disk.
 
 ## Rules that must always hold
 1. A rename changes every reference to my setting, and nothing else, even if another setting has
