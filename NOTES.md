@@ -1,10 +1,5 @@
 # Notes
 
-## Open questions about the spec
-- Should a rename be refused if an unopened file that it edits is too large to open? That takes about
-  5 MiB of control characters, which JSON makes six times as long, so that a `didOpen` is over 32 MiB and
-  ends the connection (rule 16). Such a rename is given, since an editor can still apply it on disk.
-
 ## Rules that must always hold
 1. A rename changes every reference to my setting, and nothing else, even if another setting has
    the same name.
@@ -28,7 +23,8 @@
 13. An environment variable is never reported as missing, and is never a use of anything in my files.
 14. A mistake that a rename tells me to fix in an unopened file was on disk at some time after I asked.
 15. No rename edits the first line of an unopened file that begins with a byte-order mark.
-16. I can apply any rename that I'm given, and go on working.
+16. I can apply any rename that I'm given, and go on working. README.md gives the limit, for an unopened
+    file that's too large to open.
 
 ## Other rules that a user would notice
 - Each connection has its own files: those that it has open, and the rest of its folder's. Without a
