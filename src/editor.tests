@@ -110,9 +110,11 @@ pub fn rename(id: Int, uri: Str, at: (Int, Int), new_name: Str) -> Text {
 
 pub fn cancel(id: Int) -> Text { notification("$/cancelRequest", json.object().put("id", id)) }
 
+// Writes a range as "line:start-end". None of the server's covers more than one line.
 pub fn short_range(range: json.Node) -> Text {
-  start = range.at("start")
-  "{start.at("line").int()}:{start.at("character").int()}-{range.at("end").at("character").int()}"
+  (start, end) = (range.at("start"), range.at("end"))
+  expect end.at("line").int() == start.at("line").int()
+  "{start.at("line").int()}:{start.at("character").int()}-{end.at("character").int()}"
 }
 
 // Writes a location as "uri line:start-end".
@@ -143,4 +145,36 @@ pub fn summary(text: Str) -> Text {
   id = message.at("id").json()
   if message.at("error").has_value() { return "{id}: error {message.at("error").at("code").int()}" }
   "{id}: {result_summary(message.at("result"))}"
+}
+
+// Cuts the reply to a rename down to its error's code and message, or else to a line for each edit,
+// whose new text it checks. That's "uri version line:start-end", with no version in the plain form.
+pub fn rename_summary(reply: Str, new_name: Str) -> List<Text> {
+  message = json.parse(reply)
+  error = message.at("error")
+  if error.has_value() {
+    return ["{error.at("code").int()} {error.at("message").text()}"]
+  }
+
+  result = message.at("result")
+  var found = List<Text>()
+  if result.get("changes") is some(plain) {
+    for file in plain.entries() { found.append(places_in(file.name, file.value, new_name)) }
+    return found
+  }
+
+  for file in result.at("documentChanges").items() {
+    about = file.at("textDocument")
+    version = about.get("version") else panic("a file's version is left out")
+    found.append(places_in("{about.at("uri").text()} {version.json()}", file.at("edits"), new_name))
+  }
+
+  found
+}
+
+fn places_in(file: Str, edits: json.Node, new_name: Str) -> List<Text> {
+  edits.items().map(item => {
+    expect item.at("newText").text() == new_name
+    "{file} {short_range(item.at("range"))}"
+  })
 }

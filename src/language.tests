@@ -10,16 +10,7 @@ import ./session { Session }
 
 type Versions = Map<Text, Int?>  // An unopened file has none.
 
-fn span_of(uri: Str, range: json.Node) -> Text {
-  (start, end) = (range.at("start"), range.at("end"))
-  expect end.at("line").int() == start.at("line").int()
-  Span {
-    uri,
-    line: start.at("line").int(),
-    start: start.at("character").int(),
-    end: end.at("character").int(),
-  }.text()
-}
+fn span_of(uri: Str, range: json.Node) -> Text { "{uri} {editor.short_range(range)}" }
 
 fn ask(edit session: Session, message: Str) -> Text {
   [reply] = exchange(edit session, message) else panic("not one reply")
@@ -49,26 +40,11 @@ fn check_mistakes(edit session: Session, model: Model, versions: Versions) {
   for uri, _ in model.texts { expect shown.get(uri) == model.mistakes(uri) }
 }
 
-// Each edit of a rename, with its new text.
-fn edits_in(reply: Str, versions: Versions?) -> List<Text> {
-  message = json.parse(reply)
-  result = message.at("result")
-  var found = List<Text>()
-  if versions is some(expected) {
-    for file in result.at("documentChanges").items() {
-      uri = file.at("textDocument").at("uri").text()
-      expect file.at("textDocument").at("version").opt_int() == expected[uri]
-      found.append(describe(uri, file.at("edits")))
-    }
-  } else {
-    for file in result.at("changes").entries() { found.append(describe(file.name, file.value)) }
-  }
-
-  found
-}
-
-fn describe(uri: Str, edits: json.Node) -> List<Text> {
-  edits.items().map(item => "{span_of(uri, item.at("range"))} {item.at("newText").text()}")
+// How `editor.rename_summary` should give the edit at a span.
+fn edit_at(span: Span, versions: Versions?) -> Text {
+  known = versions else return span.text()
+  version = if known[span.uri] is some(number) { "{number}" } else { "null" }
+  "{span.uri} {version} {span.line}:{span.start}-{span.end}"
 }
 
 fn is_after_unseen_mark(span: Span, model: Model, versions: Versions?) -> Bool {
@@ -99,20 +75,20 @@ fn check_token(edit session: Session, model: Model, at: Int, new_name: Str, vers
   expect editor.summary(ask(edit session, editor.references(5, uri, first, with_definitions: true)))
     == "5: [{same.map(token => token.span.text()).join(", ")}]"
   expect span_of(uri, json.parse(range).at("result")) == span.text()
+  outcome = editor.rename_summary(renamed, new_name)
   if model.blocker() is some(first_mistake) {
     expect editor.summary(renamed) == "4: error -32803"
-    expect json.parse(renamed).at("error").at("message").text()
-      == "Fix the mistake at {first_mistake.uri}:{first_mistake.line + 1} before renaming."
+    expect outcome
+      == ["-32803 Fix the mistake at {first_mistake.uri}:{first_mistake.line + 1} before renaming."]
   } else if model.changes_meaning(at, new_name) {
     expect editor.summary(renamed) == "4: error -32803"
     expect renamed.contains("That name is already in use")
   } else if same.first_where(token => is_after_unseen_mark(token.span, model, versions))
       is some(marked) {
     expect editor.summary(renamed) == "4: error -32803"
-    expect json.parse(renamed).at("error").at("message").text()
-      == "Open {marked.span.uri} before renaming."
+    expect outcome == ["-32803 Open {marked.span.uri} before renaming."]
   } else {
-    expect edits_in(renamed, versions) == same.map(token => "{token.span.text()} {new_name}")
+    expect outcome == same.map(token => edit_at(token.span, versions))
   }
 }
 

@@ -388,23 +388,10 @@ fn start_with_base(connection: Str) {
   expect ask(connection, [open(a_conf, "[base]\nport = 80\n")]) == ["{a_conf} v1: []"]
 }
 
-// Renames something in a.conf, and returns the place of each edit, or else the whole error.
-fn try_rename(connection: Str, at: (Int, Int) = (1, 0), new_name: Str = "p") -> List<Text> {
-  [text] = send(connection, [rename(1, a_conf, at, new_name)]) else panic("not one reply")
-  reply = json.parse(text)
-  error = reply.at("error")
-  if error.has_value() {
-    return ["{error.at("code").int()} {error.at("message").text()}"]
-  }
-
-  var places = List<Text>()
-  for file in reply.at("result").at("changes").entries() {
-    for item in file.value.items() {
-      places.push("{file.name} {editor.short_range(item.at("range"))}")
-    }
-  }
-
-  places
+// Returns the place of each edit, or else the whole error.
+fn rename_at(connection: Str, uri: Str, at: (Int, Int), new_name: Str = "p") -> List<Text> {
+  [reply] = send(connection, [rename(1, uri, at, new_name)]) else panic("not one reply")
+  editor.rename_summary(reply, new_name)
 }
 
 const marked_prod = "\u{feff}[prod : base]\nport = 443\nurl = $\{port}\n"
@@ -413,8 +400,8 @@ test "a rename reaches a file that begins with a byte-order mark" with scenarios
   with_server(() => {
     start_with_base("a")
     expect ask("a", [open(b_conf, marked_prod)]) == ["{b_conf} v1: []"]
-    expect try_rename("a") == ["{a_conf} 1:0-4", "{b_conf} 1:0-4", "{b_conf} 2:8-12"]
-    expect try_rename("a", (0, 1), "root") == ["{a_conf} 0:1-5", "{b_conf} 0:9-13"]
+    expect rename_at("a", a_conf, (1, 0)) == ["{a_conf} 1:0-4", "{b_conf} 1:0-4", "{b_conf} 2:8-12"]
+    expect rename_at("a", a_conf, (0, 1), "root") == ["{a_conf} 0:1-5", "{b_conf} 0:9-13"]
   })
 }
 
@@ -442,7 +429,7 @@ test "a rename is refused while a file can't be made out, but other questions ar
   with_server(() => {
     start_with_base("a")
     _ = ask("a", [open(b_conf, text)])
-    expect try_rename("a") == told_to_fix("file:///b.conf:{line}")
+    expect rename_at("a", a_conf, (1, 0)) == told_to_fix("file:///b.conf:{line}")
     expect ask("a", [definition(1, a_conf, (1, 0))]) == ["1: {a_conf} 1:0-4"]
     expect ask("a", [references(1, a_conf, (1, 0), true)]) == ["1: [{a_conf} 1:0-4]"]
     expect ask("a", [editor.prepare_rename(1, a_conf, (1, 0))])
@@ -454,9 +441,9 @@ test "a rename goes ahead once the mistake is fixed" with scenarios {
   with_server(() => {
     start_with_base("a")
     _ = ask("a", [open(b_conf, "[prod eu : base]\nport = 443\n")])
-    expect try_rename("a") == told_to_fix("file:///b.conf:1")
+    expect rename_at("a", a_conf, (1, 0)) == told_to_fix("file:///b.conf:1")
     _ = ask("a", [change(b_conf, 2, (0, 5), (0, 8), "")])
-    expect try_rename("a") == ["{a_conf} 1:0-4", "{b_conf} 1:0-4"]
+    expect rename_at("a", a_conf, (1, 0)) == ["{a_conf} 1:0-4", "{b_conf} 1:0-4"]
   })
 }
 
@@ -465,11 +452,11 @@ test "a rename's refusal names the first mistake, in order of URI" with scenario
     start_with_base("a")
     _ = ask("a", [open(c_conf, "[base]\nport = 81\n")])
     _ = ask("a", [open(b_conf, "[web]\nurl = $\{ base.port }\n")])
-    expect try_rename("a") == told_to_fix("file:///b.conf:2")
+    expect rename_at("a", a_conf, (1, 0)) == told_to_fix("file:///b.conf:2")
     _ = ask("a", [editor.close(b_conf)])
-    expect try_rename("a") == told_to_fix("file:///c.conf:1")
+    expect rename_at("a", a_conf, (1, 0)) == told_to_fix("file:///c.conf:1")
     _ = ask("a", [editor.close(c_conf)])
-    expect try_rename("a") == ["{a_conf} 1:0-4"]
+    expect rename_at("a", a_conf, (1, 0)) == ["{a_conf} 1:0-4"]
   })
 }
 
@@ -477,11 +464,12 @@ test "only a bad name, or nothing to rename, is refused ahead of a mistake" with
   with_server(() => {
     start_with_base("a")
     _ = ask("a", [open(b_conf, "[prod : bsae]\nport = 443\n")])
-    expect try_rename("a", (1, 0), "no good")
+    expect rename_at("a", a_conf, (1, 0), "no good")
       == ["-32602 A name can only have ASCII letters, digits, '_' and '-'."]
-    expect try_rename("a", (1, 8)) == ["-32803 There's no setting or section here to rename."]
-    expect try_rename("a", (0, 1), "prod") == told_to_fix("file:///b.conf:1")
-    expect try_rename("a", (1, 0), "port") == told_to_fix("file:///b.conf:1")
+    expect rename_at("a", a_conf, (1, 8))
+      == ["-32803 There's no setting or section here to rename."]
+    expect rename_at("a", a_conf, (0, 1), "prod") == told_to_fix("file:///b.conf:1")
+    expect rename_at("a", a_conf, (1, 0), "port") == told_to_fix("file:///b.conf:1")
   })
 }
 
@@ -493,7 +481,7 @@ test "no other kind of mistake stops a rename" with scenarios {
       "{b_conf} v1: [0:0-3 outside_section, 1:5-6 circular_inheritance, 2:6-10 missing_setting, "
         + "3:0-1 duplicate_setting, 3:6-8 missing_section]",
     ]
-    expect try_rename("a") == ["{a_conf} 1:0-4", "{b_conf} 3:18-22"]
+    expect rename_at("a", a_conf, (1, 0)) == ["{a_conf} 1:0-4", "{b_conf} 3:18-22"]
   })
 }
 
@@ -509,7 +497,8 @@ test "an environment variable isn't missing, and has nothing to find or rename" 
       editor.prepare_rename(3, a_conf, at),
     ]
     expect ask("a", questions).sorted() == ["1: null", "2: null", "3: null"]
-    expect try_rename("a", at, "x") == ["-32803 There's no setting or section here to rename."]
+    expect rename_at("a", a_conf, at, "x")
+      == ["-32803 There's no setting or section here to rename."]
     expect ask("a", [rename(1, a_conf, at, "no good")]) == ["1: error -32602"]
   })
 }
@@ -536,7 +525,7 @@ test "a variable is no use of a section named env, or of its settings" with scen
     expect ask("a", [open(a_conf, "[env]\nport = 1\n[b : env]\nu = $\{port}$\{env.port}\n")])
       == ["{a_conf} v1: []"]
     expect ask("a", [definition(1, a_conf, (3, 17))]) == ["1: null"]
-    expect try_rename("a") == ["{a_conf} 1:0-4", "{a_conf} 3:6-10"]
+    expect rename_at("a", a_conf, (1, 0)) == ["{a_conf} 1:0-4", "{a_conf} 3:6-10"]
     expect ask("a", [references(1, a_conf, (0, 1), true)])
       == ["1: [{a_conf} 0:1-4, {a_conf} 2:5-8]"]
   })
@@ -587,30 +576,7 @@ fn start_in(connection: Str, root_uri: Str = w, can_watch: Bool = false) -> List
   replies[1..]
 }
 
-// Renames base's port, and returns each edit's file, version and range, or else the whole error.
-fn rename_port(connection: Str) -> List<Text> { rename_at(connection, base_uri, (1, 0), "p") }
-
-fn rename_at(connection: Str, uri: Str, at: (Int, Int), new_name: Str) -> List<Text> {
-  [text] = send(connection, [rename(1, uri, at, new_name)]) else panic("not one reply")
-  reply = json.parse(text)
-  error = reply.at("error")
-  if error.has_value() {
-    return ["{error.at("code").int()} {error.at("message").text()}"]
-  }
-
-  var places = List<Text>()
-  for file in reply.at("result").at("documentChanges").items() {
-    about = file.at("textDocument")
-    expect about.get("version") is not none
-    for item in file.at("edits").items() {
-      places.push(
-        "{about.at("uri").text()} {about.at("version").json()} {editor.short_range(item.at("range"))}"
-      )
-    }
-  }
-
-  places
-}
+fn rename_port(connection: Str) -> List<Text> { rename_at(connection, base_uri, (1, 0)) }
 
 fn three_edits() -> List<Text> {
   ["{base_uri} null 1:0-4", "{prod_uri} null 1:0-4", "{prod_uri} null 2:8-12"]
