@@ -1016,67 +1016,57 @@ test "a rename that waits for the disk holds up nothing, and can be canceled or 
   })
 }
 
-// Each write moves prod down a line, so a rename's edits show which text they're for.
+// Two editors rename while prod's text is moved down a line at a time, so that an answer shows
+// which text it's for. `answer_for` is given the number of lines above that text.
+fn rename_while_prod_moves(text: Str, mistakes: [Text], answer_for: fn(Int) -> List<Text>) {
+  rounds = 4
+  write("env/prod eu.conf", text)
+  for n in 1..3 { expect start_in("editor-{n}") == mistakes }
+  simulate(only: [], () => tasks.each_index(3, n => {
+    for round in 1..=rounds {
+      if n == 0 {
+        _ = tasks.sleep(100ms * Sim.below(3))
+        write("env/prod eu.conf", "\n".repeat(round) + text)
+        continue
+      }
+
+      earliest = lines_above_prod()
+      answer = rename_among_mistakes("editor-{n}", not mistakes.is_empty())
+      if answer == ["-32801 Out of date: the files have changed."] { continue }
+      possible = List.filled_by(lines_above_prod() + 1, lines => answer_for(lines))
+      expect possible[earliest..].has(answer)
+    }
+  }))
+
+  for n in 1..3 {
+    _ = rename_among_mistakes("editor-{n}", not mistakes.is_empty())
+    expect rename_port("editor-{n}") == answer_for(rounds)
+  }
+}
+
+// A mistake that has moved is reported again, after the reply.
+fn rename_among_mistakes(connection: Str, has_mistakes: Bool) -> List<Text> {
+  replies = send(connection, [rename(1, base_uri, (1, 0), "p")])
+  expect replies.size == 1 or has_mistakes
+  editor.rename_summary(replies[0], "p")
+}
+
 test "editors that rename while the disk changes get edits for a text that's no older than the request"
     with scenarios {
   set_time_limit(120s)
-  with_folder(() => {
-    for n in 1..3 { expect start_in("editor-{n}") == [] }
-    simulate(only: [], () => tasks.each_index(3, n => {
-      for round in 1..=4 {
-        if n == 0 {
-          _ = tasks.sleep(100ms * Sim.below(3))
-          write("env/prod eu.conf", "\n".repeat(round) + prod_text)
-          continue
-        }
-
-        earliest = lines_above_prod()
-        places = rename_port("editor-{n}")
-        if places == ["-32801 Out of date: the files have changed."] { continue }
-        expect List.filled_by(lines_above_prod() + 1, lines => lines)[earliest..].any(lines => {
-          places[1..] == ["{prod_uri} null {lines + 1}:0-4", "{prod_uri} null {lines + 2}:8-12"]
-        })
-      }
-    }))
-
-    for n in 1..3 {
-      _ = rename_port("editor-{n}")
-      expect rename_port("editor-{n}").last() == "{prod_uri} null 6:8-12"
-    }
-  })
+  with_folder(() => rename_while_prod_moves(prod_text, [], lines => [
+    "{base_uri} null 1:0-4",
+    "{prod_uri} null {lines + 1}:0-4",
+    "{prod_uri} null {lines + 2}:8-12",
+  ]))
 }
 
-// Each write moves the mistake down a line, so a refusal shows which text it's for.
 test "editors that rename while the disk changes are told of a mistake that's no older than the request"
     with scenarios {
   set_time_limit(120s)
+  mistakes: List<Text> = ["{prod_uri} v0: [0:5-5 syntax]"]
   with_folder(() => {
-    write("env/prod eu.conf", "[prod")
-    for n in 1..3 {
-      expect start_in("editor-{n}") == ["{prod_uri} v0: [0:5-5 syntax]"]
-    }
-
-    simulate(only: [], () => tasks.each_index(3, n => {
-      for round in 1..=4 {
-        if n == 0 {
-          _ = tasks.sleep(100ms * Sim.below(3))
-          write("env/prod eu.conf", "\n".repeat(round) + "[prod")
-          continue
-        }
-
-        earliest = lines_above_prod()
-        replies = send("editor-{n}", [rename(1, base_uri, (1, 0), "p")])
-        if editor.summary(replies[0]) == "1: error -32801" { continue }
-        expect List.filled_by(lines_above_prod() + 1, lines => lines)[earliest..].any(lines => {
-          replies[0].contains("Fix the mistake at {prod_uri}:{lines + 1} before")
-        })
-      }
-    }))
-
-    for n in 1..3 {
-      _ = ask("editor-{n}", [rename(1, base_uri, (1, 0), "p")])
-      expect rename_port("editor-{n}") == told_to_fix("{prod_uri}:5")
-    }
+    rename_while_prod_moves("[prod", mistakes, lines => told_to_fix("{prod_uri}:{lines + 1}"))
   })
 }
 
@@ -1130,7 +1120,8 @@ test "a rename leaves the first line of an unopened file with a byte-order mark 
   })
 }
 
-test "it names each such file in turn, until it's opened, with or without its mark" with scenarios {
+test "a rename names each unopened file with a byte-order mark in turn, until it's opened"
+    with scenarios {
   with_folder(() => {
     write("base.conf", mark + base_text)
     write("env/prod eu.conf", mark + prod_text)
@@ -1138,6 +1129,8 @@ test "it names each such file in turn, until it's opened, with or without its ma
     expect rename_at("a", base_uri, (0, 3), "root") == told_to_open(base_uri)
     _ = ask("a", [open(base_uri, mark + base_text)])
     expect rename_at("a", base_uri, (0, 3), "root") == told_to_open(prod_uri)
+
+    // This editor drops the mark as it loads the file.
     _ = ask("a", [open(prod_uri, prod_text)])
     expect rename_at("a", base_uri, (0, 3), "root") == ["{base_uri} 1 0:2-6", "{prod_uri} 1 0:8-12"]
   })
