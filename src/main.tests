@@ -10,32 +10,31 @@ import server/scenarios { checkpoint, send_sigterm, wait, write_bytes }
 import ./editor {
   change, definition, files_changed, notification, open, references, rename, request,
 }
+import ./scenes/client {
+  a_conf, ask, b_conf, c_conf, exchange, rename_at, send, start, start_with_base, start_with_files,
+  told_to_fix,
+}
+import ./scenes/sample_folder {
+  base_text, base_uri, link, move, prod_text, prod_uri, rename_port, set_mode, start_in,
+  start_with_x, three_edits, w, with_folder, write,
+}
 
-fn with_server(scenario: fn()) {
+pub fn with_server(scenario: fn()) {
   scenarios.run(main, settings: ["--listen", "127.0.0.1:8090"], scenario)
 }
 
-// Sends messages in one write, and returns those that come back within a second.
-fn send(connection: Str, messages: [Text]) -> List<Text> {
-  editor.unframe(write_bytes(connection, editor.frames(messages), 1s).bytes())
+// The same with the root /d, on a disk that has these files.
+pub fn with_root(files: [(Str, [u8])], scenario: fn()) {
+  scenarios.run(
+    main,
+    settings: ["--listen", "127.0.0.1:8090", "--root", "/d"],
+    files: files,
+    scenario,
+  )
 }
 
-// The same, with each message that comes back cut down to a line.
-fn ask(connection: Str, messages: [Text]) -> List<Text> {
-  exchange(connection, editor.frames(messages))
-}
-
-// The last line is "closed" if the server closed the connection.
-fn exchange(connection: Str, bytes: [u8]) -> List<Text> {
-  reply = write_bytes(connection, bytes, 1s)
-  var lines = editor.unframe(reply.bytes()).map(message => editor.summary(message))
-  if reply.is_closed() { lines.push("closed") }
-  lines
-}
-
-fn start(connection: Str, takes_versions: Bool = false) {
-  expect send(connection, [editor.initialize(takes_versions)]).size == 1
-}
+// For a scene that starts the server by itself.
+pub fn with_stopped_server(scenario: fn()) { scenarios.run(main, autostart: false, scenario) }
 
 test "a session is initialized, shut down and ended, in that order" with scenarios {
   with_server(() => {
@@ -153,12 +152,6 @@ test "an editor may be silent for hours, but a stranger may not" with scenarios 
     expect ask("a", [open("f", "")]) == ["f v1: []"]
     expect ask("b", []) == ["closed"]
   })
-}
-
-fn start_with_files(connection: Str, takes_versions: Bool = false) {
-  start(connection, takes_versions)
-  files = [open("base", "[base]\nport = 80"), open("prod", "[prod : base]\nurl = $\{port}")]
-  expect ask(connection, files) == ["base v1: []", "prod v1: []"]
 }
 
 test "each question finishes separately, so a quick one passes a search" with scenarios {
@@ -379,21 +372,6 @@ test "a character that's typed in two halves gets the same mistake as a whole on
   })
 }
 
-const a_conf = "file:///a.conf"
-const b_conf = "file:///b.conf"
-const c_conf = "file:///c.conf"
-
-fn start_with_base(connection: Str) {
-  start(connection)
-  expect ask(connection, [open(a_conf, "[base]\nport = 80\n")]) == ["{a_conf} v1: []"]
-}
-
-// Returns the place of each edit, or else the whole error.
-fn rename_at(connection: Str, uri: Str, at: (Int, Int), new_name: Str = "p") -> List<Text> {
-  [reply] = send(connection, [rename(1, uri, at, new_name)]) else panic("not one reply")
-  editor.rename_summary(reply, new_name)
-}
-
 const marked_prod = "\u{feff}[prod : base]\nport = 443\nurl = $\{port}\n"
 
 test "a rename reaches a file that begins with a byte-order mark" with scenarios {
@@ -415,8 +393,6 @@ test "a byte-order mark is an ordinary character unless it's a file's very first
     expect ask("a", [open("indented", " \u{feff}[x]\n")]) == ["indented v1: [0:1-2 syntax]"]
   })
 }
-
-fn told_to_fix(place: Str) -> List<Text> { ["-32803 Fix the mistake at {place} before renaming."] }
 
 test "a rename is refused while a file can't be made out, but other questions aren't"
     with scenarios {
@@ -529,57 +505,6 @@ test "a variable is no use of a section named env, or of its settings" with scen
     expect ask("a", [references(1, a_conf, (0, 1), true)])
       == ["1: [{a_conf} 0:1-4, {a_conf} 2:5-8]"]
   })
-}
-
-// The rest of these tests have the root /d, and the folder w in it.
-const w = "file:///d/w"
-const base_uri = "file:///d/w/base.conf"
-const prod_uri = "file:///d/w/env/prod%20eu.conf"
-const base_text = "[base]\nport = 80\n"
-const prod_text = "[prod : base]\nport = 443\nurl = $\{port}\n"
-
-fn with_folder(scenario: fn()) {
-  scenarios.run(
-    main,
-    settings: ["--listen", "127.0.0.1:8090", "--root", "/d"],
-    files: [("/d/w/base.conf", base_text), ("/d/w/env/prod eu.conf", prod_text)],
-    scenario,
-  )
-}
-
-fn write(name: Str, contents: [u8]) { scenarios.write_file("/d/w/{name}", contents) }
-
-fn link(target: Path, at: Path) {
-  scenarios.main_host().edit_disk(fake => {
-    with Fs, Disk, FileInfo, FileControl = edit fake {
-      file_details.make_symlink(target, at) catch e { panic("{e}") }
-    }
-  })
-}
-
-fn set_mode(path: Path, mode: Int) {
-  scenarios.main_host().edit_disk(fake => {
-    with Fs, Disk, FileInfo, FileControl = edit fake {
-      file_details.chmod(path, mode) catch e { panic("{e}") }
-    }
-  })
-}
-
-fn move(from: Path, to: Path) {
-  scenarios.main_host().run_function(() => io.rename(from, to) catch e { panic("{e}") })
-}
-
-// Returns what's sent after the reply to `initialize`.
-fn start_in(connection: Str, root_uri: Str = w, can_watch: Bool = false) -> List<Text> {
-  replies = ask(connection, [editor.initialize_in(json.quote(root_uri), can_watch)])
-  expect replies[0].starts_with(`0: {"capabilities":`)
-  replies[1..]
-}
-
-fn rename_port(connection: Str) -> List<Text> { rename_at(connection, base_uri, (1, 0)) }
-
-fn three_edits() -> List<Text> {
-  ["{base_uri} null 1:0-4", "{prod_uri} null 1:0-4", "{prod_uri} null 2:8-12"]
 }
 
 test "unopened files take part in every answer" with scenarios {
@@ -912,13 +837,6 @@ test "a rename takes in a file that has come or gone, and ignores the disk's cop
   })
 }
 
-// Starts with just base.conf and x.conf, and returns what's sent after the reply to `initialize`.
-fn start_with_x(connection: Str, text: Str) -> List<Text> {
-  scenarios.remove_file("/d/w/env/prod eu.conf")
-  write("x.conf", text)
-  start_in(connection)
-}
-
 test "a rename isn't refused for a mistake that has been mended on disk" with scenarios {
   with_folder(() => {
     expect start_with_x("a", "[x\n") == ["{w}/x.conf v0: [0:2-2 syntax]"]
@@ -1075,7 +993,7 @@ fn lines_above_prod() -> Int {
 }
 
 test "a folder that --root no longer leads to is unreadable, until it does again" with scenarios {
-  scenarios.run(main, autostart: false, () => {
+  with_stopped_server(() => {
     write("base.conf", base_text)
     write("env/prod eu.conf", prod_text)
     scenarios.write_file("/other/notes.txt", "")
