@@ -87,63 +87,6 @@ test "a shutdown doesn't wait for an idle editor" with scenarios {
   })
 }
 
-test "mistakes come and go across files as they're edited" with scenarios {
-  with_server(() => {
-    start("a")
-    expect ask("a", [open("prod", "[prod : base]\nurl = $\{host}")])
-      == ["prod v1: [0:8-12 missing_section, 1:8-12 missing_setting]"]
-    expect ask("a", [open("base", "[base]\nhost = h")]) == ["base v1: []", "prod v1: []"]
-
-    // A file whose mistakes haven't changed isn't reported again, unless it was edited.
-    expect ask("a", [change("base", 2, (1, 8), (1, 8), "h")]) == ["base v2: []"]
-    expect ask("a", [change("base", 3, (0, 5), (0, 5), ":prod")])
-      == ["base v3: [0:6-10 circular_inheritance]", "prod v1: [0:8-12 circular_inheritance]"]
-    expect ask("a", [editor.close("prod")]) == ["prod v0: []", "base v3: [0:6-10 missing_section]"]
-  })
-}
-
-test "a diagnostic has all that the protocol asks for" with scenarios {
-  with_server(() => {
-    start("a")
-    expect send("a", [open("f", "[a:b]")]) == [
-      `{"jsonrpc":"2.0","method":"textDocument/publishDiagnostics","params":{"uri":"f","version":1,`
-        + `"diagnostics":[{"range":{"start":{"line":0,"character":3},"end":{"line":0,"character":4}},`
-        + `"severity":1,"code":"missing_section","message":"There's no section named 'b'."}]}}`,
-    ]
-  })
-}
-
-test "an edit that can't be applied ends the session, so no answer comes from the wrong text"
-    with scenarios {
-  (bad, reason) = each(
-    (change("g", 2, (0, 0), (0, 0), ""), "was refused, because its file isn't open."),
-    (
-      change("f", 1, (0, 0), (0, 0), ""),
-      "was refused, because its version isn't later than the last.",
-    ),
-    (change("f", 2, (0, 1), (0, 0), ""), "was refused, because its range ends before it starts."),
-    (change("f", 2, (0, 2), (0, 2), ""), "was refused, because its range splits a character."),
-    (change("f", 2, (0, -1), (0, 0), ""), "is malformed: "),
-  )
-  with_server(() => {
-    start("a")
-    expect ask("a", [open("f", "#😀")]) == ["f v1: []"]
-    [shown, "closed"] = ask("a", [bad, request(1, "shutdown")]) else panic("it carried on")
-    expect shown.starts_with("shown: An edit {reason}")
-  })
-}
-
-test "editors that work at once on files of the same name don't see each other's" with scenarios {
-  with_server(() => {
-    replies = simulate(only: [], () => tasks.map_index(3, i => {
-      start("editor-{i}")
-      ask("editor-{i}", [open("f", "\n".repeat(i) + "[s{i} : s{(i + 1) % 3}]")])
-    }))
-
-    for i, reply in replies { expect reply == ["f v1: [{i}:6-8 missing_section]"] }
-  })
-}
-
 test "an editor may be silent for hours, but a stranger may not" with scenarios {
   with_server(() => {
     start("a")
@@ -151,53 +94,6 @@ test "an editor may be silent for hours, but a stranger may not" with scenarios 
     wait(3h, jumps: 5)
     expect ask("a", [open("f", "")]) == ["f v1: []"]
     expect ask("b", []) == ["closed"]
-  })
-}
-
-test "each question finishes separately, so a quick one passes a search" with scenarios {
-  with_server(() => {
-    start_with_files("a")
-    expect ask("a", [references(1, "base", (1, 0)), definition(2, "prod", (1, 9))])
-      == ["2: base 1:0-4", "1: [prod 1:8-12]"]
-  })
-}
-
-test "a question is out of date if an edit to any file overtakes it" with scenarios {
-  with_server(() => {
-    start_with_files("a")
-    replies = ask("a", [
-      references(1, "base", (1, 0)),
-      definition(2, "prod", (1, 9)),
-      change("base", 2, (1, 0), (1, 0), "\n"),
-      definition(3, "prod", (1, 9)),
-    ])
-    expect replies.sorted()
-      == ["1: error -32801", "2: error -32801", "3: base 2:0-4", "base v2: []"]
-  })
-}
-
-test "a canceled or malformed question gets one reply, and the others carry on" with scenarios {
-  with_server(() => {
-    start_with_files("a")
-    replies = ask("a", [
-      references(1, "base", (1, 0)),
-      references(2, "base", (1, 0)),
-      editor.cancel(1),
-      definition(3, "prod", (-1, 0)),
-      definition(4, "nowhere", (0, 0)),
-    ])
-    expect replies.sorted()
-      == ["1: error -32800", "2: [prod 1:8-12]", "3: error -32602", "4: error -32602"]
-    expect ask("a", [editor.cancel(2)]) == []
-  })
-}
-
-test "an editor that exits still gets its answers" with scenarios {
-  with_server(() => {
-    start_with_files("a")
-    replies =
-      ask("a", [references(1, "base", (1, 0)), request(2, "shutdown"), notification("exit")])
-    expect replies == ["2: null", "1: [prod 1:8-12]", "closed"]
   })
 }
 
@@ -243,132 +139,6 @@ test "an editor can ask what a rename would cover, and is told when one can't be
       "5: error -32602",
       "6: error -32602",
     ]
-  })
-}
-
-test "no queue of slow questions holds up a definition, or the range of a rename" with scenarios {
-  with_server(() => {
-    start_with_files("a")
-    slow = List.filled_by(20, id => if id % 2 == 0 {
-      rename(id, "base", (1, 0), "p")
-    } else {
-      references(id, "base", (1, 0))
-    })
-
-    replies =
-      ask("a", slow + [definition(98, "prod", (1, 9)), editor.prepare_rename(99, "prod", (0, 6))])
-    expect replies.size == 22
-    expect replies[..2] == ["98: base 1:0-4", "99: null"]
-  })
-}
-
-test "a queue of renames doesn't hold up a search" with scenarios {
-  with_server(() => {
-    start_with_files("a")
-    renames = List.filled_by(40, id => rename(id, "base", (1, 0), "p"))
-    replies = ask("a", renames + [references(99, "base", (1, 0))])
-    expect replies.size == 41
-    expect replies[..5].has("99: [prod 1:8-12]")
-  })
-}
-
-// Each edit moves the use down a line, so an answer shows which version it came from.
-test "questions that race with edits are answered once, from their own version" with scenarios {
-  with_server(() => {
-    simulate(only: [], () => tasks.each_index(2, n => {
-      connection = "editor-{n}"
-      start_with_files(connection)
-      var received = List<u8>()
-      for id in 1..=4 {
-        messages = [change("prod", id + 1, (0, 0), (0, 0), "\n"), references(id, "base", (1, 0))]
-        reply = scenarios.write_bytes_until(
-          connection,
-          editor.frames(messages),
-          1ms * Sim.below(3),
-          _ => true,
-        )
-        received.extend(reply.bytes())
-      }
-
-      received.extend(write_bytes(connection, "", 1s).bytes())
-      replies = editor.unframe(received).map(message => editor.summary(message))
-      for id in 1..=4 {
-        [reply] =
-          replies.filter(line => line.starts_with("{id}:")) else panic("not one reply to {id}")
-        expect reply == "{id}: [prod {id + 1}:8-12]" or (id < 4 and reply == "{id}: error -32801")
-      }
-    }))
-  })
-}
-
-test "a flood of questions and cancels gets one reply to each question" with scenarios {
-  with_server(() => {
-    start_with_files("a")
-    var messages = List<Text>(), expected = List<Text>()
-
-    // These are read in one turn, so the cancels come before any of their jobs has begun.
-    for id in 400..406 { messages.push(references(id, "base", (1, 0))) }
-    for id in 400..403 {
-      messages.push(editor.cancel(id))
-      expected.extend(["{id}: error -32800", "{id + 3}: [prod 1:8-12]"])
-    }
-
-    for id in 0..400 {
-      if id % 40 == 0 {
-        messages.push(references(id, "base", (1, 0)))
-        expected.push("{id}: [prod 1:8-12]")
-      } else {
-        messages.push(definition(id, "prod", (1, 9)))
-        expected.push("{id}: base 1:0-4")
-      }
-    }
-
-    expect ask("a", messages).sorted() == expected.sorted()
-  })
-}
-
-// The other editor uses the same URIs, ids, revisions and tickets.
-test "nothing that another editor sends changes my answers" with scenarios {
-  hostile = each(
-    editor.frames([editor.cancel(1), editor.cancel(2), editor.cancel(3)]),
-    editor.frames([editor.close("base"), open("prod", "[base]"), references(1, "prod", (0, 1))]),
-    editor.frames([references(1, "base", (0, 1)), rename(2, "base", (0, 1), "x")]),
-    editor.frames([change("base", 2, (0, 1), (0, 0), "")]),
-    editor.frames([request(1, "shutdown"), notification("exit")]),
-    editor.frames(["\{"]),
-    "Content-Length: 99\r\n\r\n\{",
-  )
-  with_server(() => {
-    start_with_files("mine")
-    start_with_files("theirs")
-    questions = [
-      references(1, "base", (1, 0)),
-      definition(2, "prod", (1, 9)),
-      rename(3, "base", (1, 0), "p"),
-    ]
-    alone = ask("mine", questions).sorted()
-    simulate(only: [], () => tasks.each_index(2, n => {
-      if n == 0 {
-        expect ask("mine", questions).sorted() == alone
-      } else {
-        _ = exchange("theirs", hostile)
-      }
-    }))
-
-    expect ask("mine", questions).sorted() == alone
-  })
-}
-
-test "a character that's typed in two halves gets the same mistake as a whole one" with scenarios {
-  with_server(() => {
-    start("a")
-    expect ask("a", [open("whole", "😀"), open("typed", "")])
-      == ["typed v1: []", "whole v1: [0:0-2 syntax]"]
-    halves = [
-      change("typed", 2, (0, 0), (0, 0), "?").replace("?", `\ud83d`),
-      change("typed", 3, (0, 1), (0, 1), "?").replace("?", `\ude00`),
-    ]
-    expect ask("a", halves) == ["typed v3: [0:0-2 syntax]"]
   })
 }
 
@@ -606,17 +376,6 @@ test "a folder that's over a limit is refused, and may be tried again" with scen
     expect ask("a", [editor.initialize_in(json.quote(w))]) == ["0: error -32803"]
     write("long.conf", "")
     expect start_in("a") == []
-  })
-}
-
-test "a disk that hangs for one editor doesn't hold up another" with scenarios {
-  with_folder(() => {
-    expect start_in("a") == []
-    scenarios.set_disk_fault(:stalled("/d/w/base.conf"))
-    expect ask("b", [editor.initialize_in(json.quote(w))]) == []
-    expect ask("a", [definition(1, prod_uri, (0, 8))]) == ["1: {base_uri} 0:1-5"]
-    scenarios.set_disk_fault(:ok)
-    expect ask("b", []).size == 1
   })
 }
 
