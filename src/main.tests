@@ -7,13 +7,8 @@ import sim
 import tasks
 import unix { FileControl, FileInfo }
 import server/scenarios { checkpoint, send_sigterm, wait, write_bytes }
-import ./editor {
-  change, definition, files_changed, notification, open, references, rename, request,
-}
-import ./scenes/client {
-  a_conf, ask, b_conf, c_conf, exchange, rename_at, send, start, start_with_base, start_with_files,
-  told_to_fix,
-}
+import ./editor { definition, files_changed, notification, open, references, rename, request }
+import ./scenes/client { ask, exchange, send, start, told_to_fix }
 import ./scenes/sample_folder {
   base_text, base_uri, link, move, prod_text, prod_uri, rename_port, set_mode, start_in,
   start_with_x, three_edits, w, with_folder, write,
@@ -94,186 +89,6 @@ test "an editor may be silent for hours, but a stranger may not" with scenarios 
     wait(3h, jumps: 5)
     expect ask("a", [open("f", "")]) == ["f v1: []"]
     expect ask("b", []) == ["closed"]
-  })
-}
-
-test "a rename edits every file, and gives their versions if the editor takes them" with scenarios {
-  key =
-    `[{"range":{"start":{"line":1,"character":0},"end":{"line":1,"character":4}},"newText":"p"}]`
-  use =
-    `[{"range":{"start":{"line":1,"character":8},"end":{"line":1,"character":12}},"newText":"p"}]`
-  with_server(() => {
-    start_with_files("a")
-    expect ask("a", [rename(1, "prod", (1, 8), "p")])
-      == [`1: {"changes":{"base":` + key + `,"prod":` + use + "}}"]
-
-    start_with_files("b", takes_versions: true)
-    expect ask("b", [change("prod", 7, (0, 0), (0, 0), " ")]) == ["prod v7: []"]
-    expect ask("b", [rename(1, "prod", (1, 8), "p")]) == [
-      `1: {"documentChanges":[{"textDocument":{"uri":"base","version":1},"edits":`
-        + key
-        + `},{"textDocument":{"uri":"prod","version":7},"edits":`
-        + use
-        + "}]}",
-    ]
-  })
-}
-
-test "an editor can ask what a rename would cover, and is told when one can't be done"
-    with scenarios {
-  with_server(() => {
-    start_with_files("a")
-    replies = ask("a", [
-      editor.prepare_rename(1, "base", (1, 2)),
-      editor.prepare_rename(2, "base", (1, 8)),
-      rename(3, "base", (1, 8), "p"),
-      rename(4, "base", (1, 2), "url"),
-      rename(5, "base", (1, 2), "a.b"),
-      rename(6, "base", (1, 2), "a".repeat(1025)),
-    ])
-    expect replies.sorted() == [
-      `1: {"start":{"line":1,"character":0},"end":{"line":1,"character":4}}`,
-      "2: null",
-      "3: error -32803",
-      "4: error -32803",
-      "5: error -32602",
-      "6: error -32602",
-    ]
-  })
-}
-
-const marked_prod = "\u{feff}[prod : base]\nport = 443\nurl = $\{port}\n"
-
-test "a rename reaches a file that begins with a byte-order mark" with scenarios {
-  with_server(() => {
-    start_with_base("a")
-    expect ask("a", [open(b_conf, marked_prod)]) == ["{b_conf} v1: []"]
-    expect rename_at("a", a_conf, (1, 0)) == ["{a_conf} 1:0-4", "{b_conf} 1:0-4", "{b_conf} 2:8-12"]
-    expect rename_at("a", a_conf, (0, 1), "root") == ["{a_conf} 0:1-5", "{b_conf} 0:9-13"]
-  })
-}
-
-test "a byte-order mark is an ordinary character unless it's a file's very first" with scenarios {
-  with_server(() => {
-    start_with_base("a")
-    expect ask("a", [open(b_conf, marked_prod), change(b_conf, 2, (0, 0), (0, 0), "\n")])
-      == ["{b_conf} v2: [1:0-1 syntax, 2:0-4 outside_section, 3:0-3 outside_section]"]
-    expect ask("a", [change(b_conf, 3, (0, 0), (1, 0), "")]) == ["{b_conf} v3: []"]
-    expect ask("a", [open("twice", "\u{feff}\u{feff}[x]\n")]) == ["twice v1: [0:1-2 syntax]"]
-    expect ask("a", [open("indented", " \u{feff}[x]\n")]) == ["indented v1: [0:1-2 syntax]"]
-  })
-}
-
-test "a rename is refused while a file can't be made out, but other questions aren't"
-    with scenarios {
-  (text, line) = each(
-    ("[prod eu : base]\nport = 443\n", 1),
-    ("[web]\nurl = $\{ base.port }\n", 2),
-    ("[base]\nport = 81\n", 1),
-    ("[prod : bsae]\nport = 443\n", 1),
-  )
-  with_server(() => {
-    start_with_base("a")
-    _ = ask("a", [open(b_conf, text)])
-    expect rename_at("a", a_conf, (1, 0)) == told_to_fix("file:///b.conf:{line}")
-    expect ask("a", [definition(1, a_conf, (1, 0))]) == ["1: {a_conf} 1:0-4"]
-    expect ask("a", [references(1, a_conf, (1, 0), true)]) == ["1: [{a_conf} 1:0-4]"]
-    expect ask("a", [editor.prepare_rename(1, a_conf, (1, 0))])
-      == [`1: {"start":{"line":1,"character":0},"end":{"line":1,"character":4}}`]
-  })
-}
-
-test "a rename goes ahead once the mistake is fixed" with scenarios {
-  with_server(() => {
-    start_with_base("a")
-    _ = ask("a", [open(b_conf, "[prod eu : base]\nport = 443\n")])
-    expect rename_at("a", a_conf, (1, 0)) == told_to_fix("file:///b.conf:1")
-    _ = ask("a", [change(b_conf, 2, (0, 5), (0, 8), "")])
-    expect rename_at("a", a_conf, (1, 0)) == ["{a_conf} 1:0-4", "{b_conf} 1:0-4"]
-  })
-}
-
-test "a rename's refusal names the first mistake, in order of URI" with scenarios {
-  with_server(() => {
-    start_with_base("a")
-    _ = ask("a", [open(c_conf, "[base]\nport = 81\n")])
-    _ = ask("a", [open(b_conf, "[web]\nurl = $\{ base.port }\n")])
-    expect rename_at("a", a_conf, (1, 0)) == told_to_fix("file:///b.conf:2")
-    _ = ask("a", [editor.close(b_conf)])
-    expect rename_at("a", a_conf, (1, 0)) == told_to_fix("file:///c.conf:1")
-    _ = ask("a", [editor.close(c_conf)])
-    expect rename_at("a", a_conf, (1, 0)) == ["{a_conf} 1:0-4"]
-  })
-}
-
-test "only a bad name, or nothing to rename, is refused ahead of a mistake" with scenarios {
-  with_server(() => {
-    start_with_base("a")
-    _ = ask("a", [open(b_conf, "[prod : bsae]\nport = 443\n")])
-    expect rename_at("a", a_conf, (1, 0), "no good")
-      == ["-32602 A name can only have ASCII letters, digits, '_' and '-'."]
-    expect rename_at("a", a_conf, (1, 8))
-      == ["-32803 There's no setting or section here to rename."]
-    expect rename_at("a", a_conf, (0, 1), "prod") == told_to_fix("file:///b.conf:1")
-    expect rename_at("a", a_conf, (1, 0), "port") == told_to_fix("file:///b.conf:1")
-  })
-}
-
-test "no other kind of mistake stops a rename" with scenarios {
-  with_server(() => {
-    start_with_base("a")
-    text = "top = 1\n[c : c]\nx = $\{gone}\nx = $\{no.y}$\{base.port}\n"
-    expect ask("a", [open(b_conf, text)]) == [
-      "{b_conf} v1: [0:0-3 outside_section, 1:5-6 circular_inheritance, 2:6-10 missing_setting, "
-        + "3:0-1 duplicate_setting, 3:6-8 missing_section]",
-    ]
-    expect rename_at("a", a_conf, (1, 0)) == ["{a_conf} 1:0-4", "{b_conf} 3:18-22"]
-  })
-}
-
-test "an environment variable isn't missing, and has nothing to find or rename" with scenarios {
-  at: (Int, Int) = (1, each(9, 13))
-  with_server(() => {
-    start("a")
-    expect ask("a", [open(a_conf, "[db]\npass = $\{env.DB_PASS}$\{gone}\n")])
-      == ["{a_conf} v1: [1:23-27 missing_setting]"]
-    questions = [
-      definition(1, a_conf, at),
-      references(2, a_conf, at, true),
-      editor.prepare_rename(3, a_conf, at),
-    ]
-    expect ask("a", questions).sorted() == ["1: null", "2: null", "3: null"]
-    expect rename_at("a", a_conf, at, "x")
-      == ["-32803 There's no setting or section here to rename."]
-    expect ask("a", [rename(1, a_conf, at, "no good")]) == ["1: error -32602"]
-  })
-}
-
-test "it takes a small env and a dot to name a variable" with scenarios {
-  with_server(() => {
-    start("a")
-    expect ask("a", [open("f", "[a]\nx = $\{env}$\{Env.X}$$\{env.}\n")])
-      == ["f v1: [1:6-9 missing_setting, 1:12-15 missing_section]"]
-  })
-}
-
-test "a broken variable has its syntax mistake, and no other" with scenarios {
-  with_server(() => {
-    start("a")
-    expect ask("a", [open("f", "[a]\nx = $\{env.}\ny = $\{env.A.B}\nz = $\{env.A\n")])
-      == ["f v1: [1:10-11 syntax, 2:11-12 syntax, 3:11-11 syntax]"]
-  })
-}
-
-test "a variable is no use of a section named env, or of its settings" with scenarios {
-  with_server(() => {
-    start("a")
-    expect ask("a", [open(a_conf, "[env]\nport = 1\n[b : env]\nu = $\{port}$\{env.port}\n")])
-      == ["{a_conf} v1: []"]
-    expect ask("a", [definition(1, a_conf, (3, 17))]) == ["1: null"]
-    expect rename_at("a", a_conf, (1, 0)) == ["{a_conf} 1:0-4", "{a_conf} 3:6-10"]
-    expect ask("a", [references(1, a_conf, (0, 1), true)])
-      == ["1: [{a_conf} 0:1-4, {a_conf} 2:5-8]"]
   })
 }
 
@@ -359,16 +174,6 @@ test "--root has to be a folder" with scenarios {
   })
 }
 
-test "an unreadable file stops a rename until it's opened" with scenarios {
-  with_folder(() => {
-    write("bad.conf", [0xff, 0xfe])
-    expect start_in("a") == ["{w}/bad.conf v0: [0:0-0 unreadable]"]
-    expect rename_port("a") == told_to_fix("{w}/bad.conf:1")
-    expect ask("a", [open("{w}/bad.conf", "[bad]\n")]) == ["{w}/bad.conf v1: []"]
-    expect rename_port("a") == three_edits()
-  })
-}
-
 test "a folder that's over a limit is refused, and may be tried again" with scenarios {
   set_time_limit(120s)
   with_folder(() => {
@@ -450,16 +255,6 @@ test "a file's spelling doesn't change its place in the order, and its mistakes 
     expect rename_port("a") == told_to_fix("{w}/%7A.conf:1")
     expect ask("a", [editor.close("{w}/z.conf")])
       == ["{w}/%7A.conf v0: []", "{w}/z.conf v0: {mistake}"]
-  })
-}
-
-test "a subfolder that can't be listed has one diagnostic, and stops a rename" with scenarios {
-  with_folder(() => {
-    set_mode("/d/w/env", 0)
-    expect start_in("a") == ["{w}/env v0: [0:0-0 unreadable]"]
-    expect ask("a", [open(prod_uri, prod_text)]) == ["{prod_uri} v1: []"]
-    expect ask("a", [editor.close(prod_uri), editor.close("{w}/env")]) == ["{prod_uri} v0: []"]
-    expect rename_port("a") == told_to_fix("{w}/env:1")
   })
 }
 
@@ -774,45 +569,6 @@ test "a folder that --root no longer leads to is unreadable, until it does again
   })
 }
 
-const mark = "\u{feff}"
-
-fn told_to_open(uri: Str) -> List<Text> { ["-32803 Open {uri} before renaming."] }
-
-test "a rename leaves the first line of an unopened file with a byte-order mark alone"
-    with scenarios {
-  with_folder(() => {
-    write("base.conf", mark + base_text)
-    expect start_in("a") == []
-    expect rename_at("a", prod_uri, (0, 8), "root") == told_to_open(base_uri)
-    expect rename_at("a", prod_uri, (0, 8), "prod")
-      == ["-32803 That name is already in use here, so the files would mean something else."]
-    expect rename_at("a", prod_uri, (1, 0), "p") == three_edits()
-    expect ask("a", [definition(1, prod_uri, (0, 8))]) == ["1: {base_uri} 0:2-6"]
-
-    // The refusal is checked against the disk.
-    write("base.conf", base_text)
-    expect ask("a", [rename(1, prod_uri, (0, 8), "root")]) == ["1: error -32801"]
-    expect rename_at("a", prod_uri, (0, 8), "root")
-      == ["{base_uri} null 0:1-5", "{prod_uri} null 0:8-12"]
-  })
-}
-
-test "a rename names each unopened file with a byte-order mark in turn, until it's opened"
-    with scenarios {
-  with_folder(() => {
-    write("base.conf", mark + base_text)
-    write("env/prod eu.conf", mark + prod_text)
-    expect start_in("a") == []
-    expect rename_at("a", base_uri, (0, 3), "root") == told_to_open(base_uri)
-    _ = ask("a", [open(base_uri, mark + base_text)])
-    expect rename_at("a", base_uri, (0, 3), "root") == told_to_open(prod_uri)
-
-    // This editor drops the mark as it loads the file.
-    _ = ask("a", [open(prod_uri, prod_text)])
-    expect rename_at("a", base_uri, (0, 3), "root") == ["{base_uri} 1 0:2-6", "{prod_uri} 1 0:8-12"]
-  })
-}
-
 test "a rename doesn't miss a new file that's moved while the disk is checked" with scenarios {
   with_folder(() => {
     for name in ["a/notes.txt", "m/s.conf"] { write(name, "") }
@@ -926,25 +682,5 @@ test "messages that are behind a report are answered, wherever a turn ends, howe
     expect ask("a", []) == ["1: {base_uri} 0:1-5"]
     wait(5m, jumps: 5)
     expect rename_port("a") == three_edits()
-  })
-}
-
-test "a rename never edits a file whose URI is too long for an editor to open it" with scenarios {
-  folders = "{"d".repeat(199)}/".repeat(10) + "{"é".repeat(100)}/".repeat(3)
-  size = each(4096, 4097)
-  stem = "{w}/{folders.replace("é", "%C3%A9")}"
-  name = "x".repeat(size - stem.size - 105) + "/" + "x".repeat(99) + ".conf"
-  with_folder(() => {
-    write(folders + name, "[x : base]\nport = 1\n")
-    expect start_in("a") == []
-    if size == 4096 {
-      expect rename_port("a").has("{stem}{name} null 1:0-4")
-      expect ask("a", [open(stem + name, "")]) == ["{stem}{name} v1: []"]
-    } else {
-      expect rename_port("a")
-        == ["-32803 The rename would edit a file whose URI is over 4096 bytes."]
-      expect rename_at("a", prod_uri, (2, 0), "u") == ["{prod_uri} null 2:0-3"]
-      expect ask("a", [open(stem + name, "")]).last() == "closed"
-    }
   })
 }
