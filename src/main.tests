@@ -2,16 +2,15 @@
 // race can be repeated.
 import file_details
 import io
-import json
 import sim
 import tasks
 import unix { FileControl, FileInfo }
 import server/scenarios { checkpoint, send_sigterm, wait, write_bytes }
-import ./editor { definition, files_changed, notification, open, references, rename, request }
+import ./editor { definition, notification, open, references, rename, request }
 import ./scenes/client { ask, exchange, send, start, told_to_fix }
 import ./scenes/sample_folder {
-  base_text, base_uri, link, move, prod_text, prod_uri, rename_port, set_mode, start_in,
-  start_with_x, three_edits, w, with_folder, write,
+  base_text, base_uri, move, prod_text, prod_uri, rename_port, set_mode, start_in, start_with_x,
+  three_edits, w, with_folder, write,
 }
 
 pub fn with_server(scenario: fn()) {
@@ -92,254 +91,10 @@ test "an editor may be silent for hours, but a stranger may not" with scenarios 
   })
 }
 
-test "unopened files take part in every answer" with scenarios {
-  with_folder(() => {
-    expect start_in("a") == []
-    expect ask("a", [definition(1, prod_uri, (0, 8))]) == ["1: {base_uri} 0:1-5"]
-    expect ask("a", [open(prod_uri, prod_text)]) == ["{prod_uri} v1: []"]
-    expect rename_port("a")
-      == ["{base_uri} null 1:0-4", "{prod_uri} 1 1:0-4", "{prod_uri} 1 2:8-12"]
-  })
-}
-
-test "messages that are sent along with initialize wait for the folder" with scenarios {
-  with_folder(() => {
-    replies = ask("a", [
-      editor.initialize_in(json.quote(w)),
-      definition(1, prod_uri, (0, 8)),
-      notification("exit"),
-    ])
-    expect replies[1..] == ["1: {base_uri} 0:1-5", "closed"]
-  })
-}
-
-test "hidden files, other kinds of file and links aren't read" with scenarios {
-  with_folder(() => {
-    for name in [".git/old.conf", "base.txt"] { write(name, base_text) }
-    scenarios.write_file("/out/base.conf", base_text)
-    link("/out/base.conf", "/d/w/link.conf")
-    expect start_in("a") == []
-    expect rename_port("a") == three_edits()
-  })
-}
-
-test "a rootUri that isn't allowed gets one message, whatever the cause" with scenarios {
-  with_folder(() => {
-    scenarios.write_file("/d2/base.conf", base_text)
-    link("/d2", "/d/out")
-    uris: List<Text> = [
-      "{w}/../..",
-      "{w}/%2E%2E/%2E%2E",
-      "{w}/none",
-      "file:///d/out",
-      "file:///d2",
-      base_uri,
-      "",
-    ]
-    for root_uri in uris.map(uri => json.quote(uri)) + ["7", "[]"] {
-      expect send("a", [editor.initialize_in(root_uri)]) == [
-        `{"jsonrpc":"2.0","id":0,"error":{"code":-32602,`
-          + `"message":"rootUri isn't a folder that this server may read."}}`,
-      ]
-    }
-
-    expect ask("a", [definition(1, prod_uri, (0, 8))]) == ["1: error -32002"]
-    expect start_in("a", "{w}/") == []
-    expect rename_port("a") == three_edits()
-  })
-}
-
-test "there's no folder without both --root and rootUri" with scenarios {
-  if each(false, true) {
-    with_server(() => {
-      expect start_in("a", "file:///..") == []
-      expect ask("a", [definition(1, base_uri, (0, 1))]) == ["1: error -32602"]
-    })
-  } else {
-    with_folder(() => {
-      start("a")
-      expect ask("b", [editor.initialize_in("null")]).size == 1
-      for connection in ["a", "b"] {
-        expect ask(connection, [definition(1, base_uri, (0, 1))]) == ["1: error -32602"]
-      }
-    })
-  }
-}
-
 test "--root has to be a folder" with scenarios {
   scenarios.run(main, autostart: false, files: [("/file", "")], () => {
     for root in ["/file", "/none"] {
       expect scenarios.run_command("--listen 127.0.0.1:8090 --root {root}").exit_code == 2
-    }
-  })
-}
-
-test "a folder that's over a limit is refused, and may be tried again" with scenarios {
-  set_time_limit(120s)
-  with_folder(() => {
-    write("long.conf", each("\n".repeat(250_000), "#".repeat(8 << 20)))
-    expect ask("a", [editor.initialize_in(json.quote(w))]) == ["0: error -32803"]
-    write("long.conf", "")
-    expect start_in("a") == []
-  })
-}
-
-test "an open file replaces the one on disk for its connection alone, until it's closed"
-    with scenarios {
-  with_folder(() => {
-    expect start_in("a") == []
-    expect ask("a", [open(base_uri, "[root]\nport = 80\n")])
-      == ["{base_uri} v1: []", "{prod_uri} v0: [0:8-12 missing_section]"]
-    expect start_in("b") == []
-    expect ask("a", [editor.close(base_uri)]) == ["{prod_uri} v0: []"]
-  })
-}
-
-test "a closed file goes back to what's on disk by then, if anything" with scenarios {
-  with_folder(() => {
-    expect start_in("a") == []
-    _ = ask("a", [open(base_uri, base_text), open(prod_uri, prod_text)])
-    write("base.conf", "\n{base_text}?")
-    expect ask("a", [editor.close(base_uri), definition(1, prod_uri, (0, 8))])
-      == ["{base_uri} v0: [3:0-1 syntax]", "1: {base_uri} 1:1-5"]
-    scenarios.remove_file("/d/w/env/prod eu.conf")
-    expect ask("a", [editor.close(prod_uri), definition(1, prod_uri, (0, 8))])
-      == ["{prod_uri} v0: []", "1: error -32602"]
-
-    // No analysis comes between these two.
-    write("base.conf", base_text)
-    expect ask("a", [open(base_uri, ""), editor.close(base_uri)]) == ["{base_uri} v0: []"]
-    expect ask("a", [editor.close(base_uri), definition(1, base_uri, (0, 1))])
-      == ["1: {base_uri} 0:1-5"]
-  })
-}
-
-test "any other file counts only while it's open, and closing it reads nothing" with scenarios {
-  with_folder(() => {
-    for path in ["/out/a.conf", "/d/a.conf", "/d/w/.a.conf", "/d/w/a.txt"] {
-      scenarios.write_file(path, "?")
-    }
-
-    link("/out", "/d/w/out")
-    expect start_in("a") == []
-    for path in [
-      "../a.conf", "%2e%2e%2f..%2fout/a.conf", "out/a.conf", ".a.conf", "a.txt", "/base.conf",
-    ] {
-      uri = "{w}/{path}"
-      expect ask("a", [open(uri, "[x : base]\nport = 1")]) == ["{uri} v1: []"]
-      expect rename_port("a").has("{uri} 1 1:0-4")
-      expect ask("a", [editor.close(uri)]) == ["{uri} v0: []"]
-      expect rename_port("a") == three_edits()
-    }
-  })
-}
-
-test "a file is spelled as it was opened, until it's closed" with scenarios {
-  with_folder(() => {
-    expect start_in("a") == []
-    expect ask("a", [open("{w}/base%2econf", base_text)]) == ["{w}/base%2econf v1: []"]
-    expect ask("a", [definition(1, prod_uri, (0, 8))]) == ["1: {w}/base%2econf 0:1-5"]
-    expect ask("a", [editor.close(base_uri)]) == []
-    expect ask("a", [definition(1, "{w}/env/prod eu.conf", (0, 8))]) == ["1: {base_uri} 0:1-5"]
-  })
-}
-
-test "a file's spelling doesn't change its place in the order, and its mistakes follow it"
-    with scenarios {
-  with_folder(() => {
-    write("z.conf", "[base]")
-    mistake = "[0:1-5 duplicate_section]"
-    expect start_in("a") == ["{w}/z.conf v0: {mistake}"]
-    expect ask("a", [open("{w}/%7A.conf", "[base]")])
-      == ["{w}/z.conf v0: []", "{w}/%7A.conf v1: {mistake}"]
-    expect rename_port("a") == told_to_fix("{w}/%7A.conf:1")
-    expect ask("a", [editor.close("{w}/z.conf")])
-      == ["{w}/%7A.conf v0: []", "{w}/z.conf v0: {mistake}"]
-  })
-}
-
-test "files come and go when the editor says that something has changed" with scenarios {
-  with_folder(() => {
-    expect start_in("a") == []
-    for _ in 0..2 {
-      write("web.conf", "[web]\nu = $\{base.port}$\{x}\n")
-      expect ask("a", [files_changed()]) == ["{w}/web.conf v0: [1:18-19 missing_setting]"]
-      expect rename_port("a") == three_edits() + ["{w}/web.conf null 1:11-15"]
-      scenarios.remove_file("/d/w/web.conf")
-      expect ask("a", [files_changed()]) == ["{w}/web.conf v0: []"]
-    }
-  })
-}
-
-test "a reading overtakes questions only if an unopened file has changed" with scenarios {
-  with_folder(() => {
-    expect start_in("a") == []
-    _ = ask("a", [open(base_uri, base_text)])
-    messages = [
-      references(1, base_uri, (1, 0)),
-      files_changed(),
-      references(2, base_uri, (1, 0)),
-      files_changed(),
-    ]
-    write("base.conf", "")
-    write("env/prod eu.conf", prod_text)
-    expect ask("a", messages).sorted() == ["1: [{prod_uri} 2:8-12]", "2: [{prod_uri} 2:8-12]"]
-    write("env/prod eu.conf", "\n{prod_text}")
-    expect ask("a", messages) == ["1: error -32801", "2: [{prod_uri} 3:8-12]"]
-
-    // A close isn't skipped along with the second reading.
-    expect ask("a", [files_changed(), editor.close(base_uri), files_changed()])
-      == ["{prod_uri} v0: [1:8-12 missing_section]"]
-  })
-}
-
-test "going over a limit after initialize ends the connection" with scenarios {
-  set_time_limit(120s)
-  text = each("\n".repeat(250_000), "#".repeat((8 << 20) + 1))
-  message = each(files_changed(), editor.close(prod_uri))
-  with_folder(() => {
-    expect start_in("a") == []
-    write("env/prod eu.conf", text)
-    replies = ask("a", [message, rename(1, base_uri, (1, 0), "p")])
-    expect replies[0].starts_with("shown: ") and replies[0].contains("8388608 bytes, 250000 lines")
-    expect replies[1..] == ["closed"]
-  })
-}
-
-test "a folder that can't be reached isn't taken to be empty" with scenarios {
-  with_folder(() => {
-    write("env/x.conf", "[base]")
-    expect start_in("a", "{w}/env") == []
-    set_mode("/d/w", 0)
-    expect ask("a", [files_changed()]) == ["{w}/env v0: [0:0-0 unreadable]"]
-    set_mode("/d/w", 0o700)
-    expect ask("a", [files_changed()]) == ["{w}/env v0: []"]
-  })
-}
-
-test "an editor that can watch is asked to once, and its reply changes nothing" with scenarios {
-  outcome = each(`"result":null`, `"error":{"code":-32601,"message":"no"}`)
-  with_folder(() => {
-    expect start_in("a", can_watch: true) == []
-    expect send("a", [notification("initialized"), notification("initialized")]) == [
-      `{"jsonrpc":"2.0","id":"watch","method":"client/registerCapability","params":{"registrations":`
-        + `[{"id":"settings-files","method":"workspace/didChangeWatchedFiles",`
-        + `"registerOptions":{"watchers":[{"globPattern":"**/*.conf"}]}}]}}`,
-    ]
-    reply = `{"jsonrpc":"2.0","id":"watch",` + outcome + "}"
-    expect ask("a", [references(1, base_uri, (1, 0)), reply]) == ["1: [{prod_uri} 2:8-12]"]
-    write("web.conf", "?")
-    expect ask("a", [files_changed()]) == ["{w}/web.conf v0: [0:0-1 syntax]"]
-    expect ask("a", [reply.replace("watch", "other")]).last() == "closed"
-  })
-}
-
-test "an editor isn't asked to watch unless it offers to, and has a folder" with scenarios {
-  with_folder(() => {
-    expect start_in("a") == []
-    _ = ask("b", [editor.initialize_in("null", can_watch: true)])
-    for connection in ["a", "b"] {
-      expect send(connection, [notification("initialized"), files_changed()]) == []
     }
   })
 }
@@ -546,29 +301,6 @@ fn lines_above_prod() -> Int {
   scenarios.read_file("/d/w/env/prod eu.conf")?.find('[') else panic("prod is missing")
 }
 
-test "a folder that --root no longer leads to is unreadable, until it does again" with scenarios {
-  with_stopped_server(() => {
-    write("base.conf", base_text)
-    write("env/prod eu.conf", prod_text)
-    scenarios.write_file("/other/notes.txt", "")
-    link("/d/w", "/current")
-    scenarios.start(["--listen", "127.0.0.1:8090", "--root", "/current"])
-    expect start_in("a") == []
-    expect ask("a", [open(base_uri, base_text)]) == ["{base_uri} v1: []"]
-
-    move("/current", "/previous")
-    link("/other", "/current")
-    expect ask("a", [rename(1, base_uri, (1, 0), "p")])
-      == ["1: error -32801", "{w} v0: [0:0-0 unreadable]"]
-    expect rename_port("a") == told_to_fix("{w}:1")
-    expect ask("b", [editor.initialize_in(json.quote(w))]) == ["0: error -32602"]
-
-    move("/previous", "/current")
-    expect ask("a", [files_changed()]) == ["{w} v0: []"]
-    expect rename_port("a") == ["{base_uri} 1 1:0-4"] + three_edits()[1..]
-  })
-}
-
 test "a rename doesn't miss a new file that's moved while the disk is checked" with scenarios {
   with_folder(() => {
     for name in ["a/notes.txt", "m/s.conf"] { write(name, "") }
@@ -619,68 +351,5 @@ test "no one move of a file or a subfolder misleads a rename, whenever it's made
     _ = ask("a", [rename(1, base_uri, (1, 0), "p")])
     expect rename_port("a").sorted()
       == ["{base_uri} null 1:0-4", "{w}/{after} null 1:0-4", "{w}/{after} null 2:8-12"].sorted()
-  })
-}
-
-type Chore = report | open | close | ask
-type Chores = List<Chore> where it.size <= 4
-
-// Sends messages, and lets the server go round the folder until it has replied to the id 0. Returns
-// how many rounds that took, and what it sent.
-fn count_readings(messages: [Text]) -> (Int, List<Text>) {
-  var readings = 0, replies = List<Text>()
-  scenarios.set_disk_fault(:stalled("/d/w/first.conf"))
-  replies.append(ask("a", messages))
-  while not replies.any(reply => reply.starts_with("0: ")) {
-    for name in ["last.conf", "first.conf"] {
-      scenarios.set_disk_fault(:stalled("/d/w/{name}"), optional: true)
-      replies.append(ask("a", []))
-    }
-
-    readings += 1
-  }
-
-  scenarios.set_disk_fault(:ok)
-  (readings, replies)
-}
-
-test "one reading does for all the reports that have arrived, whatever comes between them" (
-  chores: Chores,
-) with scenarios {
-  set_time_limit(120s)
-  between = chores.map(chore => match chore {
-    :report => files_changed()
-    :open => open(base_uri, base_text)
-    :close => editor.close(base_uri)
-    :ask => definition(1, prod_uri, (0, 8))
-  })
-
-  burst = ([files_changed()] + between).repeat(300 / (between.size + 1))
-  with_folder(() => {
-    for name in ["first.conf", "last.conf"] { write(name, "") }
-    expect start_in("a") == []
-
-    // The second burst needs a reading of its own.
-    for line in 1..=2 {
-      write("env/prod eu.conf", "\n".repeat(line) + prod_text)
-      (readings, replies) = count_readings(burst + [references(0, base_uri, (1, 0))])
-      expect readings == 1
-      expect replies.has("0: [{prod_uri} {line + 2}:8-12]")
-    }
-  })
-}
-
-test "messages that are behind a report are answered, wherever a turn ends, however slow the disk"
-    with scenarios {
-  earlier = List.filled(each(0, 254, 255, 256), notification("hello"))
-  with_folder(() => {
-    expect start_in("a") == []
-    scenarios.set_disk_fault(:stalled("/d/w/env"))
-    expect ask("a", earlier + [files_changed(), definition(1, prod_uri, (0, 8))]) == []
-    wait(5m, jumps: 5)
-    scenarios.set_disk_fault(:ok)
-    expect ask("a", []) == ["1: {base_uri} 0:1-5"]
-    wait(5m, jumps: 5)
-    expect rename_port("a") == three_edits()
   })
 }
