@@ -9,14 +9,13 @@ import ./sample_folder {
 }
 
 const mark = "\u{feff}"
-const marked_prod = "\u{feff}[prod : base]\nport = 443\nurl = $\{port}\n"
 
 fn told_to_open(uri: Str) -> List<Text> { ["-32803 Open {uri} before renaming."] }
 
 test "a byte-order mark is an ordinary character unless it's a file's very first" with scenarios {
   with_server(() => {
     start_with_base("a")
-    expect ask("a", [open(b_conf, marked_prod), change(b_conf, 2, (0, 0), (0, 0), "\n")])
+    expect ask("a", [open(b_conf, mark + prod_text), change(b_conf, 2, (0, 0), (0, 0), "\n")])
       == ["{b_conf} v2: [1:0-1 syntax, 2:0-4 outside_section, 3:0-3 outside_section]"]
     expect ask("a", [change(b_conf, 3, (0, 0), (1, 0), "")]) == ["{b_conf} v3: []"]
     expect ask("a", [open("twice", "\u{feff}\u{feff}[x]\n")]) == ["twice v1: [0:1-2 syntax]"]
@@ -27,7 +26,7 @@ test "a byte-order mark is an ordinary character unless it's a file's very first
 test "a rename reaches a file that begins with a byte-order mark" with scenarios {
   with_server(() => {
     start_with_base("a")
-    expect ask("a", [open(b_conf, marked_prod)]) == ["{b_conf} v1: []"]
+    expect ask("a", [open(b_conf, mark + prod_text)]) == ["{b_conf} v1: []"]
     expect rename_at("a", a_conf, (1, 0)) == ["{a_conf} 1:0-4", "{b_conf} 1:0-4", "{b_conf} 2:8-12"]
     expect rename_at("a", a_conf, (0, 1), "root") == ["{a_conf} 0:1-5", "{b_conf} 0:9-13"]
   })
