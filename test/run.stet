@@ -9,6 +9,7 @@ import net
 import settings
 import tasks
 import unix
+import ./editor as protocol { change, changes, close, files_changed, open, request, whole_text }
 
 const max_bytes = 8 << 20
 const max_lines = 250_000
@@ -25,12 +26,12 @@ type Editor { socket: net.Conn, input: List<u8> = [] }
 
 fn Editor.connect(port: net.Port, root_uri: Text? = none, reply: Str = "capabilities") -> Editor {
   var editor = Editor { socket: net.connect("127.0.0.1", port) }
-  editor.send(message("initialize", json.object().opt_text("rootUri", root_uri), 0))
+  editor.send([request(0, "initialize", json.object().opt_text("rootUri", root_uri))])
   editor.await(reply)
   editor
 }
 
-fn Editor.send(self, frames: Str) { @socket.add(frames.bytes) }
+fn Editor.send(self, messages: [Text]) { @socket.add(protocol.frames(messages).bytes) }
 
 fn Editor.next(edit self) -> Text {
   loop {
@@ -63,37 +64,6 @@ fn expect_count(body: Str, part: Str, count: Int) {
   }
 }
 
-fn message(method: Str, take params: json.Writer, id: Int? = none) -> Text {
-  var envelope =
-    json.object().text("jsonrpc", "2.0").text("method", method).object("params", params)
-  if id is some(number) { envelope = envelope.put("id", number) }
-  body = envelope.finish()
-  "Content-Length: {body.size}\r\n\r\n{body}"
-}
-
-fn about(uri: Str, version: Int = 1, text: Text? = none) -> json.Writer {
-  file = json.object().text("uri", uri).put("version", version).opt_text("text", text)
-  json.object().object("textDocument", file)
-}
-
-fn open(uri: Str, text: Str) -> Text { message("textDocument/didOpen", about(uri, 1, text)) }
-
-fn change(version: Int, changes: [Text], uri: Str = "f") -> Text {
-  message("textDocument/didChange", about(uri, version).raw_list("contentChanges", changes))
-}
-
-fn position(line: Int, character: Int) -> json.Writer {
-  json.object().put("line", line).put("character", character)
-}
-
-fn insertion(line: Int, character: Int, text: Str) -> Text {
-  range = json
-    .object()
-    .object("start", position(line, character))
-    .object("end", position(line, character))
-  json.object().object("range", range).text("text", text).finish()
-}
-
 // The changes that a rename makes to the file "f".
 fn changes_for(reply: Str) -> List<Text> {
   json.parse(reply).at("result").at("changes").at("f").items().map(item => {
@@ -113,11 +83,7 @@ fn question(
   uri: Str = "f",
   new_name: Str = "y",
 ) -> Text {
-  message(
-    "textDocument/{method}",
-    about(uri).object("position", position(at.0, at.1)).text("newName", new_name),
-    id,
-  )
+  request(id, "textDocument/{method}", protocol.question_params(uri, at).text("newName", new_name))
 }
 
 // Each section inherits from the one before, and uses a setting of the first.
@@ -125,30 +91,28 @@ fn check_deepest_inheritance(port: net.Port) {
   sections = max_lines / 2
   var editor = Editor.connect(port), text = "[s0]\nx = 1"
   for n in 1..sections { text.add("\n[s{n} : s{n - 1}]\nk = $\{x}") }
-  editor.send(open("f", text))
+  editor.send([open("f", text)])
   editor.await(`"diagnostics":[]`)
-  editor.send(question(1, "references"))
+  editor.send([question(1, "references")])
   editor.await(`"uri"`, sections)
 
   // The editor applies the rename, and sends it back as one change.
-  editor.send(question(2, "rename"))
+  editor.send([question(2, "rename")])
   edits = changes_for(editor.next())
   if edits.size != sections { panic("the rename has {edits.size} edits") }
-  editor.send(change(2, edits))
+  editor.send([changes("f", 2, edits)])
   editor.await(`"version":2,"diagnostics":[]`)
 
   // A definition passes renames that are running, and an edit overtakes them.
-  editor.send(
-    List.filled_by(200, id => question(id, "rename")).join("") + question(999, "definition")
-  )
+  editor.send(List.filled_by(200, id => question(id, "rename")) + [question(999, "definition")])
   var answered = 0
   while not editor.next().starts_with(`{"jsonrpc":"2.0","id":999,`) { answered += 1 }
-  editor.send(change(3, [insertion(0, 3, ":s{sections - 1}")]))
+  editor.send([change("f", 3, (0, 3), (0, 3), ":s{sections - 1}")])
   while editor.next().contains(`"result"`) { answered += 1 }
   if answered > 100 { panic("{answered} renames weren't overtaken") }
   for _ in answered + 1..200 { editor.await("-32801") }
   editor.await("circular_inheritance", sections)
-  editor.send(change(4, [insertion(0, 0, "\n")]))
+  editor.send([change("f", 4, (0, 0), (0, 0), "\n")])
   editor.await("An edit was refused")
 }
 
@@ -156,9 +120,9 @@ fn check_deepest_inheritance(port: net.Port) {
 fn check_many_small_edits(port: net.Port) {
   edits = 30_000
   var editor = Editor.connect(port)
-  editor.send(open("f", "\n".repeat(max_lines - 1)))
+  editor.send([open("f", "\n".repeat(max_lines - 1))])
   editor.await(`"diagnostics":[]`)
-  messages = List.filled_by(edits, n => change(n + 2, [insertion(n * 8, 0, "#")])).join("")
+  messages = List.filled_by(edits, n => change("f", n + 2, (n * 8, 0), (n * 8, 0), "#"))
   tasks.limit_waits(30s, () => {
     editor.send(messages)
     while not editor.next().contains("\"version\":{edits + 1},") {}
@@ -178,14 +142,14 @@ fn uses(count: Int) -> Text { `${x}`.repeat(count) }
 // is 0 if the rename is refused.
 fn rename_and_apply(port: net.Port, text: Str, new_name: Str = "y") -> Int {
   var editor = Editor.connect(port)
-  editor.send(open("f", text))
+  editor.send([open("f", text)])
   editor.await(`"diagnostics":[]`)
-  editor.send(question(1, "rename", new_name: new_name))
+  editor.send([question(1, "rename", new_name: new_name)])
   reply = editor.next()
   if reply.contains(`"code":-32803`) { return 0 }
   edits = changes_for(reply).reversed()
   expect_within(30s, "applying {edits.size} edits", () => {
-    editor.send(change(2, edits) + question(2, "references"))
+    editor.send([changes("f", 2, edits), question(2, "references")])
     editor.await(`"version":2,"diagnostics":[]`)
     editor.await(`"uri"`, edits.size)
   })
@@ -228,34 +192,32 @@ fn check_costliest_renames(port: net.Port) {
 
 fn check_most_mistakes(port: net.Port) {
   var editor = Editor.connect(port)
-  editor.send(open("f", `${a}`.repeat(max_names)))
+  editor.send([open("f", `${a}`.repeat(max_names))])
   editor.await("missing_setting", max_names)
-  editor.send(open("g", "a"))
+  editor.send([open("g", "a")])
   editor.await("An edit was refused")
 }
 
 // Each variable has two names, and the rest of the file has four.
 fn check_most_variables(port: net.Port) {
   var editor = Editor.connect(port)
-  editor.send(open("f", "[env]\nx = " + `${env.x}`.repeat((max_names - 4) / 2) + "\nz = $\{x}"))
+  editor.send([open("f", "[env]\nx = " + `${env.x}`.repeat((max_names - 4) / 2) + "\nz = $\{x}")])
   editor.await(`"diagnostics":[]`)
-  editor.send(question(1, "references"))
+  editor.send([question(1, "references")])
   editor.await(`"uri"`, 2)
-  editor.send(question(2, "rename"))
+  editor.send([question(2, "rename")])
   editor.await("newText", 2)
 }
 
 fn check_most_files(port: net.Port) {
   var editor = Editor.connect(port)
   padding = "#".repeat(800)  // This brings the files close to 8 MiB.
-  editor.send(open("f", "[base]\nx = 1"))
-  editor.send(
-    List.filled_by(max_files - 1, n => open("f{n}", "[s{n} : base]\nx = {padding}")).join("")
-  )
+  editor.send([open("f", "[base]\nx = 1")])
+  editor.send(List.filled_by(max_files - 1, n => open("f{n}", "[s{n} : base]\nx = {padding}")))
   for _ in 0..max_files { editor.await(`"diagnostics":[]`) }
-  editor.send(question(1, "rename"))
+  editor.send([question(1, "rename")])
   editor.await("newText", max_files)
-  editor.send(open("more", ""))
+  editor.send([open("more", "")])
   editor.await("An edit was refused")
 }
 
@@ -265,35 +227,35 @@ fn check_last_mistake_stops_rename(port: net.Port) {
   keys = List.filled_by(lines - 2, n => "\nk{n} = $\{x}").join("")
   children = max_files - 2
   var editor = Editor.connect(port)
-  editor.send(open("f", "\u{feff}[base]\nx = 1"))
-  editor.send(List.filled_by(children, n => open("f{n}", "\u{feff}[s{n} : base]{keys}\n")).join(""))
+  editor.send([open("f", "\u{feff}[base]\nx = 1")])
+  editor.send(List.filled_by(children, n => open("f{n}", "\u{feff}[s{n} : base]{keys}\n")))
   for _ in 0..=children { editor.await(`"diagnostics":[]`) }
   for mistake in ["[z", "[base]", "[z : gone]"] {
-    editor.send(open("z", "\u{feff}" + "\n".repeat(lines - 1) + mistake))
+    editor.send([open("z", "\u{feff}" + "\n".repeat(lines - 1) + mistake)])
     editor.await(`"code"`)
-    editor.send(question(1, "rename"))
+    editor.send([question(1, "rename")])
     editor.await("Fix the mistake at z:{lines} before renaming.")
   }
 
-  editor.send(open("z", "\u{feff}"))
+  editor.send([open("z", "\u{feff}")])
   editor.await(`"diagnostics":[]`)
-  editor.send(question(2, "rename"))
+  editor.send([question(2, "rename")])
   editor.await("newText", 1 + children * (lines - 2))
 }
 
 // Each answer has a URI that's six times as long in JSON. All of the definitions wait for the
 // analysis, so they're sent along with the longest list of mistakes.
 fn check_largest_replies(port: net.Port) {
+  files = [
+    open("g", "a-long-setting $\{a-missing-name\n".repeat(max_lines - 10_000)),
+    open("\u{1}".repeat(max_uri_size), "[base]\nx = " + `${base.x}`.repeat(9000)),
+    open("f", "[s :base]"),
+  ]
   var editor = Editor.connect(port)
-  editor.send(
-    open("g", "a-long-setting $\{a-missing-name\n".repeat(max_lines - 10_000))
-      + open("\u{1}".repeat(max_uri_size), "[base]\nx = " + `${base.x}`.repeat(9000))
-      + open("f", "[s :base]")
-      + List.filled_by(max_questions, id => question(id, "definition", (0, 4))).join("")
-  )
+  editor.send(files + List.filled_by(max_questions, id => question(id, "definition", (0, 4))))
   var answered = 0
   while answered < max_questions { answered += editor.next().count(`"result":{"uri"`) }
-  editor.send(question(1, "references", (0, 4)))
+  editor.send([question(1, "references", (0, 4))])
   editor.await("The answer is too large")
 }
 
@@ -301,7 +263,7 @@ fn check_largest_replies(port: net.Port) {
 fn check_many_editors(port: net.Port) {
   tasks.each_index(100, n => {
     var editor = Editor.connect(port)
-    editor.send(open("f", "[s]\nx = " + `${x}`.repeat(n)) + question(1, "references"))
+    editor.send([open("f", "[s]\nx = " + `${x}`.repeat(n)), question(1, "references")])
     Net.shutdown(editor.socket)
     editor.await(`"diagnostics":[]`)
     editor.await(`"uri"`, n + 1)
@@ -314,10 +276,6 @@ fn uri_of(folder: Path) -> Text {
   "file://{io.real_path(folder).split('/').map(name => name.percent_encode()).join("/")}"
 }
 
-fn files_changed() -> Text {
-  message("workspace/didChangeWatchedFiles", json.object().raw("changes", "[]"))
-}
-
 fn check_most_files_on_disk(port: net.Port) {
   io.make_folders("root/w/env", durable: false)
   write("root/w/base.conf", "[base]\nport = 80\n")
@@ -326,28 +284,28 @@ fn check_most_files_on_disk(port: net.Port) {
   w = uri_of("root/w")
   rename = question(1, "rename", uri: "{w}/base.conf")
   var editor = Editor.connect(port, w)
-  editor.send(open("{w}/s2.conf", "[s2 : base]\nu = $\{port}\n"))
+  editor.send([open("{w}/s2.conf", "[s2 : base]\nu = $\{port}\n")])
   editor.await(`"diagnostics":[]`)
-  editor.send(files_changed().repeat(1000) + rename)
+  editor.send(List.filled(1000, files_changed()) + [rename])
   editor.await("newText", 10_001)
 
   // A mistake comes and goes, and nobody says so.
   write("root/w/s9999.conf", "[s9999")
-  editor.send(rename)
+  editor.send([rename])
   editor.await("-32801")
   editor.await(`"syntax"`)
-  editor.send(rename)
+  editor.send([rename])
   editor.await("Fix the mistake at {w}/s9999.conf:1 before renaming.")
   write("root/w/s9999.conf", "[s9999]")
-  editor.send(rename)
+  editor.send([rename])
   editor.await("-32801")
   editor.await(`"diagnostics":[]`)
-  editor.send(rename)
+  editor.send([rename])
   editor.await("newText", 10_000)
 
   write("root/w/more.conf", "[more : base]\nu = $\{port}\n")
   _ = Editor.connect(port, w, "-32803")
-  editor.send(files_changed())
+  editor.send([files_changed()])
   editor.await("The folder and the open files have over")
 }
 
@@ -361,23 +319,23 @@ fn check_largest_folder(port: net.Port) {
   large = uri_of("root/large")
   rename = question(1, "rename", uri: "{large}/s0.conf")
   var editor = Editor.connect(port, large)
-  editor.send(rename)
+  editor.send([rename])
   editor.await("newText", files * (lines - 1))
 
   write("root/large/s1.conf", "[s1 : s0]\nz = 1{keys}")
-  editor.send(rename)
+  editor.send([rename])
   editor.await("-32801")
-  editor.send(rename)
+  editor.send([rename])
   editor.await("newText", files * (lines - 1) - 1)
 
   // A refusal is checked too.
   write("root/large/s1.conf", "[s1 : s0]\ny = 1{keys}")
-  editor.send(rename)
+  editor.send([rename])
   editor.await("-32801")
-  editor.send(rename)
+  editor.send([rename])
   editor.await("already in use")
   write("root/large/s1.conf", "[s1 : s0]\nz = 1{keys}")
-  editor.send(rename)
+  editor.send([rename])
   editor.await("-32801")
 
   write("root/large/more.conf", "")
@@ -400,16 +358,16 @@ fn check_burst_of_reports(port: net.Port) {
   for n in 0..files {
     (uri, text) = ("{w}/d{n % 100}/s{n}.conf", "[s{n} : base]\nu = $\{port}\n")
     write("root/burst/d{n % 100}/s{n}.conf", text)
-    messages.push(open(uri, text) + change(2, [json.object().text("text", text).finish()], uri))
-    messages.push(files_changed() + message("textDocument/didClose", about(uri)))
+    messages.extend([open(uri, text), changes(uri, 2, [whole_text(text)])])
+    messages.extend([files_changed(), close(uri)])
   }
 
-  last = messages.pop() else panic("there are no messages")
+  last = messages.split_off(messages.size - 2)
   var editor = Editor.connect(port, w)
   expect_within(30s, "a burst of reports", () => {
-    editor.send(messages.join(""))
+    editor.send(messages)
     write("root/burst/new.conf", "[n]\nu = $\{base.port}\n")
-    editor.send(last + question(1, "references", uri: "{w}/base.conf"))
+    editor.send(last + [question(1, "references", uri: "{w}/base.conf")])
     Net.shutdown(editor.socket)
     editor.await_reply(`"uri"`, files + 2)
   })
@@ -427,12 +385,12 @@ fn check_fresh_clones(port: net.Port) {
   w = uri_of("clone")
   for (name, text) in [("base.conf", base_text), ("prod.conf", prod_text)] {
     var editor = Editor.connect(port, w)
-    editor.send(open("{w}/{name}", text))
+    editor.send([open("{w}/{name}", text)])
     editor.await(`"diagnostics":[]`)
     if io.exists("aside") { io.remove_tree("aside") }
     io.rename("clone", "aside", durable: false)
     write_clone("clone")
-    editor.send(question(1, "rename", uri: "{w}/{name}"))
+    editor.send([question(1, "rename", uri: "{w}/{name}")])
     editor.await("newText", 2)
   }
 }

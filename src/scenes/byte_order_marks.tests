@@ -1,7 +1,7 @@
 // A byte-order mark means nothing at the front of a file, but can keep a rename from an unopened
 // one.
 import server/scenarios
-import ../editor { change, definition, open, rename }
+import ../../test/editor { change, definition, open, rename }
 import ../main { with_server }
 import ./client { a_conf, ask, b_conf, rename_at, start_with_base }
 import ./sample_folder {

@@ -1,7 +1,7 @@
 // Which folder an editor gets, which files are in it, and how open files take their place.
 import json
 import server/scenarios
-import ../editor { definition, files_changed, notification, open, rename }
+import ../../test/editor { definition, files_changed, notification, open, rename }
 import ../main { with_server, with_stopped_server }
 import ./client { ask, send, start, told_to_fix }
 import ./sample_folder {

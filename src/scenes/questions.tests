@@ -3,7 +3,7 @@
 import sim
 import tasks
 import server/scenarios { write_bytes }
-import ../editor { change, definition, notification, references, rename, request }
+import ../../test/editor { change, definition, notification, references, rename, request }
 import ../main { with_server }
 import ./client { ask, start_with_files }
 

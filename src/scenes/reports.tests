@@ -1,6 +1,6 @@
 // An editor's reports that files have changed on disk, and the readings that follow them.
 import server/scenarios { wait }
-import ../editor { definition, files_changed, notification, open, references }
+import ../../test/editor { definition, files_changed, notification, open, references }
 import ./client { ask, send }
 import ./sample_folder {
   base_text, base_uri, prod_text, prod_uri, rename_port, start_in, three_edits, w, with_folder,

@@ -4,7 +4,7 @@ import io
 import json
 import unix { FileControl, FileInfo }
 import server/scenarios
-import ../editor
+import ../../test/editor
 import ../main { with_root }
 import ./client { ask, rename_at }
 
