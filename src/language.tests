@@ -3,7 +3,7 @@
 import json
 import system { FakeDisk }
 import ./disk { Root }
-import ../test/editor
+import /test/editor
 import ./model { Draft, Model, Span, Word }
 import ./samples { catch_up, exchange }
 import ./session { Session }

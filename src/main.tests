@@ -2,7 +2,7 @@
 // race can be repeated. Those here are about starting, stopping and a connection's life. The rest
 // are in scenes/, in a file for each subject.
 import server/scenarios { checkpoint, send_sigterm, wait, write_bytes }
-import ../test/editor { notification, open, request }
+import /test/editor { notification, open, request }
 import ./scenes/client { ask, exchange, send, start }
 
 pub fn with_server(scenario: fn()) {

@@ -1,4 +1,4 @@
-import ../test/editor
+import /test/editor
 import ./samples
 
 const files: List<Text> = [

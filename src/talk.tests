@@ -1,5 +1,5 @@
 import server/scenarios
-import ../test/editor
+import /test/editor
 
 const output_size = 4 << 20
 

@@ -169,6 +169,25 @@ fn check_renames_come_back(port: net.Port) {
   if applied != [1001, 0, 150_000, 0, 0] { panic("{applied} edits were applied") }
 }
 
+// One file has too many edits on a line, and the other too many in all.
+fn check_first_file_gives_the_refusal(port: net.Port) {
+  (a, b) = ("file:///a.conf", "file:///b.conf")
+  long_line = "[s]\nx = 1\ny = {uses(1001)}"
+  many_lines = "[t : s]" + List.filled_by(151, n => "\nk{n} = {uses(1000)}").join("")
+  for (with_long_line, with_many_lines, excess) in [
+    (a, b, "1000 edits on one line"),
+    (b, a, "150000 edits in one file"),
+  ] {
+    var editor = Editor.connect(port)
+    editor.send([
+      open(with_long_line, long_line),
+      open(with_many_lines, many_lines),
+      question(1, "rename", uri: with_long_line, new_name: "z"),
+    ])
+    editor.await_reply(`"code":-32803,"message":"The rename would make over ` + excess + ".")
+  }
+}
+
 // Whatever its shape, a rename is refused or can be applied, and a modest one isn't refused. The
 // rest of the quota goes on the longest new name, or else on the lines that are slowest to edit.
 fn check_costliest_renames(port: net.Port) {
@@ -395,6 +414,22 @@ fn check_fresh_clones(port: net.Port) {
   }
 }
 
+// The server works in a subfolder of its root, and both are replaced by a copy.
+fn check_replaced_parent(port: net.Port) {
+  w = uri_of("parent")
+  var editor = Editor.connect(port, w)
+  editor.send([open("{w}/base.conf", base_text)])
+  editor.await(`"diagnostics":[]`)
+  write_clone("copy")
+  io.make_folders("copy/empty", durable: false)
+  io.remove_tree("parent")
+  io.rename("copy", "parent", durable: false)
+  editor.send([question(1, "rename", uri: "{w}/base.conf", new_name: "p")])
+  edits =
+    `[{"range":{"start":{"line":1,"character":0},"end":{"line":1,"character":4}},"newText":"p"}]`
+  editor.await("\"changes\":\{\"{w}/base.conf\":{edits},\"{w}/prod.conf\":{edits}}")
+}
+
 fn with_server<E>(folder: Path, root: Str, checks: fn(net.Port) fails E) {
   program = Env.get("PROGRAM") else panic("PROGRAM isn't set")
   port = settings.port("PORT") else panic("PORT isn't set")
@@ -416,11 +451,16 @@ fn main() {
   write_clone("clone")
   with_server("clone", ".", check_fresh_clones)
 
+  write_clone("parent")
+  io.make_folders("parent/empty")
+  with_server("parent/empty", "..", check_replaced_parent)
+
   io.make_folders("root")
   with_server(".", "root", port => {
     check_deepest_inheritance(port)
     check_many_small_edits(port)
     check_renames_come_back(port)
+    check_first_file_gives_the_refusal(port)
     check_costliest_renames(port)
     check_most_mistakes(port)
     check_most_variables(port)

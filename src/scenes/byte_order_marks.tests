@@ -1,11 +1,12 @@
 // A byte-order mark means nothing at the front of a file, but can keep a rename from an unopened
 // one.
 import server/scenarios
-import ../../test/editor { change, definition, open, rename }
+import /test/editor { change, definition, open, rename }
 import ../main { with_server }
 import ./client { a_conf, ask, b_conf, rename_at, start_with_base }
 import ./sample_folder {
-  base_text, base_uri, prod_text, prod_uri, start_in, three_edits, with_folder, write,
+  base_text, base_uri, prod_text, prod_uri, start_in, three_edits, w, with_flat_folder, with_folder,
+  write,
 }
 
 const mark = "\u{feff}"
@@ -64,5 +65,16 @@ test "a rename names each unopened file with a byte-order mark in turn, until it
     // This editor drops the mark as it loads the file.
     _ = ask("a", [open(prod_uri, prod_text)])
     expect rename_at("a", base_uri, (0, 3), "root") == ["{base_uri} 1 0:2-6", "{prod_uri} 1 0:8-12"]
+  })
+}
+
+test "an unopened file's mark stops even a rename to the same name, but none that leaves its line alone"
+    with scenarios {
+  prod = "{w}/prod.conf"
+  with_flat_folder(() => {
+    write("base.conf", mark + base_text)
+    expect start_in("a") == []
+    expect rename_at("a", prod, (0, 8), "base") == told_to_open(base_uri)
+    expect rename_at("a", prod, (0, 1), "live") == ["{prod} null 0:1-5"]
   })
 }

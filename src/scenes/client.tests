@@ -1,6 +1,6 @@
 // What the scenes use to talk to the server, and the files that they open when there's no folder.
 import server/scenarios { write_bytes }
-import ../../test/editor { open, rename }
+import /test/editor { open, rename }
 
 // Sends messages in one write, and returns those that come back within a second.
 pub fn send(connection: Str, messages: [Text]) -> List<Text> {

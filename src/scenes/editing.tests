@@ -1,6 +1,6 @@
 // Edits to open files, and the diagnostics that follow them.
 import server/scenarios
-import ../../test/editor { change, open, request }
+import /test/editor { change, open, request }
 import ../main { with_server }
 import ./client { ask, send, start }
 

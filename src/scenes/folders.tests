@@ -1,12 +1,12 @@
 // Which folder an editor gets, which files are in it, and how open files take their place.
 import json
 import server/scenarios
-import ../../test/editor { definition, files_changed, notification, open, rename }
-import ../main { with_server, with_stopped_server }
-import ./client { ask, send, start, told_to_fix }
+import /test/editor { definition, files_changed, notification, open, rename }
+import ../main { with_root, with_server, with_stopped_server }
+import ./client { a_conf, ask, rename_at, send, start, told_to_fix }
 import ./sample_folder {
   base_text, base_uri, link, move, prod_text, prod_uri, rename_port, set_mode, start_in,
-  three_edits, w, with_folder, write,
+  three_edits, w, with_flat_folder, with_folder, write,
 }
 
 test "there's no folder without both --root and rootUri" with scenarios {
@@ -177,6 +177,29 @@ test "going over a limit after initialize ends the connection" with scenarios {
     replies = ask("a", [message, rename(1, base_uri, (1, 0), "p")])
     expect replies[0].starts_with("shown: ") and replies[0].contains("8388608 bytes, 250000 lines")
     expect replies[1..] == ["closed"]
+  })
+}
+
+test "a folder that's moved away has its mistakes cleared, and gets them again when it's back"
+    with scenarios {
+  mistake: List<Text> = ["{w}/x.conf v0: [0:2-2 syntax]"]
+  with_flat_folder(() => {
+    write("x.conf", "[x\n")
+    expect start_in("a") == mistake
+    move("/d/w", "/d/away")
+    expect ask("a", [files_changed()]) == ["{w}/x.conf v0: []"]
+    move("/d/away", "/d/w")
+    expect ask("a", [files_changed()]) == mistake
+  })
+}
+
+test "a folder that can't be entered is unreadable, and one below it is refused" with scenarios {
+  with_root([("/d/w/sub/base.conf", base_text)], () => {
+    set_mode("/d/w", 0)
+    expect start_in("a") == ["{w} v0: [0:0-0 unreadable]"]
+    expect ask("a", [open(a_conf, base_text)]) == ["{a_conf} v1: []"]
+    expect rename_at("a", a_conf, (1, 0)) == told_to_fix("{w}:1")
+    expect ask("b", [editor.initialize_in(json.quote("{w}/sub"))]) == ["0: error -32602"]
   })
 }
 

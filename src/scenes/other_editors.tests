@@ -2,7 +2,7 @@
 import json
 import tasks
 import server/scenarios
-import ../../test/editor { change, definition, notification, open, references, rename, request }
+import /test/editor { change, definition, notification, open, references, rename, request }
 import ../main { with_server }
 import ./client { ask, exchange, start, start_with_files }
 import ./sample_folder { base_uri, prod_uri, start_in, w, with_folder }

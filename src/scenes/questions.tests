@@ -3,9 +3,9 @@
 import sim
 import tasks
 import server/scenarios { write_bytes }
-import ../../test/editor { change, definition, notification, references, rename, request }
+import /test/editor { change, definition, notification, references, rename, request }
 import ../main { with_server }
-import ./client { ask, start_with_files }
+import ./client { a_conf, ask, b_conf, start_with_base, start_with_files }
 
 test "each question finishes separately, so a quick one passes a search" with scenarios {
   with_server(() => {
@@ -52,6 +52,14 @@ test "a question is out of date if an edit to any file overtakes it" with scenar
     ])
     expect replies.sorted()
       == ["1: error -32801", "2: error -32801", "3: base 2:0-4", "base v2: []"]
+  })
+}
+
+test "closing a file that was never opened is an edit too" with scenarios {
+  with_server(() => {
+    start_with_base("a")
+    expect ask("a", [references(1, a_conf, (1, 0), true), editor.close(b_conf)])
+      == ["{b_conf} v0: []", "1: error -32801"]
   })
 }
 
@@ -132,5 +140,19 @@ test "an editor that exits still gets its answers" with scenarios {
     replies =
       ask("a", [references(1, "base", (1, 0)), request(2, "shutdown"), notification("exit")])
     expect replies == ["2: null", "1: [prod 1:8-12]", "closed"]
+  })
+}
+
+test "a cancel or an edit that follows shutdown is ignored, so the question is answered"
+    with scenarios {
+  with_server(() => {
+    start_with_base("a")
+    messages = [
+      references(1, a_conf, (1, 0), true),
+      request(2, "shutdown"),
+      editor.cancel(1),
+      editor.close(a_conf),
+    ]
+    expect ask("a", messages) == ["2: null", "1: [{a_conf} 1:0-4]"]
   })
 }

@@ -1,6 +1,6 @@
 // What a rename edits, and when it's refused. Its check of the disk is in renames_and_disk.tests.
 import server/scenarios
-import ../../test/editor { change, definition, open, references, rename }
+import /test/editor { change, definition, open, references, rename }
 import ../main { with_server }
 import ./client {
   a_conf, ask, b_conf, c_conf, rename_at, start_with_base, start_with_files, told_to_fix,

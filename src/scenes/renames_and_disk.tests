@@ -5,7 +5,7 @@ import sim
 import tasks
 import unix { FileControl, FileInfo }
 import server/scenarios
-import ../../test/editor { definition, open, references, rename }
+import /test/editor { definition, open, references, rename }
 import ./client { ask, send, told_to_fix }
 import ./sample_folder {
   base_text, base_uri, move, prod_text, prod_uri, rename_port, set_mode, start_in, start_with_x,

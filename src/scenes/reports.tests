@@ -1,10 +1,10 @@
 // An editor's reports that files have changed on disk, and the readings that follow them.
 import server/scenarios { wait }
-import ../../test/editor { definition, files_changed, notification, open, references }
-import ./client { ask, send }
+import /test/editor { definition, files_changed, notification, open, references }
+import ./client { ask, exchange, send }
 import ./sample_folder {
-  base_text, base_uri, prod_text, prod_uri, rename_port, start_in, three_edits, w, with_folder,
-  write,
+  base_text, base_uri, flat_prod_text, prod_text, prod_uri, rename_port, start_in, three_edits, w,
+  with_flat_folder, with_folder, write,
 }
 
 test "an editor that can watch is asked to once, and its reply changes nothing" with scenarios {
@@ -114,6 +114,19 @@ test "one reading does for all the reports that have arrived, whatever comes bet
       expect readings == 1
       expect replies.has("0: [{prod_uri} {line + 2}:8-12]")
     }
+  })
+}
+
+test "a report that had only partly arrived when a reading began gets a reading of its own"
+    with scenarios {
+  report = editor.frames([files_changed()])
+  arrived = each(40, report.size - 1)
+  with_flat_folder(() => {
+    expect start_in("a") == []
+    expect exchange("a", report + report[..arrived]) == []
+    write("prod.conf", "\n{flat_prod_text}")
+    expect exchange("a", report[arrived..] + editor.frames([references(1, base_uri, (1, 0), true)]))
+      == ["1: [{base_uri} 1:0-4, {w}/prod.conf 2:0-4]"]
   })
 }
 

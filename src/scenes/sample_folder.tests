@@ -4,7 +4,7 @@ import io
 import json
 import unix { FileControl, FileInfo }
 import server/scenarios
-import ../../test/editor
+import /test/editor
 import ../main { with_root }
 import ./client { ask, rename_at }
 
@@ -16,6 +16,13 @@ pub const prod_text = "[prod : base]\nport = 443\nurl = $\{port}\n"
 
 pub fn with_folder(scenario: fn()) {
   with_root([("/d/w/base.conf", base_text), ("/d/w/env/prod eu.conf", prod_text)], scenario)
+}
+
+pub const flat_prod_text = "[prod : base]\nport = 443\n"
+
+// Here prod.conf is beside base.conf, and has no reference.
+pub fn with_flat_folder(scenario: fn()) {
+  with_root([("/d/w/base.conf", base_text), ("/d/w/prod.conf", flat_prod_text)], scenario)
 }
 
 pub fn write(name: Str, contents: [u8]) { scenarios.write_file("/d/w/{name}", contents) }

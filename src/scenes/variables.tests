@@ -1,6 +1,6 @@
 // `${env.NAME}` stands for an environment variable, and for nothing in the files.
 import server/scenarios
-import ../../test/editor { definition, open, references, rename }
+import /test/editor { definition, open, references, rename }
 import ../main { with_server }
 import ./client { a_conf, ask, rename_at, start }
 
