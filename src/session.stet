@@ -148,11 +148,6 @@ pub fn Session.finish_reading(edit self, reading: Reading) uses nothing {
 
 pub fn Session.is_refreshing(self) -> Bool { @awaited is some(:refresh(_)) }
 
-// For when the folder has already been read since the message that asked for this arrived.
-pub fn Session.skip_refresh(edit self) {
-  if @is_refreshing() { @awaited = none }
-}
-
 pub fn Session.text_size(self) -> Int { @files.usage.bytes }
 
 // Returns the messages to send, in order.
@@ -334,7 +329,8 @@ fn publish(
   }
 }
 
-pub fn Session.receive(edit self, body: [u8]) uses nothing {
+// A message is covered if the whole folder has been read since it arrived, which inbox.stet tracks.
+pub fn Session.receive(edit self, body: [u8], is_covered: Bool = false) uses nothing {
   require not @is_reading()
 
   message = json.parse(body) catch e {
@@ -353,7 +349,7 @@ pub fn Session.receive(edit self, body: [u8]) uses nothing {
   } else if envelope.method == "exit" {
     @phase = :exited
   } else if @phase is :running {
-    @handle_notification(envelope.method, params)
+    @handle_notification(envelope.method, params, is_covered)
   }
 }
 
@@ -453,14 +449,16 @@ fn Session.ask(edit self, id: Id, method: Str, params: json.Node) {
   @schedule.add(question.topic, ticket)
 }
 
-fn Session.handle_notification(edit self, method: Str, params: json.Node) {
+fn Session.handle_notification(edit self, method: Str, params: json.Node, is_covered: Bool) {
   match method {
     "$/cancelRequest" => @questions.cancel(rpc.read_id(params.at("id")) else return)
     "initialized" => if @watching is :offered and @files.folder is not none {
       @watching = :asked
       @outbox.push(lsp.watch_request())
     }
-    "workspace/didChangeWatchedFiles" => @awaited = :refresh(@files.folder else return)
+    "workspace/didChangeWatchedFiles" => if not is_covered {
+      @awaited = :refresh(@files.folder else return)
+    }
     else => @handle_edit(method, params)
   }
 }

@@ -8,11 +8,9 @@ import server/listener
 import ./board { Board, JobBoard }
 import ./disk { Root }
 import ./frame
+import ./inbox { Inbox }
 import ./rpc
 import ./session { Session }
-
-// Replies go out between turns, so a flood of messages doesn't pile them up.
-const max_frames_per_turn = 256
 
 // Small messages are joined into one write. A turn's whole output can be too large to copy.
 const max_batch_size = 64 << 10
@@ -43,8 +41,7 @@ pub fn handle_connection(edit connection: listener.Connection, root: Root?) {
 }
 
 fn converse(edit connection: listener.Connection, changed: tasks.Notify, root: Root?) {
-  var session = Session(can_read: root is not none)
-  var covered: Size = 0  // how much of the waiting input had arrived before the last refresh began
+  var session = Session(can_read: root is not none), inbox = Inbox()
   while not session.has_ended() {
     // Each turn ends by sending, so no answer is held over to the next turn's input.
     invariant session.has_sent_its_answers()
@@ -63,7 +60,7 @@ fn converse(edit connection: listener.Connection, changed: tasks.Notify, root: R
 
     // Input comes first, so that an edit overtakes any outcome that hasn't been sent yet.
     match event {
-      :input => receive(edit connection, edit session, edit covered, root)
+      :input => receive(edit connection, edit inbox, edit session, root)
       :condition_met => {}
       :timed_out => fail listener.EndReason.idle
     }
@@ -78,53 +75,27 @@ fn converse(edit connection: listener.Connection, changed: tasks.Notify, root: R
   }
 }
 
+// Takes a turn's worth of messages, and reads the disk for each that needs it.
 fn receive(
   edit connection: listener.Connection,
+  edit inbox: Inbox,
   edit session: Session,
-  edit covered: Size,
   root: Root?,
 ) {
   // The input may have an edit, which would make an answer that's still here out of date.
   proved require session.has_sent_its_answers()
 
   size_before = session.text_size()
-  var frames_left = max_frames_per_turn
+  inbox.start_turn()
   loop {
     invariant session.has_sent_its_answers()
 
-    // A large message takes a while, so other editors get their turns during it.
-    consumed =
-      serving.yielding(() => receive_frames(edit session, connection.buffered(), edit frames_left))
-    is_waiting = session.is_reading()
-
-    // One refresh does for all the reports that have arrived before it begins.
-    if consumed <= covered {
-      session.skip_refresh()
-    } else if session.is_refreshing() {
-      read_ahead(edit connection)
-      covered = connection.buffered_size()
-    }
-
-    connection.skip(consumed)
-    covered = max(covered - consumed, 0)
-    if not is_waiting { break }
+    inbox.deliver(edit connection, edit session)
+    if not session.is_reading() { break }
     read_disk(edit session, root)
   }
 
   check_growth(session, size_before)
-}
-
-// Buffers the input that has arrived, without waiting for more. A `skip` has to follow, or the next
-// turn would take all of it for part of a frame.
-fn read_ahead(edit connection: listener.Connection) {
-  unused = tasks.Notify.new()
-  while connection.buffered_size() < frame.max_body_size {
-    event = connection.wait_for_more_input_or(unused, 0s, () => false) catch :closed | :draining {
-      return  // A later turn meets that again, once the buffered messages have been dealt with.
-    }
-
-    if event is not :input { return }
-  }
 }
 
 fn check_growth(session: Session, size_before: Int) {
@@ -164,31 +135,6 @@ fn advance(edit connection: listener.Connection, edit session: Session, root: Ro
   started = session.start_jobs().map(job => Frozen.of(job))
   Board.post(started, session.wanted_jobs())
   send(edit connection, session.take_output())
-}
-
-// Passes some of the whole frames that the input begins with to the session, and returns their
-// size.
-fn receive_frames(edit session: Session, input: [u8], edit frames_left: Int) -> Size {
-  claim if (old session).has_sent_its_answers() { session.has_sent_its_answers() }
-
-  var rest = input
-  while frames_left > 0 and not session.has_ended() and not session.is_reading() {
-    frames_left -= 1
-    found = frame.first(rest) catch problem {
-      session.abandon(match problem {
-        :bad_header => "A message doesn't begin with a Content-Length header."
-        :too_large => "A message is over {frame.max_body_size >> 20} MiB."
-      })
-
-      break
-    }
-
-    next = found else break
-    session.receive(rest[next.start..next.end])
-    rest = rest[next.end..]
-  }
-
-  input.size - rest.size
 }
 
 // An editor may send many edits before it reads anything, so this goes on reading as it sends.
