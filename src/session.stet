@@ -4,9 +4,10 @@ part session_rules
 
 import json
 import ./analysis { Analysis }
+import ./display { Display }
 import ./document { BadChange, quota }
 import ./folder { Folder, Reading, Request }
-import ./jobs { Job, JobId, Notice, Outcome }
+import ./jobs { Job, JobId, Outcome }
 import ./ledger { Ledger, Ticket, Verdict }
 import ./lsp
 import ./question { Question }
@@ -39,8 +40,7 @@ pub type Session {
   watching: Watching = :unable,
   files: Workspace = Workspace(),
   progress: Progress = :done(Frozen.of(Analysis.of(Workspace()))),
-  published: Map<Text, Frozen<Notice>> = Map(),  // each file's last diagnostics, by its URI
-  flagged: Set<Text> = Set(),                    // the URIs at which the editor shows mistakes
+  display: Display = Display(),
   questions: Ledger = Ledger(Workspace().revision),
   schedule: Schedule = Schedule(),
   outbox: List<Text> = [],
@@ -94,7 +94,7 @@ pub type Session {
 
   // The analysis, and the last diagnostics that were sent, are those of the current files.
   claim if @has_only_own_outcomes and @progress is :done(analyzed) {
-    analyzed.is_of(@files) and shows(@published, analyzed.value)
+    analyzed.is_of(@files) and @display.shows(analyzed.value)
   }
 
   // An answer is the right one for its question, from the current files.
@@ -270,7 +270,7 @@ pub fn Session.finish_job(edit self, outcome: Outcome) uses nothing {
   // An analysis sends each of its notices that the editor doesn't have yet, unless it's stale.
   claim if outcome is :analyzed(analyzed, notices) {
     if analyzed.revision == @files.revision and @phase is not :abandoned {
-      sends_changes(old @published, old @flagged, old @outbox, @outbox, analyzed.value, notices)
+      (old @display).sends_changes(old @outbox, @outbox, analyzed.value, notices)
     } else {
       @outbox == old @outbox
     }
@@ -281,7 +281,7 @@ pub fn Session.finish_job(edit self, outcome: Outcome) uses nothing {
   if @phase is :abandoned { return }
   match outcome {
     :analyzed(analyzed, notices) => if analyzed.revision == @files.revision {
-      publish(edit @published, edit @flagged, edit @outbox, analyzed.value, notices)
+      @display.publish(edit @outbox, analyzed.value, notices)
       @progress = :done(analyzed)
     }
     :answered(ticket, verdict) => @questions.settle(ticket, verdict)
@@ -294,37 +294,6 @@ pub fn Session.finish_job(edit self, outcome: Outcome) uses nothing {
     :stopped(:question(ticket)) => @questions.settle(ticket, :failed)
     :stopped(:analysis(revision)) => if revision == @files.revision {
       @abandon("The settings server couldn't analyze these files.")
-    }
-  }
-}
-
-// A notice has an open file's version in it, so one is sent after each edit of that file, and
-// otherwise only when its mistakes change.
-fn publish(
-  edit published: Map<Text, Frozen<Notice>>,
-  edit flagged: Set<Text>,
-  edit outbox: List<Text>,
-  analyzed: Analysis,
-  notices: [Frozen<Notice>],
-) {
-  claim sends_changes(old published, old flagged, old outbox, outbox, analyzed, notices)
-  claim every at, notice in notices { published.get(analyzed.files[at].uri) == notice }
-
-  for at, notice in notices {
-    invariant every other, file in analyzed.files {
-      published.get(file.uri)
-        == if other < at { notices[other] } else { (old published).get(file.uri) }
-    }
-
-    invariant every other, file in analyzed.files {
-      if other >= at { flagged.has(file.uri) == (old flagged).has(file.uri) }
-    }
-
-    file = analyzed.files[at]
-    is_new = published.put(file.uri, notice) != notice
-    if is_new and (file.is_open() or notice.has_mistakes or flagged.has(file.uri)) {
-      outbox.push(notice.text)
-      if notice.has_mistakes { flagged.add(file.uri) } else { flagged.swap_remove(file.uri) }
     }
   }
 }
@@ -488,11 +457,7 @@ fn Session.refresh(edit self, within: Folder, reading: Reading) {
   found = reading.listing(within.uri) else fail too_much()
   if @files.agrees_with(found) { return }
   @files.load(found) catch _ { fail too_much() }
-  @published.retain((uri, _) => @files.has(uri))
-  for uri in @flagged.keys() {
-    if not @files.has(uri) { clear(edit @flagged, edit @outbox, uri) }
-  }
-
+  @display.withdraw_all_but(edit @outbox, @files)
   start_revision(edit @questions, edit @schedule, edit @progress, @files.revision)
 }
 
@@ -535,16 +500,15 @@ fn Session.apply(edit self, take next: Edit) {
   is_close = next is :close(_)
   @files.apply(next)
 
-  // The file is gone, or is now spelled another way.
-  has_left = @files.files.get(key)?.uri != uri
-  if is_open or has_left { @published.swap_remove(uri) }
-  if is_close or (has_left and @flagged.has(uri)) { clear(edit @flagged, edit @outbox, uri) }
-  start_revision(edit @questions, edit @schedule, edit @progress, @files.revision)
-}
+  if is_close {
+    @display.clear(edit @outbox, uri)
+  } else if @files.files.get(key)?.uri != uri {
+    @display.withdraw(edit @outbox, uri)  // The file is now spelled another way.
+  } else if is_open {
+    @display.forget(uri)
+  }
 
-fn clear(edit flagged: Set<Text>, edit outbox: List<Text>, uri: Str) {
-  flagged.swap_remove(uri)
-  outbox.push(lsp.publish_diagnostics(uri, none, []))
+  start_revision(edit @questions, edit @schedule, edit @progress, @files.revision)
 }
 
 fn start_revision(

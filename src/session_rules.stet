@@ -24,33 +24,6 @@ spec fn is_stale_or_current(job: Job, files: Workspace, questions: Ledger) -> Bo
   }
 }
 
-// Whether each file's last diagnostics are those of this analysis.
-spec fn shows(published: Map<Text, Frozen<Notice>>, analyzed: Analysis) -> Bool {
-  every at, file in analyzed.files {
-    published.get(file.uri) is some(notice) and jobs.is_notice_for(notice.value, analyzed, at)
-  }
-}
-
-// Whether what's added to the outbox is only these notices, and has each that the editor lacks. It
-// has the last one for each file, and needn't be told that an unopened file still has no mistakes.
-spec fn sends_changes(
-  published: Map<Text, Frozen<Notice>>,
-  flagged: Set<Text>,
-  before: [Text],
-  after: [Text],
-  analyzed: Analysis,
-  notices: [Frozen<Notice>],
-) -> Bool {
-  before.is_prefix_of(after)
-    and (every sent in after[before.size..] { notices.any(notice => notice.text == sent) })
-    and every at, notice in notices {
-      analyzed.files.get(at) is some(file)
-        and (published.get(file.uri) == notice
-          or not (file.is_open() or notice.has_mistakes or flagged.has(file.uri))
-          or after[before.size..].has(notice.text))
-    }
-}
-
 // Whether each new answer is the right one for the question that was open, from these files.
 spec fn answers_rightly(before: Ledger, after: Ledger, files: Workspace) -> Bool {
   every reply in after.replies {
