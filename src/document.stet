@@ -22,6 +22,8 @@ pub data Usage { bytes: Int = 0, lines: Int = 0, names: Int = 0 }
 // What one editor's files may add up to.
 pub const quota: Usage = Usage { bytes: 8 << 20, lines: 250_000, names: 500_000 }
 
+pub const quota_in_words: Text = "{quota.bytes} bytes, {quota.lines} lines or {quota.names} names"
+
 pub fn Usage.is_within_quota(self) -> Bool {
   @bytes <= quota.bytes and @lines <= quota.lines and @names <= quota.names
 }

@@ -5,7 +5,7 @@ part session_rules
 import json
 import ./analysis { Analysis }
 import ./display { Display }
-import ./document { BadChange, quota }
+import ./document { BadChange, quota_in_words }
 import ./folder { Folder, Reading, Request }
 import ./jobs { Job, JobId, Outcome }
 import ./ledger { Ledger, Ticket, Verdict }
@@ -314,7 +314,7 @@ pub fn Session.receive(edit self, body: [u8], is_covered: Bool = false) uses not
 
   params = message.at("params")
   if envelope.id is some(id) {
-    @take_request(id, envelope.method, params)
+    @handle_request(id, envelope.method, params)
   } else if envelope.method == "exit" {
     @phase = :exited
   } else if @phase is :running {
@@ -335,7 +335,7 @@ fn Session.reject(edit self, refusal: Refusal) {
   @abandon(refusal.message)
 }
 
-fn Session.take_request(edit self, id: Id, method: Str, params: json.Node) {
+fn Session.handle_request(edit self, id: Id, method: Str, params: json.Node) {
   proved require not @is_reading()
 
   // A request gets one reply at once, or becomes an open question, or waits for the disk, and only
@@ -351,34 +351,34 @@ fn Session.take_request(edit self, id: Id, method: Str, params: json.Node) {
     @outbox.size == old @outbox.size + 1 and identical(@questions, old @questions)
   }
 
-  @handle_request(id, method, params) catch refusal {
+  {
+    match (@phase, method) {
+      (:starting, "initialize") => @initialize(id, params)
+      (:starting, _) => fail Refusal { code: :not_initialized, message: "Send initialize first." }
+      (:running, "initialize") => {
+        fail Refusal { code: :invalid_request, message: "The session is already initialized." }
+      }
+      (:running, "shutdown") => {
+        @phase = :shut_down
+        @outbox.push(rpc.response(id, "null"))
+      }
+      (:running, _) => @ask(id, method, params)
+      (:shut_down | :exited | :abandoned, _) => {
+        fail Refusal { code: :invalid_request, message: "The session has been shut down." }
+      }
+    }
+  } catch refusal {
     @outbox.push(rpc.error_response(id, refusal))
   }
 }
 
-fn Session.handle_request(edit self, id: Id, method: Str, params: json.Node) {
-  match (@phase, method) {
-    (:starting, "initialize") => {
-      @takes_versions = lsp.takes_versions(params)
-      @watching = if lsp.can_watch(params) { :offered } else { :unable }
-      if not @can_read { return @start(id) }
-      root_uri = params.at("rootUri").opt_text() catch _ { fail bad_root }
-      within = Folder.of(root_uri else return @start(id)) else fail bad_root
-      @awaited = :initialize(id, within)
-    }
-    (:starting, _) => fail Refusal { code: :not_initialized, message: "Send initialize first." }
-    (:running, "initialize") => {
-      fail Refusal { code: :invalid_request, message: "The session is already initialized." }
-    }
-    (:running, "shutdown") => {
-      @phase = :shut_down
-      @outbox.push(rpc.response(id, "null"))
-    }
-    (:running, _) => @ask(id, method, params)
-    (:shut_down | :exited | :abandoned, _) => {
-      fail Refusal { code: :invalid_request, message: "The session has been shut down." }
-    }
-  }
+fn Session.initialize(edit self, id: Id, params: json.Node) {
+  @takes_versions = lsp.takes_versions(params)
+  @watching = if lsp.can_watch(params) { :offered } else { :unable }
+  if not @can_read { return @start(id) }
+  root_uri = params.at("rootUri").opt_text() catch _ { fail bad_root }
+  within = Folder.of(root_uri else return @start(id)) else fail bad_root
+  @awaited = :initialize(id, within)
 }
 
 fn Session.start(edit self, id: Id) {
@@ -401,8 +401,7 @@ fn Session.start_in(edit self, id: Id, within: Folder, reading: Reading) {
 }
 
 fn too_much() -> Refusal {
-  limits =
-    "{workspace.max_files} files, {quota.bytes} bytes, {quota.lines} lines or {quota.names} names"
+  limits = "{workspace.max_files} files, {quota_in_words}"
   Refusal { code: :request_failed, message: "The folder and the open files have over {limits}." }
 }
 
@@ -428,18 +427,19 @@ fn Session.handle_notification(edit self, method: Str, params: json.Node, is_cov
     "workspace/didChangeWatchedFiles" => if not is_covered {
       @awaited = :refresh(@files.folder else return)
     }
-    else => @handle_edit(method, params)
+    else => {
+      next = lsp.read_edit(method, params) catch e { return @abandon("An edit is malformed: {e}") }
+      @apply_or_await_disk(next else return)
+    }
   }
 }
 
-fn Session.handle_edit(edit self, method: Str, params: json.Node) {
-  next = lsp.read_edit(method, params) catch e { return @abandon("An edit is malformed: {e}") }
-  if next is some(:close(uri))
-      and @files.folder is some(within)
-      and within.path_of(uri) is some(path) {
+// Closing one of the folder's files goes back to the disk, so that has to be read first.
+fn Session.apply_or_await_disk(edit self, take next: Edit) {
+  if next is :close(uri) and @files.folder is some(within) and within.path_of(uri) is some(path) {
     @awaited = :close(uri, within, path)
   } else {
-    @take_edit(next else return)
+    @apply_or_abandon(next)
   }
 }
 
@@ -464,7 +464,7 @@ fn Session.refresh(edit self, within: Folder, reading: Reading) {
 fn Session.finish_close(edit self, uri: Uri, reading: Reading) {
   key = @files.key_of(uri)
   found = reading.listing(key) else return @abandon(too_much().message)
-  @take_edit(match found.get(key) {
+  @apply_or_abandon(match found.get(key) {
     // That folder has the one diagnostic for all that's in it.
     some(:unreadable) if @files.is_in_unreadable_folder(key) => :close(uri)
     some(contents) => :revert(uri, contents)
@@ -474,8 +474,8 @@ fn Session.finish_close(edit self, uri: Uri, reading: Reading) {
 
 // After an edit is refused, the server's text isn't the editor's. A notification has no reply that
 // could say so, so the session ends, and the editor sends its files again when it reconnects.
-fn Session.take_edit(edit self, take next: Edit) {
-  @apply(next) catch e {
+fn Session.apply_or_abandon(edit self, take next: Edit) {
+  @apply_edit(next) catch e {
     reason = match e {
       BadEdit(:not_open) => "its file isn't open"
       BadEdit(:old_version) => "its version isn't later than the last"
@@ -484,16 +484,14 @@ fn Session.take_edit(edit self, take next: Edit) {
       BadEdit(:too_many_files) => "there would be over {workspace.max_files} files"
       BadChange(:backwards) => "its range ends before it starts"
       BadChange(:splits_character) => "its range splits a character"
-      BadChange(:too_large) => {
-        "the files would have over {quota.bytes} bytes, {quota.lines} lines or {quota.names} names"
-      }
+      BadChange(:too_large) => "the files would have over {quota_in_words}"
     }
 
     @abandon("An edit was refused, because {reason}.")
   }
 }
 
-fn Session.apply(edit self, take next: Edit) {
+fn Session.apply_edit(edit self, take next: Edit) {
   key = @files.key_of(next.uri())
   uri: Text = if @files.files.get(key) is some(file) { file.uri } else { next.uri() }
   is_open = next is :open(_, _, _)
@@ -511,6 +509,8 @@ fn Session.apply(edit self, take next: Edit) {
   start_revision(edit @questions, edit @schedule, edit @progress, @files.revision)
 }
 
+// Follows each change to the files. Until it has, the session's claims don't hold, so no method can
+// be called. That's why this takes the session's fields one by one.
 fn start_revision(
   edit questions: Ledger,
   edit lanes: Schedule,

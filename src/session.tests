@@ -1,6 +1,7 @@
 // Plays an editor that types and asks at random, while jobs finish late and in any order. All that
 // the session sends is compared with what a new session says when it's given the whole texts.
 import /test/editor
+import ./document { quota }
 import ./samples { exchange }
 
 const uris: List<Text> = ["a", "b"]
