@@ -102,7 +102,7 @@ fn refusal_for(obstacle: rename.Obstacle, analysis: Analysis) -> Refusal {
     :too_many_in_a_file =>
       "The rename would make over {rename.max_edits_per_file} edits in one file."
     :long_uri => "The rename would edit a file whose URI is over {max_uri_size} bytes."
-    :unopened(file) => "Open {analysis.files[file].uri} before renaming."
+    :behind_byte_order_mark(file) => "Open {analysis.files[file].uri} before renaming."
   }
 
   Refusal { code: if obstacle is :not_a_name { :invalid_params } else { :request_failed }, message }

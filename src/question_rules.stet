@@ -53,7 +53,7 @@ spec fn tells(text: [u8], topic: Topic, analysis: Analysis, mention: Int) -> Boo
       blockers.are_absent(analysis)
         and rename.lists_same_thing(listed, mentions, mention)
         and rename.keeps_meaning(analysis, listed, new_name)
-        and (every at in listed { not rename.is_in_doubt(analysis, at) })
+        and (every at in listed { not rename.is_behind_byte_order_mark(analysis, at) })
         and any files: List<FileEdits> {
           edits.are_for(files, analysis, listed, new_name)
             and edits.is_written(text, files, with_versions)

@@ -22,7 +22,7 @@ pub type Obstacle =
   | too_many_on_a_line
   | too_many_in_a_file
   | long_uri
-  | unopened(file: Size)  // an index in the analysis's files
+  | behind_byte_order_mark(file: Size)  // an index in the analysis's files
 
 // Whether these are all the mentions of the same section or setting as this one, in order.
 pub spec fn lists_same_thing(listed: [Size], mentions: [Mention], mention: Int) -> Bool {
@@ -55,7 +55,7 @@ spec fn is_rewritten(after: Outline, analysis: Analysis, listed: [Size], new_nam
 }
 
 // Whether a mention is on the first line of an unopened file that begins with a byte-order mark.
-pub spec fn is_in_doubt(analysis: Analysis, mention: Int) -> Bool {
+pub spec fn is_behind_byte_order_mark(analysis: Analysis, mention: Int) -> Bool {
   analysis.sites.get(mention) is some(site)
     and site.line == 0
     and analysis.files[site.file].origin is :disk(:text(on_disk))
@@ -63,6 +63,10 @@ pub spec fn is_in_doubt(analysis: Analysis, mention: Int) -> Bool {
 }
 
 // Returns the mentions to rewrite, in order.
+//
+// A user is told of just the first obstacle, so the order of the checks is a rule (NOTES.md). The
+// request's own faults come first. Mistakes in the files come next, since they can mislead the
+// later checks. A byte-order mark comes last, so that nobody opens a file only to be refused again.
 pub fn plan(analysis: Analysis, mention: Size, new_name: Str) -> List<Size> {
   spec bindings = analysis.resolution.bindings
   spec written = analysis.outline.mentions
@@ -103,7 +107,7 @@ pub fn plan(analysis: Analysis, mention: Size, new_name: Str) -> List<Size> {
   // It never goes ahead on a guess at what the files mean, or at how an editor will load one.
   claim if succeeds { blockers.are_absent(analysis) }
   claim if succeeds {
-    every at in result { not is_in_doubt(analysis, at) }
+    every at in result { not is_behind_byte_order_mark(analysis, at) }
   }
 
   // It points to the first mistake that's really there, unless the request itself is at fault.
@@ -119,11 +123,20 @@ pub fn plan(analysis: Analysis, mention: Size, new_name: Str) -> List<Size> {
   binding = analysis.resolution.bindings[mention] else fail Obstacle.refers_to_nothing
   if blockers.find_first(analysis) is some(blocker) { fail Obstacle.blocked(blocker) }
   mentions = lookup.mentions_of(analysis, binding.symbol)
-  growth = mentions.size * (new_name.size - analysis.name_of(mention).size)
+  check_fits_quota(analysis, mentions.size * (new_name.size - analysis.name_of(mention).size))
+  check_keeps_meaning(analysis, mentions, new_name)
+  check_can_be_sent_back(analysis, mentions)
+  check_byte_order_marks(analysis, mentions)
+  mentions
+}
+
+fn check_fits_quota(analysis: Analysis, growth: Int) {
   if analysis.files.sum(file => file.document.usage.bytes) + growth > quota.bytes {
     fail Obstacle.over_quota
   }
+}
 
+fn check_keeps_meaning(analysis: Analysis, mentions: [Size], new_name: Str) {
   // `${a.b}` would be read as an environment variable.
   if new_name == syntax.environment
       and mentions.any(at => analysis.outline.mentions[at].role is :qualifier) {
@@ -135,17 +148,11 @@ pub fn plan(analysis: Analysis, mention: Size, new_name: Str) -> List<Size> {
   if resolve.resolve(rewritten(analysis, mentions, new_name)) != analysis.resolution {
     fail Obstacle.changes_meaning
   }
-
-  check_can_be_applied(analysis, mentions)
-  if mentions.first_where(at => has_unsure_columns(analysis, at)) is some(unsure) {
-    fail Obstacle.unopened(analysis.sites[unsure].file)
-  }
-
-  mentions
 }
 
-// The mentions are in order, so those of one line or one file are next to each other.
-fn check_can_be_applied(analysis: Analysis, mentions: [Size]) {
+// The mentions are in order, so those of one line or one file are next to each other. Of
+// several files that are over a limit, the first gives the refusal.
+fn check_can_be_sent_back(analysis: Analysis, mentions: [Size]) {
   for i, at in mentions {
     site = analysis.sites[at]
     if analysis.files[site.file].key.size > max_uri_size { fail Obstacle.long_uri }
@@ -163,11 +170,15 @@ fn check_can_be_applied(analysis: Analysis, mentions: [Size]) {
 }
 
 // Some editors drop a byte-order mark as they load a file, which moves the rest of its first line.
-fn has_unsure_columns(analysis: Analysis, mention: Size) -> Bool {
-  site = analysis.sites[mention]
-  site.line == 0
-    and analysis.files[site.file].origin is :disk(contents)
-    and contents.counted_text().starts_with(syntax.byte_order_mark)
+fn check_byte_order_marks(analysis: Analysis, mentions: [Size]) {
+  for at in mentions {
+    site = analysis.sites[at]
+    if site.line == 0
+        and analysis.files[site.file].origin is :disk(contents)
+        and contents.counted_text().starts_with(syntax.byte_order_mark) {
+      fail Obstacle.behind_byte_order_mark(site.file)
+    }
+  }
 }
 
 // The outline that the files would have after a rename.
