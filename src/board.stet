@@ -1,11 +1,8 @@
 // Where one connection's task leaves jobs for its workers, and picks up their outcomes.
-import cores
 import tasks
 import ./disk { Root }
-import ./folder { Request }
+import ./disk_check { run_and_check }
 import ./jobs { Job, JobId, Outcome }
-import ./syntax
-import ./workspace { Workspace }
 
 const job_limits = tasks.Limits { cpu: :total(30s), memory: 1 << 30 }
 
@@ -83,53 +80,4 @@ fn run(job: Frozen<Job>, root: Root?, limits: tasks.Limits) -> Frozen<Outcome>? 
     if stop.reason is not :canceled { Log.line("a job was stopped: {stop}") }
     none
   }
-}
-
-// Not every editor says when a file changes. Edits for an old text would corrupt it, and a refusal
-// could name a mistake that's been mended. Only a new name that isn't allowed needs no check.
-fn run_and_check(job: Frozen<Job>, root: Root?) -> Frozen<Outcome>? {
-  claim if result is some(outcome) { job.may_end_with(outcome.value) }
-
-  // A rename's edits only come out if the files that they're for were found on disk during its job.
-  claim if job is :answer(_, asked, analyzed) and asked.topic is :rename(_, _) {
-    if result?.value is some(:answered(_, :answered(_, :result(_)))) {
-      any is_up_to_date(files, _) returned true { identical(files, analyzed.source) }
-    }
-  }
-
-  // Nor does a refusal, unless the new name isn't allowed.
-  claim if job is :answer(_, asked, analyzed) and asked.topic is :rename(new_name, _) {
-    if syntax.is_name(new_name) and result?.value is some(:answered(_, _)) {
-      any is_up_to_date(files, _) returned true { identical(files, analyzed.source) }
-    }
-  }
-
-  outcome = try cores.compute(() => Frozen.of(job.run()))
-  :answer(ticket, asked, analyzed) = job.value else return outcome
-  needs_check = asked.topic is :rename(new_name, _) and syntax.is_name(new_name)
-  if needs_check and not is_up_to_date(analyzed.source, root) {
-    Frozen.of(Outcome.stale(ticket))
-  } else {
-    outcome
-  }
-}
-
-// A reading takes a while, and can miss a file that's moved meanwhile. One move can't disturb two.
-// They compare whole texts, since a change can keep a file's size and time.
-fn is_up_to_date(files: Workspace, root: Root?) -> Bool {
-  claim if result and files.folder is some(within) {
-    any Root.read(_, request) returned some(reading) {
-      files.is_completed_by(request)
-        and reading.listing(within.uri) is some(found)
-        and files.agrees_with(found)
-    }
-  }
-
-  request = files.rest_of_folder() else return true
-  dir = root else panic("there's a folder, but no root")
-  reads_as(files, dir, request) and reads_as(files, dir, request)
-}
-
-fn reads_as(files: Workspace, dir: Root, request: Request) -> Bool {
-  dir.read(request)?.listing(request.folder.uri) is some(found) and files.agrees_with(found)
 }
