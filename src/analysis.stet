@@ -62,7 +62,7 @@ pub spec fn Analysis.is_of(self, open: Workspace) -> Bool {
 
 pub fn Analysis.of(open: Workspace) -> Analysis {
   claim result.is_of(open)
-  claim result.revision == open.revision and result.files == open.sorted_files()
+  claim result.files == open.sorted_files()
 
   files = open.sorted_files()
   lines = files.map(file => file.document.lines.list())

@@ -13,15 +13,10 @@ pub fn run_and_check(job: Frozen<Job>, root: Root?) -> Frozen<Outcome>? {
   claim if result is some(outcome) { job.may_end_with(outcome.value) }
 
   // A rename's edits only come out if the files that they're for were found on disk during its job.
-  claim if job is :answer(_, asked, analyzed) and asked.topic is :rename(_, _) {
-    if result?.value is some(:answered(_, :answered(_, :result(_)))) {
-      any is_up_to_date(files, _) returned true { identical(files, analyzed.source) }
-    }
-  }
-
-  // Nor does a refusal, unless the new name isn't allowed.
+  // The same goes for a refusal, unless the new name isn't allowed.
   claim if job is :answer(_, asked, analyzed) and asked.topic is :rename(new_name, _) {
-    if syntax.is_name(new_name) and result?.value is some(:answered(_, _)) {
+    if result?.value is some(:answered(_, verdict))
+        and (verdict is :answered(_, :result(_)) or syntax.is_name(new_name)) {
       any is_up_to_date(files, _) returned true { identical(files, analyzed.source) }
     }
   }

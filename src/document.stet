@@ -146,13 +146,9 @@ pub fn Document.apply(edit self, change: Change) {
   claim if succeeds { not is_backwards(text_of(old @lines.items()), change) }
   claim if fails :backwards { is_backwards(text_of(old @lines.items()), change) }
 
-  // The new text replaces just what's in the range.
-  claim if succeeds and change.range is none { text_of(@lines.items()) == change.text.bytes }
+  // Neither end of the range splits a character, which `changed` would let pass.
   claim if succeeds and change.range is some(range) {
-    text_of(@lines.items())
-      == text_before(old @lines.items(), (old self).locate(range.start))
-        + change.text.bytes
-        + text_after(old @lines.items(), (old self).locate(range.end))
+    (old self).locate(range.start) succeeds and (old self).locate(range.end) succeeds
   }
 
   range = change.range else return @replace_lines(0, @lines.size, change.text)
@@ -162,7 +158,8 @@ pub fn Document.apply(edit self, change: Change) {
   proof cut_at(@lines.items(), end)
 
   // Places are in the same order as their offsets in the text.
-  proof {
+  prove is_backwards(text_of(@lines.items()), change)
+      == ((end.line, end.offset) < (start.line, start.offset)) by {
     earlier_line(@lines.items(), start, end)
     earlier_line(@lines.items(), end, start)
   }

@@ -5,8 +5,6 @@ part of document
 // syntax mistakes on the same lines.
 pub proof fn history_is_ignored(a: Document, b: Document) {
   require text_of(a.lines.items()) == text_of(b.lines.items())
-  claim a.lines.size == b.lines.size
-  claim every i in 0..a.lines.size { a.lines.items()[i].statement == b.lines.items()[i].statement }
   claim identical(a.lines.items(), b.lines.items())
 
   one_way_to_cut(a.lines.items(), b.lines.items())

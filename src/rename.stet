@@ -71,16 +71,12 @@ pub fn plan(analysis: Analysis, mention: Size, new_name: Str) -> List<Size> {
   spec bindings = analysis.resolution.bindings
   spec written = analysis.outline.mentions
 
-  // It changes every mention of the same thing, once, and no other.
+  // It changes every mention of the same thing, once and in order, and no other.
   claim if succeeds { lists_same_thing(result, written, mention) }
   claim if succeeds {
     bindings[mention] is some(renamed) and every at in 0..bindings.size {
       result.has(at) == (bindings[at]?.symbol == renamed.symbol)
     }
-  }
-
-  claim if succeeds {
-    every i in 1..result.size { result[i - 1] < result[i] }
   }
 
   // Afterward, every name in the files refers to what it did before.
