@@ -56,22 +56,22 @@ spec fn is_name_at(
 }
 
 // Whether it was made from just these files.
-pub spec fn Analysis.is_of(self, open: Workspace) -> Bool {
-  @revision == open.revision and identical(@source, open) and open.has_just(@files)
+pub spec fn Analysis.is_of(self, source: Workspace) -> Bool {
+  @revision == source.revision and identical(@source, source) and source.has_just(@files)
 }
 
-pub fn Analysis.of(open: Workspace) -> Analysis {
-  claim result.is_of(open)
-  claim result.files == open.sorted_files()
+pub fn Analysis.of(source: Workspace) -> Analysis {
+  claim result.is_of(source)
+  claim result.files == source.sorted_files()
 
-  files = open.sorted_files()
+  files = source.sorted_files()
   lines = files.map(file => file.document.lines.list())
   Index { top_sections, names, sites, outline } = Index.of(lines.map(each => each[..]))
   proof index.names_are_placed(lines_of(files))
   resolution = resolve.resolve(outline)
   Analysis {
-    revision: open.revision,
-    source: open,
+    revision: source.revision,
+    source,
     files,
     top_sections,
     names,

@@ -53,7 +53,9 @@ fn Root.find(self, request: Request) -> Listing {
     }
   } catch io.Error(e) {
     if is_gone(e.reason) { fail NoFolder {} }
-    Map.of_pairs([(request.uri(), Contents.unreadable)])
+
+    // `locate` has seen the folder, so it's found. A failure in `locate` makes it unreachable.
+    folder.unreadable_listing(request.uri())
   }
 }
 

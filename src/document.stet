@@ -103,7 +103,8 @@ pub fn Document.apply_all(edit self, changes: [Change]) {
   }
 }
 
-// Whether it's all on this line, and can't split it or join it to another.
+// Whether it's all on this line, and can't split it or join it to another. One at column 0 could:
+// if it leaves just the line's LF, that joins a CR which ends the line before.
 fn Change.is_inside(self, line: Size) -> Bool {
   @range is some(range)
     and range.start.line == line

@@ -22,15 +22,21 @@ pub fn Request.uri(self) -> Text {
   @folder.uri_of(if @scope is :only(path) { path } else { "" })
 }
 
-// A reading has all that was asked for, or nothing. If it's `unreachable`, the folder may be there.
+// The listing for a file or a folder that couldn't be read.
+pub fn unreadable_listing(uri: Str) -> Listing { Map.of_pairs([(copy uri, Contents.unreadable)]) }
+
+// A reading has all that was asked for, or nothing. A folder that's in the root but can't be listed
+// is `found`, as unreadable, so `initialize` takes it. It's `unreachable` if the server can't tell
+// whether it's there, and `initialize` refuses that.
 pub type Reading = found(Listing) | no_folder | unreachable | too_large
 
-// What a reading means for a folder that's already in use. Returns none if it's too large.
+// What a reading means for a folder that's already in use. One that's unreachable may still have
+// its files, so it counts as unreadable, and not as empty. Returns none if it's too large.
 pub fn Reading.listing(self, asked_for: Str) -> Listing? {
   match self {
     :found(listing) => listing
     :no_folder => Listing()
-    :unreachable => Map.of_pairs([(copy asked_for, Contents.unreadable)])
+    :unreachable => unreadable_listing(asked_for)
     :too_large => none
   }
 }

@@ -3,7 +3,8 @@ import ./analysis { Analysis }
 import ./document { Position }
 import ./resolve { Mention }
 
-pub data NotOpen {}
+// The file isn't open, and isn't one of the folder's.
+pub data UnknownFile {}
 
 // A cursor that's just after a name is still on it.
 pub spec fn is_at(analysis: Analysis, mention: Int, uri: Str, position: Position) -> Bool {
@@ -26,7 +27,7 @@ pub fn mention_at(analysis: Analysis, uri: Str, position: Position) -> Size? {
 
   key = analysis.source.key_of(uri)
   file = analysis.files.partition_point(each => each.key < key)
-  if analysis.files.get(file)?.key != key { fail NotOpen {} }
+  if analysis.files.get(file)?.key != key { fail UnknownFile {} }
   at = analysis.sites.partition_point(
     site => (site.file, site.line, site.columns.end) < (file, position.line, position.character)
   )

@@ -100,24 +100,24 @@ pub fn response(reply: Reply) -> Text {
   rpc.error_response(reply.id, refusal)
 }
 
-data Notice is Json {
+data PublishNotification is Json {
   jsonrpc: Str = "2.0",
   method: Str = "textDocument/publishDiagnostics",
   params: Published,
 }
 
-// A file that has been closed has no version.
+// Only an open file has a version. An unopened one has none, and nor has one that's closed or gone.
 data Published is Json { uri: Str, version: Int?, diagnostics: List<Diagnostic> }
 
 // Whether a text is the message that gives a file these diagnostics.
 pub spec fn is_notice(text: [u8], uri: Str, version: Int?, found: List<Diagnostic>) -> Bool {
-  json.spells(text, Notice { params: Published { uri, version, diagnostics: found } })
+  json.spells(text, PublishNotification { params: Published { uri, version, diagnostics: found } })
 }
 
 pub fn publish_diagnostics(uri: Str, version: Int?, take found: List<Diagnostic>) -> Text {
   claim is_notice(result, uri, version, old found)
 
-  json.encode(Notice { params: Published { uri, version, diagnostics: found } })
+  json.encode(PublishNotification { params: Published { uri, version, diagnostics: found } })
 }
 
 expect publish_diagnostics("f", none, [])

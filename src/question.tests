@@ -41,8 +41,8 @@ test ask {
 test "an answer that would be too large is refused, whatever its URI takes in JSON" {
   uri = Uri(each("u", "é", `"`, `\`, "\n", "\u{1}").repeat(4096).first_bytes(4096))
   uses = max_answer_size / json.encode(uri).size + 1
-  var open = workspace.Workspace()
-  open.apply(:open(uri, 1, "[s]\na = " + `${a}`.repeat(uses)))
+  var source = workspace.Workspace()
+  source.apply(:open(uri, 1, "[s]\na = " + `${a}`.repeat(uses)))
   question = Question { uri, position: Position { line: 1, character: 0 }, topic: :uses(true) }
-  expect question.answer(Analysis.of(open)) is :refused(Refusal { code: :request_failed, .. })
+  expect question.answer(Analysis.of(source)) is :refused(Refusal { code: :request_failed, .. })
 }
