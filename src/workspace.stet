@@ -231,7 +231,7 @@ pub fn Workspace.apply(edit self, take next: Edit) {
     }
     :revert(_, on_disk) => {
       @check_room_for(key)
-      @put(Frozen.of(File.unopened(key, on_disk)))
+      @put_unopened(key, on_disk)
     }
   }
 
@@ -283,8 +283,11 @@ pub fn Workspace.load(edit self, found: Listing) {
 
     if @is_open(key) { continue }
     loaded.check_room_for(key)
-    is_same = @has_unopened(key, contents)
-    loaded.put(if is_same { @files[key] } else { Frozen.of(File.unopened(key, contents)) })
+    if @has_unopened(key, contents) {
+      loaded.put(@files[key])
+    } else {
+      loaded.put_unopened(key, contents)
+    }
   }
 
   self = loaded
@@ -307,9 +310,16 @@ fn Workspace.check_room_for(self, key: Str) {
   if @files.size >= max_files and not @files.has(key) { fail BadEdit.too_many_files }
 }
 
+// Nothing proves that a key from the disk is in the server's spelling, so that's checked here.
+// allow(slow-guard): it goes over one URI, once for each file that's parsed.
+fn Workspace.put_unopened(edit self, key: Str, contents: Contents) {
+  require @key_of(key) == key
+
+  @put(Frozen.of(File.unopened(key, contents)))
+}
+
 fn Workspace.put(edit self, take file: Frozen<File>) {
-  require @key_of(file.uri) == file.key
-  proved require file.is_true_to_origin()
+  proved require @key_of(file.uri) == file.key and file.is_true_to_origin()
 
   usage = @usage.exchange(@files.get(file.key)?.document.usage else Usage {}, file.document.usage)
   if not usage.is_within_quota() { fail BadChange.too_large }
