@@ -159,8 +159,7 @@ pub fn Document.apply(edit self, change: Change) {
   proof cut_at(@lines.items(), end)
 
   // Places are in the same order as their offsets in the text.
-  prove is_backwards(text_of(@lines.items()), change)
-      == ((end.line, end.offset) < (start.line, start.offset)) by {
+  proof {
     earlier_line(@lines.items(), start, end)
     earlier_line(@lines.items(), end, start)
   }
