@@ -54,7 +54,7 @@ fn Root.find(self, request: Request) -> Listing {
   } catch io.Error(e) {
     if is_gone(e.reason) { fail NoFolder {} }
 
-    // `locate` has seen the folder, so it's found. A failure in `locate` makes it unreachable.
+    // `locate` has seen the folder, so it's found. It's only unreachable if `locate` can't tell.
     folder.unreadable_listing(request.uri())
   }
 }
